@@ -1,0 +1,46 @@
+// The command line, and the only module that touches files.
+import cli
+import io
+import system
+import ./notation
+import ./piece { Piece }
+
+// Shares out a piece's handbells among the ringers at a table.
+data Options {
+  piece: cli.File,  // the piece, as text
+}
+
+Options is cli.Cli { piece as "PIECE" }
+
+// The ways that a run can fail. Each one holds the message for the user.
+type Failure = bad_piece(Text) | read_failed(Text) | write_failed(Text)
+
+fn read_piece(file: cli.File) -> Piece {
+  text = io.read_text(file.path()) catch e { fail Failure.read_failed("{e}") }
+  notation.read(text) catch e { fail Failure.bad_piece("{file}: {e.message()}") }
+}
+
+fn run(options: Options) {
+  tune = read_piece(options.piece)
+  io.with_stdout(add => add("{tune.title}: {tune.names(tune.bells())}\n")) catch e {
+    fail Failure.write_failed("the output is incomplete: {e.text()}")
+  }
+}
+
+// Prints the message on standard error, with any control characters escaped, and returns the code.
+fn report_error(exit_code: u8, message: Str) -> u8 {
+  io.report(exit_code, "handbells: {system.unquoted_line(message)}")
+}
+
+fn main() -> u8 {
+  options = cli.read<Options>("handbells") catch e { return cli.report(e) }
+  run(options) catch failure {
+    return match failure {
+      :bad_piece(message) => report_error(1, message)
+      :read_failed(message) => report_error(2, message)
+      :write_failed(message) => report_error(3, message)
+    }
+  }
+
+  0
+}

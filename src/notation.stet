@@ -1,0 +1,167 @@
+// Reads a piece from the text that README.md describes.
+import ./piece { BeatsPerBar, Bell, Note, Piece, Tempo, ticks_per_beat }
+
+const max_beats_per_note = 1_000
+
+pub table Problem | message: Str {
+  no_label        | "expected a label and a colon, as in 'melody: C5 D5'"
+  repeated        | "this is set twice"
+  bad_tempo       | "the tempo must be a whole number of beats a minute, from 1 to 10000"
+  bad_beats       | "a bar must have a whole number of beats, from 1 to 100"
+  late_beats      | "the beats in a bar must be set before any notes"
+  bad_bell        | "expected a bell from C0 to B9, such as C5, F#5 or Bb4, or r for a rest"
+  bad_length      | "expected a length above 0 and up to 1000 beats, such as 2, 1/2 or 3/2"
+  uneven_length   | "a beat can't be divided that way"
+  misplaced_bar   | "this bar line isn't at the end of a bar"
+}
+
+pub type ReadError = at(line: Int, word: Text, problem: Problem) | no_tempo | no_notes
+
+pub fn ReadError.message(self) -> Text {
+  match self {
+    :at(line, word, problem) => "line {line}, at '{word}': {problem.message}"
+    :no_tempo => "the piece needs a tempo, as in 'tempo: 100'"
+    :no_notes => "the piece has no notes"
+  }
+}
+
+type Mistake { word: Text, problem: Problem }
+
+type Reader {
+  title: Text? = none,
+  tempo: Tempo? = none,
+  beats_per_bar: BeatsPerBar? = none,
+  melody: Text? = none,  // the first voice's label
+  voice_ends: Map<Text, Int> = Map(),
+  notes: List<Note> = [],
+  bell_names: Map<Bell, Text> = Map(),
+}
+
+pub fn read(text: Str) -> Piece {
+  var reader = Reader {}
+  for index, line in text.trim_prefix("\u{feff}").lines() {
+    reader.read_line(line.cut_text("//").0.trim()) catch mistake {
+      fail ReadError.at(index + 1, mistake.word, mistake.problem)
+    }
+  }
+
+  if reader.notes.is_empty() { fail ReadError.no_notes }
+  tempo = reader.tempo else fail ReadError.no_tempo
+  Piece {
+    title: reader.title else "Untitled",
+    tempo,
+    beats_per_bar: reader.bar_beats(),
+    notes: merge_voices(reader.notes),
+    bell_names: reader.bell_names,
+    end: reader.voice_ends.values().max() else panic("notes come from a voice"),
+  }
+}
+
+fn Reader.bar_beats(self) -> BeatsPerBar { @beats_per_bar else 4 }
+
+fn Reader.read_line(edit self, line: Str) {
+  if line.is_empty() { return }
+
+  // A length has a colon too, so a line of notes with no label mustn't pass for a new voice.
+  (before, some(after)) = line.cut(':') else fail Mistake { word: line, problem: :no_label }
+  label = before.trim().lower_ascii()
+  value = after.trim()
+  if label.is_empty() or label.has(' ') { fail Mistake { word: before, problem: :no_label } }
+
+  match label {
+    "title" => {
+      if @title is not none { fail Mistake { word: label, problem: :repeated } }
+      @title = value
+    }
+    "tempo" => {
+      if @tempo is not none { fail Mistake { word: label, problem: :repeated } }
+      some(number) = value.to_int() else fail Mistake { word: value, problem: :bad_tempo }
+      @tempo = Tempo.of(number) else fail Mistake { word: value, problem: :bad_tempo }
+    }
+    "beats" => {
+      if @beats_per_bar is not none { fail Mistake { word: label, problem: :repeated } }
+      if not @voice_ends.is_empty() { fail Mistake { word: label, problem: :late_beats } }
+      some(number) = value.to_int() else fail Mistake { word: value, problem: :bad_beats }
+      @beats_per_bar = BeatsPerBar.of(number) else fail Mistake { word: value, problem: :bad_beats }
+    }
+    else => @read_voice(label, value)
+  }
+}
+
+fn Reader.read_voice(edit self, voice: Str, words: Str) {
+  if @melody is none { @melody = voice }
+  is_melody = @melody == voice
+  var time: Int = @voice_ends.get(voice) else 0
+  for word in words.words() {
+    if word == "|" {
+      if time % (@bar_beats() * ticks_per_beat) != 0 {
+        fail Mistake { word, problem: :misplaced_bar }
+      }
+
+      continue
+    }
+
+    (chord, length) = word.cut(':')
+    end = time + (read_length(length else "1") catch problem { fail Mistake { word, problem } })
+    if chord != "r" {
+      for name in chord.split('+') {
+        bell = read_bell(name) else fail Mistake { word, problem: :bad_bell }
+        if not @bell_names.has(bell) { @bell_names[bell] = name }
+        @notes.push(Note { bell, start: time, end, is_melody })
+      }
+    }
+
+    time = end
+  }
+
+  @voice_ends[voice] = time
+}
+
+fn read_bell(name: Str) -> Bell? {
+  (letter, accidental, digit) = match name.bytes {
+    [letter, digit] => (letter, 0, digit)
+    [letter, '#', digit] => (letter, 1, digit)
+    [letter, 'b', digit] => (letter, -1, digit)
+    else => return none
+  }
+
+  if letter is not 'A'..='G' { return none }
+  semitone = try "C D EF G A B".bytes.find(letter)
+  octave = try digit.to_digit(10)
+  Bell.of(12 * Int(octave) + semitone + accidental)
+}
+
+// Reads a number of beats, such as 2 or 3/2, as ticks.
+fn read_length(text: Str) -> Int {
+  (above, below) = text.cut('/')
+  beats = above.to_int() else fail Problem.bad_length
+  parts = (below else "1").to_int() else fail Problem.bad_length
+  if beats <= 0 or parts <= 0 { fail Problem.bad_length }
+  if ticks_per_beat % parts != 0 { fail Problem.uneven_length }
+  if beats > max_beats_per_note * parts { fail Problem.bad_length }
+  beats * (ticks_per_beat / parts)
+}
+
+// There's only one of each bell. So voices that strike it together share a stroke, and a voice that
+// strikes it while it's sounding takes it over. Either way, it sounds until both have finished.
+fn merge_voices(written: [Note]) -> List<Note> {
+  var notes = List<Note>(), latest = Map<Bell, Int>()
+  for note in written.sorted_by(note => (note.start, note.bell)) {
+    var end = note.end
+    if latest.get(note.bell) is some(index) and notes[index].end > note.start {
+      edit sounding = notes[index]
+      end = max(end, sounding.end)
+      if sounding.start == note.start {
+        sounding = Note { ..sounding, end, is_melody: sounding.is_melody or note.is_melody }
+        continue
+      }
+
+      sounding = Note { ..sounding, end: note.start }
+    }
+
+    latest[note.bell] = notes.size
+    notes.push(Note { ..note, end })
+  }
+
+  notes
+}

@@ -1,0 +1,87 @@
+const beat = ticks_per_beat
+
+fn notes_of(voices: Str) -> List<Note> { read("tempo: 60\n{voices}").notes }
+
+fn problem_in(text: Str) -> Problem? {
+  _ = read(text) catch e {
+    return if e is :at(_, _, problem) { problem } else { none }
+  }
+
+  none
+}
+
+test "reads headers, chords, rests, lengths and comments" {
+  tune = read("""
+    title: A: B  // not part of the title
+    Tempo: 90
+    beats: 3
+    melody: C5 r:1/2 F#5+Bb4:3/2 |
+    bass: C4:3
+    melody: A#4 r:2 |
+    """)
+  expect (tune.title, tune.tempo, tune.beats_per_bar, tune.bar_count()) == ("A: B", 90, 3, 2)
+  expect tune.names(tune.bells()) == "C4 Bb4 C5 F#5"
+  expect tune.notes == [
+    Note { bell: 48, start: 0, end: 3 * beat },
+    Note { bell: 60, start: 0, end: beat, is_melody: true },
+    Note { bell: 58, start: 3 * beat / 2, end: 3 * beat, is_melody: true },
+    Note { bell: 66, start: 3 * beat / 2, end: 3 * beat, is_melody: true },
+    Note { bell: 58, start: 3 * beat, end: 4 * beat, is_melody: true },
+  ]
+}
+
+expect read_bell("C0") == 0 and read_bell("B9") == 119 and read_bell("Cb5") == read_bell("B4")
+expect read_bell(each("Cb0", "B#9", "H5", "c5", "C", "C10", "C##5", " 5", "")) is none
+
+test "voices that strike a bell together share one stroke" {
+  expect notes_of("a: C5\nb: C5:2") == [Note { bell: 60, start: 0, end: 2 * beat, is_melody: true }]
+}
+
+test "a bell that's struck again while it sounds goes on to the later end" {
+  expect notes_of("a: C5:4\nb: r C5") == [
+    Note { bell: 60, start: 0, end: beat, is_melody: true },
+    Note { bell: 60, start: beat, end: 4 * beat },
+  ]
+}
+
+test "each mistake is named" {
+  expect problem_in(each("C5 D5", "C5 D5:2", ": C5")) == :no_label
+  expect problem_in(each("tempo: 1\ntempo: 1", "title: a\ntitle: a", "beats: 2\nbeats: 2"))
+    == :repeated
+  expect problem_in("tempo: {each("0", "10001", "fast", "")}") == :bad_tempo
+  expect problem_in("beats: {each("0", "101", "3/4")}") == :bad_beats
+  expect problem_in("a: C5\nbeats: 3") == :late_beats
+  expect problem_in(each("a: X5", "a: C5+", "C5:2 D5")) == :bad_bell
+}
+
+expect problem_in("a: C5:{each("0", "-1", "1/0", "1001", "9223372036854775807", "0.5", "")}")
+  == :bad_length
+
+expect problem_in("a: C5:1/11") == :uneven_length
+expect read("\na: C5 C5 C5 | C5") fails :at(2, "|", :misplaced_bar)
+expect read("a: C5") fails :no_tempo
+expect read(each("", "tempo: 60\na: r")) fails :no_notes
+
+type Small = Int where 0 <= it <= 3
+
+test "merging voices keeps every stroke and every moment of sound" (drawn: List<[Small; 3]>) {
+  written = drawn.map(n => Note { bell: n[0], start: n[1], end: n[1] + n[2] + 1 })
+  merged = merge_voices(written)
+  expect merged.map(note => note.start).is_sorted()
+  for bell in 0..4 {
+    for time in 0..8 {
+      expect merged.any(note => note.bell == bell and note.start == time)
+        == written.any(note => note.bell == bell and note.start == time)
+      sounds = written.any(note => note.bell == bell and note.start <= time < note.end)
+      expect merged.count(note => note.bell == bell and note.start <= time < note.end)
+        == if sounds { 1 } else { 0 }
+    }
+  }
+}
+
+test "damaged text is read or refused, without a panic" (position: u16, new_byte: u8?) {
+  var input = copy "title: T\ntempo: 90\nbeats: 2\na: C5+Eb5:3/2 r:1/2 | // c\nb: F#4".bytes
+  index = Int(position) % input.size
+  if new_byte is some(byte) { input[index] = byte } else { input.truncate(index) }
+  _ = read(input.utf8_lossy()) catch _ { return }
+}
