@@ -1,0 +1,50 @@
+// The ringers, where they stand, and how long they take to change bells.
+import ./piece { Tempo, bell_count, ticks_per_beat }
+
+pub type RingerCount = Int where 1 <= it <= bell_count, "must be from 1 to 120"
+pub type SwapTime = Duration where 0s <= it <= 1h, "must be from 0s to 1h"
+
+pub data Choir { ringers: RingerCount, swap: SwapTime }
+
+// Ringers and hands are both numbered from 0 along the table, with each left hand before its right.
+pub fn ringer_of(hand: Size) -> Size { hand / 2 }
+
+pub fn is_left(hand: Size) -> Bool { hand % 2 == 0 }
+
+pub fn Choir.hands(self) -> Size { 2 * @ringers }
+
+// Where a bell lies while nobody is holding it.
+pub type Home =
+  | in_front_of(ringer: Size)
+  | between(ringer: Size)  // this ringer and the next
+
+pub fn Home.is_in_reach(self, ringer: Size) -> Bool {
+  match self {
+    :in_front_of(owner) => ringer == owner
+    :between(first) => ringer == first or ringer == first + 1
+  }
+}
+
+// The two halves of a swap, in ticks.
+pub data Pace { put_down: Size, lift: Size }
+
+pub fn Pace.swap(self) -> Int { @put_down + @lift }
+
+// Whether this many ticks last at least as long as `time`.
+pub spec fn lasts(ticks: Int, tempo: Int, time: Duration) -> Bool {
+  ticks * 60_000_000 >= time.micros() * tempo * ticks_per_beat
+}
+
+pub fn Choir.pace(self, tempo: Tempo) -> Pace {
+  // A swap is rounded up to a whole tick, and no further.
+  claim lasts(result.put_down + result.lift, tempo, @swap)
+  claim not lasts(result.put_down + result.lift - 1, tempo, @swap)
+  claim 0 <= result.lift - result.put_down <= 1
+
+  ticks = (@swap.micros() * tempo * ticks_per_beat).ceil_div(60_000_000)
+  Pace { put_down: ticks / 2, lift: ticks - ticks / 2 }
+}
+
+expect Choir { ringers: 1, swap: 500ms }.pace(120).swap() == ticks_per_beat
+expect Choir { ringers: 1, swap: 1us }.pace(1) == Pace { put_down: 0, lift: 1 }
+expect Choir { ringers: 1, swap: 1h }.pace(10_000).swap() == 600_000 * ticks_per_beat

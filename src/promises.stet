@@ -1,0 +1,52 @@
+// What every Plan promises its ringers, in their terms. These are only for the prover. They're
+// about moments and notes, and don't use the helpers of the check in plan.stet.
+import ./piece { ticks_per_beat }
+import ./plan { Hold, Plan }
+
+// A bell counts as held from the start of its lift until it's back on the table.
+spec fn is_held_at(hold: Hold, time: Int) -> Bool { hold.lift.start <= time < hold.put_down.end }
+
+pub proof fn a_hand_holds_one_bell(plan: Plan, time: Int, a: Size, b: Size) {
+  require a < plan.holds.size and b < plan.holds.size and a != b
+  require is_held_at(plan.holds[a], time) and is_held_at(plan.holds[b], time)
+  claim plan.holds[a].hand != plan.holds[b].hand
+}
+
+pub proof fn a_bell_is_in_one_place(plan: Plan, time: Int, a: Size, b: Size) {
+  require a < plan.holds.size and b < plan.holds.size and a != b
+  require is_held_at(plan.holds[a], time) and is_held_at(plan.holds[b], time)
+  claim plan.holds[a].bell != plan.holds[b].bell
+}
+
+pub proof fn a_note_is_rung_or_listed(plan: Plan, note: Size) {
+  require note < plan.piece.notes.size
+  claim plan.uncovered().has(note) == (plan.hand_for(note) is none)
+  claim if plan.hand_for(note) is some(hand) {
+    hand < 2 * plan.choir.ringers and any hold in plan.holds {
+      hold.hand == hand
+        and hold.bell == plan.piece.notes[note].bell
+        and hold.lift.end <= plan.piece.notes[note].start
+        and plan.piece.notes[note].end <= hold.put_down.start
+    }
+  }
+}
+
+// If a hand rings two different bells, or a bell is rung by two different hands, then the silence
+// between the two notes lasts at least the director's time. Both sides are in microseconds, times
+// the ticks in a minute.
+pub proof fn no_swap_is_rushed(plan: Plan, a: Size, b: Size) {
+  require a < plan.piece.notes.size and b < plan.piece.notes.size
+  require plan.piece.notes[a].start <= plan.piece.notes[b].start
+  claim if plan.hand_for(a) is some(first_hand)
+      and plan.hand_for(b) is some(second_hand)
+      and (first_hand == second_hand) != (plan.piece.notes[a].bell == plan.piece.notes[b].bell) {
+    (plan.piece.notes[b].start - plan.piece.notes[a].end) * 60_000_000
+      >= plan.choir.swap.micros() * plan.piece.tempo * ticks_per_beat
+  }
+}
+
+pub proof fn only_neighbors_share(plan: Plan, a: Size, b: Size) {
+  require a < plan.holds.size and b < plan.holds.size
+  require plan.holds[a].bell == plan.holds[b].bell
+  claim -1 <= plan.holds[a].hand / 2 - plan.holds[b].hand / 2 <= 1
+}
