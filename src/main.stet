@@ -2,15 +2,22 @@
 import cli
 import io
 import system
+import ./choir { Choir, RingerCount, SwapTime }
 import ./notation
 import ./piece { Piece }
+import ./search
+import ./summary
 
 // Shares out a piece's handbells among the ringers at a table.
 data Options {
-  piece: cli.File,  // the piece, as text
+  piece: cli.File,       // the piece, as text
+  ringers: RingerCount,  // how many people stand along the table
+  swap: SwapTime,        // the time to put one bell down and lift another, such as 1.5s
 }
 
-Options is cli.Cli { piece as "PIECE" }
+Options is cli.Cli {
+  piece as "PIECE", ringers as "-r --ringers N", swap as "-s --swap TIME"
+}
 
 // The ways that a run can fail. Each one holds the message for the user.
 type Failure = bad_piece(Text) | read_failed(Text) | write_failed(Text)
@@ -22,7 +29,8 @@ fn read_piece(file: cli.File) -> Piece {
 
 fn run(options: Options) {
   tune = read_piece(options.piece)
-  io.with_stdout(add => add("{tune.title}: {tune.names(tune.bells())}\n")) catch e {
+  plan = search.best_plan(tune, Choir { ringers: options.ringers, swap: options.swap })
+  io.with_stdout(add => add(summary.summary(plan))) catch e {
     fail Failure.write_failed("the output is incomplete: {e.text()}")
   }
 }

@@ -10,18 +10,28 @@ fn with_tool(scene: fn()) {
   )
 }
 
-test "lists a piece's bells" with scenarios {
+test "prints a plan, and lists the notes that it can't cover" with scenarios {
   with_tool(() => {
-    expect run_command("tune") == CommandResult { stdout: "Three: C5 D5 E5\n" }
+    enough = run_command("tune --ringers 1 --swap 1s")
+    expect enough.exit_code == 0 and enough.stdout.contains("4 of 4 notes rung")
+    short = run_command("tune -r 1 -s 1.001s")
+    expect short.exit_code == 0 and short.stdout.contains("bar 1 beat 3: E5 (melody)")
+  })
+}
+
+test "an option that's missing or out of range exits with 2" with scenarios {
+  with_tool(() => {
+    options = each("-r 1", "-s 1s", "-r 0 -s 1s", "-r 121 -s 1s", "-r 1 -s -1s", "-r 1 -s 61m")
+    expect run_command("tune {options}").exit_code == 2
   })
 }
 
 test "a mistake in the piece exits with 1, and a missing file with 2" with scenarios {
   with_tool(() => {
-    typo = run_command("typo")
+    typo = run_command("typo -r 1 -s 1s")
     expect typo.exit_code == 1
     expect typo.stderr.starts_with("handbells: typo: line 1, at 'H5': expected a bell")
-    expect run_command("x")
+    expect run_command("x -r 1 -s 1s")
       == CommandResult { exit_code: 2, stderr: "handbells: \"x\": no such file or folder\n" }
   })
 }

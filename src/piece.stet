@@ -41,3 +41,21 @@ pub fn Piece.names(self, bells: [Bell]) -> Text { bells.map(bell => @name(bell))
 pub fn Piece.ticks_per_bar(self) -> Int { @beats_per_bar * ticks_per_beat }
 
 pub fn Piece.bar_count(self) -> Int { @end.ceil_div(@ticks_per_bar()) }
+
+// Returns the bar and the beat at a time, both counted from 1. The count-in ends with bar 0.
+pub fn Piece.bar_and_beat(self, time: Int) -> (Int, Text) {
+  bar = time.floor_div(@ticks_per_bar()) + 1
+  (bar, beats_text(time.floor_mod(@ticks_per_bar()) + ticks_per_beat))
+}
+
+pub fn Piece.place(self, time: Int) -> Text {
+  (bar, beat) = @bar_and_beat(time)
+  "bar {bar} beat {beat}"
+}
+
+// This is cut to two places and not rounded, so that a time never seems to be on the next beat.
+pub fn beats_text(ticks: Int) -> Text { "{F64(ticks * 100 / ticks_per_beat) / 100.0}" }
+
+pub fn Piece.seconds(self, ticks: Int) -> F64 { F64(ticks) * 60.0 / F64(@tempo * ticks_per_beat) }
+
+expect beats_text(2 * ticks_per_beat) == "2" and beats_text(2 * ticks_per_beat - 1) == "1.99"

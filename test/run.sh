@@ -19,10 +19,10 @@ expect_text() {
 }
 
 printf 'tempo: 60\nmelody: C5 D5 E5 C5\n' > in
-expect_exit 0 "$PROGRAM" in
-expect_text out 'C5 D5 E5'
+expect_exit 0 "$PROGRAM" in -r 1 -s 1s
+expect_text out '4 of 4 notes rung'
 
-expect_exit 2 "$PROGRAM" missing
+expect_exit 2 "$PROGRAM" missing -r 1 -s 1s
 expect_text err 'no such file or folder'
 
 expect_exit 0 "$PROGRAM" --help

@@ -1,0 +1,50 @@
+// Small pieces for generated tests, and a slow model of the spec's rules.
+import ./choir { Choir }
+import ./notation
+import ./piece { Piece, ticks_per_beat }
+
+pub type Few = Int where 0 <= it <= 3
+
+pub table Pitch | word: Str {
+  c             | "C5"
+  d             | "D5"
+  e             | "E5"
+  f             | "F5"
+  g             | "G5"
+  a             | "A5"
+  b             | "B5"
+}
+
+// Each of these is a voice of its own, so they overlap in every way. The times are in half beats.
+pub data Stroke { pitch: Pitch, start: Few, delay: Few, length: Few }
+
+pub fn piece_of(strokes: [Stroke]) -> Piece {
+  var text = "tempo: 60\nmelody: C5:1/2 D5:1/2\n"
+  for voice, stroke in strokes {
+    start = stroke.start + 3 * stroke.delay
+    rest = if start > 0 { "r:{start}/2" } else { "" }
+    text.add("v{voice}: {rest} {stroke.pitch.word}:{stroke.length + 1}/2\n")
+  }
+
+  notation.read(text)
+}
+
+pub fn choir_of(ringers: Few, swap: Few) -> Choir {
+  Choir { ringers: ringers + 1, swap: 400ms * swap }
+}
+
+// Whether people could ring the first `hand_of.size` notes with these hands.
+pub fn is_playable(tune: Piece, team: Choir, hand_of: [Size?]) -> Bool {
+  for second, second_hand in hand_of {
+    for first, first_hand in hand_of[..second] {
+      (some(x), some(y)) = (first_hand, second_hand) else continue
+      (a, b) = (tune.notes[first], tune.notes[second])
+      if a.bell == b.bell and (x / 2 - y / 2).abs() > 1 { return false }
+
+      has_time = (b.start - a.end) * 60_000_000 >= team.swap.micros() * tune.tempo * ticks_per_beat
+      if (a.bell == b.bell) != (x == y) and not has_time { return false }
+    }
+  }
+
+  true
+}

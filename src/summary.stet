@@ -1,0 +1,56 @@
+// The director's page: what's covered, who has which bells, and what's left out.
+import printf
+import ./choir { Home }
+import ./piece { Bell }
+import ./plan { Plan }
+
+pub fn summary(made: Plan) -> Text {
+  tune = made.piece
+  var text = """
+    {printf.replace_control_chars(tune.title)}
+    {setting(made)}
+    {coverage(made)}
+
+    The table, from left to right as the ringers see it:
+
+    """
+  for ringer in 0..made.choir.ringers {
+    own = bells_at(made, :in_front_of(ringer))
+    names = if own.is_empty() { "no bells of their own" } else { tune.names(own) }
+    text.add("  Ringer {ringer + 1}: {names}\n")
+    shared = bells_at(made, :between(ringer))
+    if not shared.is_empty() {
+      text.add("    between {ringer + 1} and {ringer + 2}: {tune.names(shared)}\n")
+    }
+  }
+
+  uncovered = made.uncovered()
+  if not uncovered.is_empty() { text.add("\nUncovered notes:\n") }
+  for index in uncovered {
+    note = tune.notes[index]
+    text.add("  {tune.place(note.start)}: {tune.name(note.bell)}")
+    text.add(if note.is_melody { " (melody)\n" } else { "\n" })
+  }
+
+  text
+}
+
+pub fn setting(made: Plan) -> Text {
+  bells = made.piece.bells().size.with_noun("bell", "bells")
+  ringers = Int(made.choir.ringers).with_noun("ringer", "ringers")
+  "{bells}, {ringers}, {made.piece.tempo} beats a minute, {made.choir.swap} to swap"
+}
+
+pub fn coverage(made: Plan) -> Text {
+  (total, missed) = (made.piece.notes.size, made.uncovered().size)
+  if missed > 0 {
+    "{total - missed} of {total} notes rung, {missed} uncovered"
+  } else {
+    "{total} of {total} notes rung"
+  }
+}
+
+// Returns the bells that lie at one place on the table, from low to high.
+pub fn bells_at(made: Plan, home: Home) -> List<Bell> {
+  made.piece.bells().filter(bell => made.homes.get(bell) == home)
+}

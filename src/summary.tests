@@ -1,0 +1,25 @@
+import ./choir { Choir }
+import ./notation
+import ./schedule
+
+test "shows the table and each uncovered note" {
+  tune = notation.read("title: Duet\ntempo: 60\nbeats: 2\na: C5+D5 r C5:1/2 F5\nb: r:2 E5")
+  made = schedule.schedule(tune, Choir { ringers: 3, swap: 1s }, [1, 0, 2, none, none])
+    else panic("those hands can play it")
+  expect summary(made) == """
+    Duet
+    4 bells, 3 ringers, 60 beats a minute, 1s to swap
+    3 of 5 notes rung, 2 uncovered
+
+    The table, from left to right as the ringers see it:
+      Ringer 1: D5
+        between 1 and 2: C5
+      Ringer 2: no bells of their own
+      Ringer 3: no bells of their own
+
+    Uncovered notes:
+      bar 2 beat 1: E5
+      bar 2 beat 1.5: F5 (melody)
+
+    """
+}
