@@ -26,6 +26,12 @@ pub type Assignment {
   pub readonly score: Score,
   swap: Int,
 
+  // Each change, as a note and the hand that it had before, so that it can be undone.
+  history: List<(Size, Size?)> = [],
+
+  // All of each bell's notes, in order of time.
+  written: List<List<Size>>,
+
   // The notes that are covered, in order of time.
   by_hand: List<List<Size>>,
   by_bell: List<List<Size>>,
@@ -42,6 +48,8 @@ pub fn Assignment.new(tune: Piece, team: Choir) -> Assignment {
   bells = tune.bells()
   var natural_hands = List<Size>.filled(bell_count, 0)
   for rank, bell in bells { natural_hands[bell] = rank * team.hands() / bells.size }
+  var written = List.filled(bell_count, List<Size>())
+  for index, note in tune.notes { written[note.bell].push(index) }
 
   Assignment {
     notes: tune.notes,
@@ -53,6 +61,7 @@ pub fn Assignment.new(tune: Piece, team: Choir) -> Assignment {
     by_bell: List.filled(bell_count, List<Size>()),
     shares: List.filled(bell_count, List.filled(team.ringers, 0)),
     natural_hands,
+    written,
   }
 }
 
@@ -62,8 +71,59 @@ fn loss_of(note: Note) -> Int {
 
 pub fn Assignment.natural_hand(self, note: Size) -> Size { @natural_hands[@notes[note].bell] }
 
+// Returns a bell's notes in `first..end`, whether they're covered or not.
+pub fn Assignment.notes_of_bell(self, bell: Bell, first: Size, end: Size) -> List<Size> {
+  between(@written[bell], first, end)
+}
+
+pub fn Assignment.notes_of_hand(self, hand: Size, first: Size, end: Size) -> List<Size> {
+  between(@by_hand[hand], first, end)
+}
+
 // Gives an uncovered note to a hand that it fits.
 pub fn Assignment.cover(edit self, note: Size, hand: Size) {
+  @history.push((note, none))
+  @add(note, hand)
+}
+
+// Takes a note from its hand, and returns that hand.
+pub fn Assignment.uncover(edit self, note: Size) -> Size {
+  hand = @hand_ringing(note)
+  @history.push((note, hand))
+  @remove(note)
+  hand
+}
+
+pub fn Assignment.cover_if_it_fits(edit self, note: Size) {
+  if @hand_of[note] is none and @easiest_hand(note) is some(hand) { @cover(note, hand) }
+}
+
+// Forgets the history, so that `undo` comes back here.
+pub fn Assignment.keep(edit self) { @history.clear() }
+
+// The number of changes since the last `keep`.
+pub fn Assignment.change_count(self) -> Size { @history.size }
+
+pub fn Assignment.undo(edit self) {
+  while @history.pop() is some((note, before)) {
+    if before is some(hand) { @add(note, hand) } else { @remove(note) }
+  }
+}
+
+// Goes back to an earlier `hand_of`.
+pub fn Assignment.restore(edit self, earlier: [Size?]) {
+  for note in reverse 0..@notes.size {
+    if @hand_of[note] is not none { @remove(note) }
+  }
+
+  for note, hand in earlier {
+    if hand is some(found) { @add(note, found) }
+  }
+
+  @keep()
+}
+
+fn Assignment.add(edit self, note: Size, hand: Size) {
   require @hand_of[note] is none
 
   @score.effort += @added_effort(note, hand) else panic("the note fits the hand")
@@ -75,8 +135,46 @@ pub fn Assignment.cover(edit self, note: Size, hand: Size) {
   @hand_of[note] = hand
 }
 
+fn Assignment.remove(edit self, note: Size) {
+  (hand, bell) = (@hand_ringing(note), @notes[note].bell)
+  _ = @by_hand[hand].remove(position(@by_hand[hand], note))
+  _ = @by_bell[bell].remove(position(@by_bell[bell], note))
+  @shares[bell][ringer_of(hand)] -= 1
+  @hand_of[note] = none
+  @score.effort -= @added_effort(note, hand) else panic("the note was in that hand")
+  @score.loss += loss_of(@notes[note])
+}
+
+pub fn Assignment.fits(self, note: Size, hand: Size) -> Bool {
+  @added_effort(note, hand) is not none
+}
+
+// Returns the notes that have to be uncovered before an uncovered note fits a hand.
+pub fn Assignment.obstacles(self, note: Size, hand: Size) -> List<Size> {
+  (bell, ringer) = (@notes[note].bell, ringer_of(hand))
+  var found = @too_close(@by_hand[hand], note).filter(other => @notes[other].bell != bell)
+  found.append(@too_close(@by_bell[bell], note).filter(other => @hand_of[other] != hand))
+  if @can_reach(bell, ringer) { return found }
+
+  // A bell's ringers stand side by side, so this leaves it with one neighbor at most.
+  for other in @by_bell[bell] {
+    if (ringer_of(@hand_ringing(other)) - ringer).abs() > 1 { found.push(other) }
+  }
+
+  found.sort()
+  found.dedup()
+  found
+}
+
+// Returns those of `notes` that leave no time for a swap before or after `note`.
+fn Assignment.too_close(self, notes: [Size], note: Size) -> [Size] {
+  first = notes.partition_point(other => @notes[other].end + @swap <= @notes[note].start)
+  end = notes.partition_point(other => @notes[other].start < @notes[note].end + @swap)
+  notes[first..end]
+}
+
 // Returns the hand that can take an uncovered note with the least effort, if any can.
-pub fn Assignment.easiest_hand(self, note: Size) -> Size? {
+fn Assignment.easiest_hand(self, note: Size) -> Size? {
   // Once a bell has a ringer, only that ringer and the two neighbors are worth trying.
   var low = 0, high = @hands
   if @by_bell[@notes[note].bell].first() is some(other) {
@@ -147,4 +245,8 @@ fn position(notes: [Size], note: Size) -> Size { notes.partition_point(other => 
 fn around(notes: [Size], note: Size) -> (Size?, Size?) {
   at = position(notes, note)
   (notes.get(at - 1), notes.get(at))
+}
+
+fn between(notes: [Size], first: Size, end: Size) -> List<Size> {
+  copy notes[position(notes, first)..position(notes, end)]
 }

@@ -5,7 +5,10 @@ fn with_tool(scene: fn()) {
   scenarios.run(
     main,
     autostart: false,
-    files: [("tune", "title: Three\ntempo: 60\nmelody: C5 D5 E5 C5\n"), ("typo", "melody: C5 H5")],
+    files: [
+      ("tune", "title: Three\ntempo: 60\nmelody: C5 D5 E5 C5 D5\n"),
+      ("typo", "melody: C5 H5"),
+    ],
     scene,
   )
 }
@@ -13,7 +16,7 @@ fn with_tool(scene: fn()) {
 test "prints a plan, and lists the notes that it can't cover" with scenarios {
   with_tool(() => {
     enough = run_command("tune --ringers 1 --swap 1s")
-    expect enough.exit_code == 0 and enough.stdout.contains("4 of 4 notes rung")
+    expect enough.exit_code == 0 and enough.stdout.contains("5 of 5 notes rung")
     short = run_command("tune -r 1 -s 1.001s")
     expect short.exit_code == 0 and short.stdout.contains("bar 1 beat 3: E5 (melody)")
   })

@@ -1,15 +1,35 @@
-// Looks for the choice of hands that loses the fewest notes, and then takes the least effort.
-import ./assignment { Assignment }
+// Looks for the choice of hands that loses the fewest notes, and then takes the least effort. It
+// uses simulated annealing with a fixed seed and a fixed amount of work, so every run gives the
+// same plan.
+import random { Rng }
+import ./assignment { Assignment, Score }
 import ./choir { Choir }
+import ./moves
 import ./piece { Piece }
 import ./plan { Plan }
 import ./schedule
 
-pub fn best_plan(tune: Piece, team: Choir) -> Plan {
+// Work is counted in changes to one note. A very long piece gets less for each of its notes.
+const usual_work_per_note = 20_000
+const max_work_per_stage = 20_000_000
+
+// The search has two stages. The first may drop notes on its way to covering more, and stops once
+// all are covered. The second makes the parts easier, and never gives up a note for that.
+table Stage | loss_weight: F64 | first_temperature: F64 | last_temperature: F64 {
+  cover     | 1000.0           | 2000.0                 | 150.0
+  ease      | 1e12             | 30.0                   | 1.0
+}
+
+pub fn best_plan(tune: Piece, team: Choir, work_per_note: Size = usual_work_per_note) -> Plan {
   claim identical(result.piece, tune) and result.choir == team
 
-  var current = Assignment.new(tune, team)
+  var current = Assignment.new(tune, team), rng = random.new(1)
   cover_what_fits(edit current)
+  for stage in Stage.all {
+    anneal(edit current, edit rng, stage, min(work_per_note * tune.notes.size, max_work_per_stage))
+    cover_what_fits(edit current)
+  }
+
   schedule.schedule(tune, team, current.hand_of) else panic("the search broke a rule")
 }
 
@@ -17,11 +37,40 @@ pub fn best_plan(tune: Piece, team: Choir) -> Plan {
 fn cover_what_fits(edit current: Assignment) {
   for is_melody in [true, false] {
     for note in 0..current.notes.size {
-      if current.notes[note].is_melody == is_melody
-          and current.hand_of[note] is none
-          and current.easiest_hand(note) is some(hand) {
-        current.cover(note, hand)
-      }
+      if current.notes[note].is_melody == is_melody { current.cover_if_it_fits(note) }
     }
   }
+}
+
+// Leaves `current` as the best assignment that it came across.
+fn anneal(edit current: Assignment, edit rng: Rng, stage: Stage, work: Int) {
+  var best = current.score, best_hands = copy current.hand_of, done = 0
+  while done < work and not stage.is_finished(best) {
+    current.keep()
+    before = current.score
+    moves.change_at_random(edit current, edit rng)
+    done += 1 + current.change_count()
+
+    worsening = stage.loss_weight * F64(current.score.loss - before.loss)
+      + F64(current.score.effort - before.effort)
+    if current.score < best {
+      best = current.score
+      best_hands = current.hand_of
+    } else if rng.float() >= (-worsening / stage.temperature(F64(done) / F64(work))).exp() {
+      current.undo()
+    }
+  }
+
+  current.restore(best_hands)
+}
+
+fn Stage.is_finished(self, score: Score) -> Bool {
+  match self {
+    :cover => score.loss == 0
+    :ease => score.loss == 0 and score.effort == 0
+  }
+}
+
+fn Stage.temperature(self, progress: F64) -> F64 {
+  @first_temperature * (@last_temperature / @first_temperature).pow(progress)
 }

@@ -11,7 +11,7 @@ test "a plan is playable, and no uncovered note could just be added" (
   swap: Few,
 ) {
   (tune, team) = (piece_of(strokes), choir_of(ringers, swap))
-  made = best_plan(tune, team)
+  made = best_plan(tune, team, work_per_note: 50)
   expect is_playable(tune, team, hands_in(made))
   for note in made.uncovered() {
     for hand in 0..team.hands() {
@@ -30,4 +30,65 @@ test "with hands to spare, bells are dealt from low to high and nobody swaps" {
 test "the melody is kept when a chord is too big" {
   made = best_plan(notation.read("tempo: 60\na: G5\nb: C5+E5"), Choir { ringers: 1, swap: 1s })
   expect made.uncovered().map(note => made.piece.notes[note].is_melody) == [false]
+}
+
+// Tries every hand for every note after those in `chosen`, and returns the least loss below
+// `limit`.
+fn least_loss(tune: Piece, team: Choir, chosen: [Size?], limit: Int) -> Int {
+  loss = loss_in(tune, chosen)
+  if loss >= limit or not is_playable(tune, team, chosen) { return limit }
+  if chosen.size == tune.notes.size { return loss }
+
+  var least = limit
+  for hand in 0..=team.hands() {
+    var more = copy chosen
+    more.push(if hand < team.hands() { hand } else { none })
+    least = least_loss(tune, team, more, least)
+  }
+
+  least
+}
+
+fn loss_in(tune: Piece, hand_of: [Size?]) -> Int {
+  var loss = 0
+  for note, hand in hand_of {
+    if hand is none {
+      loss += if tune.notes[note].is_melody { 3 } else { 1 }
+    }
+  }
+
+  loss
+}
+
+test "on a small piece, the search loses no more than trying everything does" (
+  strokes: [Stroke; 7],
+  is_alone: Bool,
+  swap: Few,
+) {
+  (tune, team) = (piece_of(strokes), choir_of(if is_alone { 0 } else { 1 }, swap))
+  made = best_plan(tune, team, work_per_note: 500)
+  expect loss_in(tune, hands_in(made)) == least_loss(tune, team, [], 99)
+}
+
+test "neighbors share a bell when nothing else covers the piece" {
+  // Each chord needs all four hands and leaves out another bell, so nobody may own three.
+  tune = notation.read("""
+    tempo: 60
+    a: C5+D5+E5+F5 r C5+D5+E5+G5 r C5+D5+F5+G5 r C5+E5+F5+G5 r D5+E5+F5+G5
+    """)
+  made = best_plan(tune, Choir { ringers: 2, swap: 1s })
+  expect made.uncovered().is_empty()
+  expect made.homes.count((_, home) => home == :between(0)) == 1
+}
+
+test "nobody swaps more often than the piece needs" {
+  tune = notation.read("tempo: 60\na: C5 r D5 r C5 r D5 r E5 r D5 r E5 r D5")
+  expect best_plan(tune, Choir { ringers: 1, swap: 1s }).holds.size == 3
+}
+
+const ode_to_joy: Str = embed "../examples/ode-to-joy.txt"
+
+test "five ringers cover the example's twenty bells" {
+  made = best_plan(notation.read(ode_to_joy), Choir { ringers: 5, swap: 1s }, work_per_note: 2_000)
+  expect made.uncovered().is_empty()
 }

@@ -1,0 +1,22 @@
+import ./helpers { Few, Stroke, choir_of, is_playable, piece_of }
+
+test "every move leaves a playable assignment with the right score, and can be undone" (
+  strokes: List<Stroke>,
+  ringers: Few,
+  swap: Few,
+  seed: u8,
+) {
+  (tune, team) = (piece_of(strokes), choir_of(ringers, swap))
+  var current = Assignment.new(tune, team), rng = random.new(seed)
+  for _ in 0..30 { change_at_random(edit current, edit rng) }
+  expect is_playable(tune, team, current.hand_of)
+
+  var fresh = Assignment.new(tune, team)
+  fresh.restore(current.hand_of)
+  expect fresh.score == current.score
+
+  current.keep()
+  change_at_random(edit current, edit rng)
+  current.undo()
+  expect (current.hand_of, current.score) == (fresh.hand_of, fresh.score)
+}
