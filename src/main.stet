@@ -3,6 +3,7 @@ import cli
 import io
 import system
 import ./choir { Choir, RingerCount, SwapTime }
+import ./cues
 import ./notation
 import ./piece { Piece }
 import ./search
@@ -30,7 +31,8 @@ fn read_piece(file: cli.File) -> Piece {
 fn run(options: Options) {
   tune = read_piece(options.piece)
   plan = search.best_plan(tune, Choir { ringers: options.ringers, swap: options.swap })
-  io.with_stdout(add => add(summary.summary(plan))) catch e {
+  pages = [summary.summary(plan)] + cues.cue_lists(plan)
+  io.with_stdout(add => add(pages.join("\n"))) catch e {
     fail Failure.write_failed("the output is incomplete: {e.text()}")
   }
 }

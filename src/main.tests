@@ -17,6 +17,7 @@ test "prints a plan, and lists the notes that it can't cover" with scenarios {
   with_tool(() => {
     enough = run_command("tune --ringers 1 --swap 1s")
     expect enough.exit_code == 0 and enough.stdout.contains("5 of 5 notes rung")
+    expect enough.stdout.contains("Cues for ringer 1")
     short = run_command("tune -r 1 -s 1.001s")
     expect short.exit_code == 0 and short.stdout.contains("bar 1 beat 3: E5 (melody)")
   })

@@ -1,0 +1,175 @@
+// Each ringer's cue list.
+import unicode
+import ./choir { is_left, ringer_of }
+import ./piece { beats_text, bell_count }
+import ./plan { Plan }
+import ./summary { bells_at }
+
+// These name notes and holds by their indexes in the plan.
+type Action =
+  | put_down(hold: Size)
+  | swap(from: Size, to: Size)
+  | lift(hold: Size)
+  | ring(note: Size)
+
+data Cue { time: Int, hand: Size, action: Action }
+
+// What comes before and after a hold.
+data Links {
+  previous_of_bell: Size? = none,
+  next_of_bell: Size? = none,
+  next_of_hand: Size? = none,
+  first_note: Size? = none,
+}
+
+pub fn cue_lists(made: Plan) -> List<Text> {
+  links = link_holds(made)
+  cues = all_cues(made, links)
+  List.filled_by(made.choir.ringers, ringer => {
+    own = cues.filter(cue => ringer_of(cue.hand) == ringer)
+    heading(made, ringer) + cue_table(made, links, own)
+  })
+}
+
+fn link_holds(made: Plan) -> List<Links> {
+  var links = List.filled(made.holds.size, Links {})
+  var latest_of_hand = List<Size?>.filled(made.choir.hands(), none)
+  var latest_of_bell = List<Size?>.filled(bell_count, none)
+  for index, hold in made.holds {
+    if latest_of_hand[hold.hand] is some(before) { links[before].next_of_hand = index }
+    if latest_of_bell[hold.bell] is some(before) { links[before].next_of_bell = index }
+    links[index].previous_of_bell = latest_of_bell[hold.bell]
+    latest_of_hand[hold.hand] = index
+    latest_of_bell[hold.bell] = index
+  }
+
+  for note, rung_in in reverse made.rung_in {
+    if rung_in is some(index) { links[index].first_note = note }
+  }
+
+  links
+}
+
+// Returns everyone's cues in order of time. A bell goes down before one comes up, and then it
+// rings.
+fn all_cues(made: Plan, links: [Links]) -> List<Cue> {
+  // Each covered note is cued at its start, for its hand, and no other stroke is cued.
+  claim every index, note in made.piece.notes {
+    if made.hand_for(index) is some(hand) {
+      result.has(Cue { time: note.start, hand, action: :ring(index) })
+    }
+  }
+
+  claim every cue in result {
+    if cue.action is :ring(index) {
+      index < made.piece.notes.size
+        and made.hand_for(index) == cue.hand
+        and made.piece.notes[index].start == cue.time
+    }
+  }
+
+  cues = move_cues(made, links) + ring_cues(made)
+  cues.sorted_by(cue => {
+    rank = match cue.action {
+      :put_down(_) => 0
+      :swap(_, _) => 1
+      :lift(_) => 2
+      :ring(_) => 3
+    }
+
+    (cue.time, rank, cue.hand)
+  })
+}
+
+fn ring_cues(made: Plan) -> List<Cue> {
+  var cues = List<Cue>()
+  for index, note in made.piece.notes {
+    if made.hand_for(index) is some(hand) {
+      cues.push(Cue { time: note.start, hand, action: :ring(index) })
+    }
+  }
+
+  cues
+}
+
+// A put-down and a lift with no pause between them are one cue.
+fn move_cues(made: Plan, links: [Links]) -> List<Cue> {
+  var cues = List<Cue>(), swapped_to = Set<Size>()
+  for index, hold in made.holds {
+    if not swapped_to.has(index) {
+      cues.push(Cue { time: hold.lift.start, hand: hold.hand, action: :lift(index) })
+    }
+
+    var action = Action.put_down(index)
+    if links[index].next_of_hand is some(next)
+        and made.holds[next].lift.start == hold.put_down.end {
+      action = :swap(index, next)
+      swapped_to.add(next)
+    }
+
+    cues.push(Cue { time: hold.put_down.start, hand: hold.hand, action })
+  }
+
+  cues
+}
+
+fn heading(made: Plan, ringer: Size) -> Text {
+  var text = "Cues for ringer {ringer + 1}\n"
+  own = bells_at(made, :in_front_of(ringer))
+  if not own.is_empty() { text.add("In front of you: {made.piece.names(own)}\n") }
+  for (side, neighbor) in [("left", ringer - 1), ("right", ringer + 1)] {
+    if neighbor < 0 { continue }
+    shared = bells_at(made, :between(min(ringer, neighbor)))
+    if not shared.is_empty() {
+      text.add("Shared with ringer {neighbor + 1}, on your {side}: {made.piece.names(shared)}\n")
+    }
+  }
+
+  text
+}
+
+fn cue_table(made: Plan, links: [Links], cues: [Cue]) -> Text {
+  if cues.is_empty() { return "You have nothing to ring in this piece.\n" }
+
+  var rows: List<List<Text>> = [["bar", "beat", "hand", "cue"]]
+  for cue in cues {
+    (bar, beat) = made.piece.bar_and_beat(cue.time)
+    hand = if is_left(cue.hand) { "left" } else { "right" }
+    rows.push(["{bar}", beat, hand, instruction(made, links, cue)])
+  }
+
+  unicode.format_table(rows, [:right, :left, :left, :left])
+}
+
+fn instruction(made: Plan, links: [Links], cue: Cue) -> Text {
+  match cue.action {
+    :ring(index) => {
+      note = made.piece.notes[index]
+      length = beats_text(note.end - note.start)
+      "ring {made.piece.name(note.bell)} for {length} {if length == "1" { "beat" } else { "beats" }}"
+    }
+    :put_down(hold) => put_down_text(made, links, hold)
+    :lift(hold) => lift_text(made, links, hold, cue.time)
+    :swap(from, to) => "{put_down_text(made, links, from)}, {lift_text(made, links, to, cue.time)}"
+  }
+}
+
+fn put_down_text(made: Plan, links: [Links], hold: Size) -> Text {
+  taker = other_hand(made, hold, links[hold].next_of_bell).map(who => " for {who}") else ""
+  "PUT DOWN {made.piece.name(made.holds[hold].bell)}{taker}"
+}
+
+fn lift_text(made: Plan, links: [Links], hold: Size, now: Int) -> Text {
+  giver = other_hand(made, hold, links[hold].previous_of_bell).map(who => " from {who}") else ""
+  note = links[hold].first_note else panic("a bell is only lifted to be rung")
+  wait = made.piece.seconds(made.piece.notes[note].start - now)
+  "LIFT {made.piece.name(made.holds[hold].bell)}{giver} (rings in {wait.to_fixed(2)}s)"
+}
+
+// Says who has the bell in another of its holds, unless that's the same hand.
+fn other_hand(made: Plan, hold: Size, other: Size?) -> Text? {
+  (mine, theirs) = (made.holds[hold].hand, made.holds[try other].hand)
+  if mine == theirs { return none }
+  if ringer_of(mine) == ringer_of(theirs) { return "your other hand" }
+  "ringer {ringer_of(theirs) + 1}"
+}
