@@ -1,0 +1,27 @@
+import ./helpers { Few, Stroke, choir_of, piece_of }
+import ./search
+
+test "each bell starts and ends at its own spot, and goes only where a hand takes it" (
+  strokes: List<Stroke>,
+  ringers: Few,
+  swap: Few,
+) {
+  made = search.best_plan(piece_of(strokes), choir_of(ringers, swap), work_per_note: 20)
+  places = Layout.new(made)
+  moving = Motion.new(made, places)
+  for bell, poses in moving.bells {
+    spot = places.spot(bell)
+    expect made.homes.count((other, _) => places.spot(other) == spot) == 1
+    expect poses.first()?.at == spot and poses.last()?.at == spot
+    expect poses.all(pose => moving.hands.any(grips => grips.has(pose.grip())))
+  }
+
+  for index, note in made.piece.notes {
+    hand = made.hand_for(index) else continue
+    poses = moving.bells.get(note.bell) else panic("a bell that's rung moves")
+    start = made.piece.seconds(note.start)
+    expect poses.any(pose => {
+      pose.time == start and pose.angle == 0.0 and moving.hands[hand].has(pose.grip())
+    })
+  }
+}
