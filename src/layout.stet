@@ -7,7 +7,7 @@ import ./summary { bells_at }
 
 pub const table_top = 290.0
 pub const row_height = 70.0
-pub const column_width = 38.0
+pub const column_width = 41.0
 pub const ringer_width = 270.0
 
 const min_width = 760.0

@@ -4,6 +4,7 @@ import io
 import system
 import ./choir { Choir, RingerCount, SwapTime }
 import ./cues
+import ./guide
 import ./notation
 import ./piece { Piece }
 import ./search
@@ -14,14 +15,15 @@ data Options {
   piece: cli.File,       // the piece, as text
   ringers: RingerCount,  // how many people stand along the table
   swap: SwapTime,        // the time to put one bell down and lift another, such as 1.5s
+  out: cli.File?,        // where to save the animation, in place of guide.svg
 }
 
 Options is cli.Cli {
-  piece as "PIECE", ringers as "-r --ringers N", swap as "-s --swap TIME"
+  piece as "PIECE", ringers as "-r --ringers N", swap as "-s --swap TIME", out as "-o --out FILE"
 }
 
 // The ways that a run can fail. Each one holds the message for the user.
-type Failure = bad_piece(Text) | read_failed(Text) | write_failed(Text)
+type Failure = bad_piece(Text) | bad_option(Text) | read_failed(Text) | write_failed(Text)
 
 fn read_piece(file: cli.File) -> Piece {
   text = io.read_text(file.path()) catch e { fail Failure.read_failed("{e}") }
@@ -30,7 +32,18 @@ fn read_piece(file: cli.File) -> Piece {
 
 fn run(options: Options) {
   tune = read_piece(options.piece)
+  out: Path = if options.out is some(file) { file.path() } else { "guide.svg" }
+  is_the_piece = io.is_same_file(options.piece.path(), out) catch e {
+    fail Failure.write_failed("{e}")
+  }
+
+  if is_the_piece {
+    fail Failure.bad_option("the animation would replace the piece: choose another --out")
+  }
+
   plan = search.best_plan(tune, Choir { ringers: options.ringers, swap: options.swap })
+  io.save(out, guide.svg(plan)) catch e { fail Failure.write_failed("{e}") }
+
   pages = [summary.summary(plan)] + cues.cue_lists(plan)
   io.with_stdout(add => add(pages.join("\n"))) catch e {
     fail Failure.write_failed("the output is incomplete: {e.text()}")
@@ -47,7 +60,7 @@ fn main() -> u8 {
   run(options) catch failure {
     return match failure {
       :bad_piece(message) => report_error(1, message)
-      :read_failed(message) => report_error(2, message)
+      :bad_option(message) | :read_failed(message) => report_error(2, message)
       :write_failed(message) => report_error(3, message)
     }
   }

@@ -1,5 +1,5 @@
 // These tests run the real main on a simulated machine.
-import server/scenarios { CommandResult, run_command }
+import server/scenarios { CommandResult, check_all_or_nothing, read_file, run_command }
 
 fn with_tool(scene: fn()) {
   scenarios.run(
@@ -38,4 +38,23 @@ test "a mistake in the piece exits with 1, and a missing file with 2" with scena
     expect run_command("x -r 1 -s 1s")
       == CommandResult { exit_code: 2, stderr: "handbells: \"x\": no such file or folder\n" }
   })
+}
+
+test "saves the animation, but never over the piece" with scenarios {
+  with_tool(() => {
+    expect run_command("tune -r 1 -s 1s").exit_code == 0
+    expect run_command("tune -r 1 -s 1s -o again.svg").exit_code == 0
+    expect read_file("guide.svg") is some(picture) and picture.starts_with("<svg")
+    expect read_file("again.svg") == read_file("guide.svg")
+
+    expect run_command("tune -r 1 -s 1s -o ./tune").exit_code == 2
+    expect read_file("tune") is some(text) and text.starts_with("title: Three")
+
+    nowhere = run_command("tune -r 1 -s 1s -o missing/guide.svg")
+    expect nowhere.exit_code == 3 and nowhere.stdout == ""
+  })
+}
+
+test "whatever fails, the animation is saved whole or not at all" with scenarios {
+  with_tool(() => check_all_or_nothing("tune -r 2 -s 1s"))
 }

@@ -45,7 +45,12 @@ pub fn Motion.new(made: Plan, places: Layout) -> Motion {
 
     grips.push(Grip { time: start, at: from })
     grips.append(poses.map(pose => pose.grip()))
-    bells.get_or_insert(hold.bell, []).append(poses)
+
+    // Left and right hands turn a bell over in opposite ways. So it keeps its last angle until it's
+    // grasped, or it would spin on the table.
+    edit so_far = bells.get_or_insert(hold.bell, [])
+    if so_far.last() is some(last) { so_far.push(Pose { ..last, time: poses[0].time }) }
+    so_far.append(poses)
   }
 
   for hand in 0..hands.size {

@@ -13,7 +13,11 @@ test "each bell starts and ends at its own spot, and goes only where a hand take
     spot = places.spot(bell)
     expect made.homes.count((other, _) => places.spot(other) == spot) == 1
     expect poses.first()?.at == spot and poses.last()?.at == spot
-    expect poses.all(pose => moving.hands.any(grips => grips.has(pose.grip())))
+    for at in 1..poses.size {
+      (from, to) = (poses[at - 1], poses[at])
+      if from.time == to.time or (from.at, from.angle) == (to.at, to.angle) { continue }
+      expect moving.hands.any(grips => grips.has(from.grip()) and grips.has(to.grip()))
+    }
   }
 
   for index, note in made.piece.notes {

@@ -1,0 +1,38 @@
+// The animated practice guide, as an SVG file.
+import markup
+import ./animation { Timeline }
+import ./layout { Layout }
+import ./plan { Plan }
+import ./stage
+import ./summary
+
+// The seconds of stillness before the first lift and after the last bell is down.
+const pause = 1.0
+
+pub fn svg(made: Plan) -> Text {
+  places = Layout.new(made)
+  timeline = timeline_of(made)
+  (width, height) = (places.width, places.table_bottom + 40.0)
+  picture: Html = """
+    <svg xmlns="http://www.w3.org/2000/svg" viewBox="0 0 {width} {height}" style="background:#191b2b"
+      font-family="Helvetica, Arial, sans-serif" text-anchor="middle" stroke-linecap="round">
+    <title>{made.piece.title}</title>
+    <rect width="{width}" height="{height}" fill="#191b2b"/>
+    <text x="{width / 2.0}" y="48" font-size="30" font-family="Georgia, serif" fill="#f0c75a">{made.piece.title}</text>
+    <text x="{width / 2.0}" y="74" font-size="15" fill="#c5c8de">{summary.setting(made)}. {summary.coverage(made)}.</text>
+    <text x="{width / 2.0}" y="95" font-size="12" fill="#8d91b0">Follow your number as you would in a mirror.</text>
+    {stage.draw(made, places, timeline)}
+    </svg>
+
+    """
+  picture.xml()
+}
+
+fn timeline_of(made: Plan) -> Timeline {
+  var start = 0, end = copy made.piece.end
+  for hold in made.holds {
+    (start, end) = (min(start, hold.lift.start), max(end, hold.put_down.end))
+  }
+
+  Timeline { start: made.piece.seconds(start) - pause, end: made.piece.seconds(end) + pause }
+}

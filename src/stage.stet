@@ -1,0 +1,138 @@
+// Draws the ringers, the table and the bells.
+import markup
+import ./animation { Effect, Key, Timeline }
+import ./choir { Home, is_left, ringer_of }
+import ./layout { Layout, Point, color_of, outward, table_top }
+import ./motion { Grip, Motion, Pose }
+import ./piece { Bell }
+import ./plan { Plan }
+import ./summary { bells_at }
+
+const shirts: List<Text> = ["#3f7cac", "#3e9c7a", "#c9803a", "#8467b5", "#c25b7c", "#6c8f3c"]
+const sleeves: List<Text> = ["#5a97c7", "#58b795", "#e39b55", "#9f83d0", "#dc7797", "#88ab57"]
+const skins: List<Text> = ["#f0c8a4", "#a9714b", "#e0ac80", "#7a4e32", "#f6d7bd"]
+const hairs: List<Text> = ["#5b3a22", "#45343a", "#c9c5c0", "#9c5227"]
+
+// A bell, mouth up, around the middle of its casting.
+const casting = "M-17-16Q-11-10-11 3Q-11 15 0 15Q11 15 11 3Q11-10 17-16Z"
+
+pub fn shirt_color(ringer: Size) -> Text { shirts[ringer % shirts.size] }
+
+pub fn draw(made: Plan, places: Layout, timeline: Timeline) -> Html {
+  moving = Motion.new(made, places)
+  var parts = List.filled_by(made.choir.ringers, ringer => body(places, ringer))
+  parts.push(table_and_mats(made, places))
+  for hand, grips in moving.hands { parts.push(arm(places, timeline, hand, grips)) }
+  for bell, poses in moving.bells { parts.push(moving_bell(made, places, timeline, bell, poses)) }
+  for hand, grips in moving.hands { parts.push(glove(places, timeline, hand, grips)) }
+  "{parts}"
+}
+
+fn body(places: Layout, ringer: Size) -> Html {
+  """
+    <g transform="translate({places.ringer_x(ringer)} 0)">
+    <path d="M-38 292L-35 205Q-34 184-12 182H12Q34 184 35 205L38 292Z" fill="{shirt_color(ringer)}"/>
+    <circle cy="148" r="28" fill="{hairs[ringer % hairs.size]}"/>
+    <ellipse cy="158" rx="23" ry="24" fill="{skins[ringer % skins.size]}"/>
+    <path d="M-8 153v3M8 153v3M-8 167Q0 174 8 167" fill="none" stroke="#33221c" stroke-width="2.5"/>
+    <text y="250" font-size="30" font-weight="bold" fill="#fff">{ringer + 1}</text>
+    </g>
+
+    """
+}
+
+fn table_and_mats(made: Plan, places: Layout) -> Html {
+  depth = places.table_bottom - table_top
+  var parts: List<Html> = [
+    """
+      <rect x="20" y="{table_top}" width="{places.width - 40.0}" height="{depth}" rx="8" fill="#6e1b30"/>
+      <rect x="20" y="{places.table_bottom - 6.0}" width="{places.width - 40.0}" height="26" fill="#4a1120"/>
+
+      """,
+  ]
+  for ringer in 0..made.choir.ringers {
+    if bells_at(made, Home.between(ringer)).is_empty() { continue }
+    x = places.ringer_x(ringer) + layout.ringer_width / 2.0
+    parts.push("""
+      <rect x="{x - 44.0}" y="{table_top + 6.0}" width="88" height="{depth - 16.0}" rx="8" fill="#25506b"/>
+      <text x="{x}" y="{places.table_bottom + 12.0}" font-size="12" fill="#e9d5d9">{ringer + 1} and {ringer + 2} share</text>
+
+      """)
+  }
+
+  // An outline shows where a bell goes back to.
+  for bell, _ in made.homes {
+    spot = places.spot(bell)
+    parts.push("""
+      <g transform="translate({spot.x} {spot.y})" opacity="0.45">
+      <path d="{casting}" transform="rotate(180)" fill="none" stroke="#fff" stroke-dasharray="2 3"/>
+      <text y="7" font-size="10" fill="#fff">{made.piece.name(bell)}</text></g>
+
+      """)
+  }
+
+  "{parts}"
+}
+
+fn arm(places: Layout, timeline: Timeline, hand: Size, grips: [Grip]) -> Html {
+  keys = grips.map(grip => Key { time: grip.time, numbers: arm_curve(places, hand, grip.at) })
+  at_rest = Effect.curve.value(arm_curve(places, hand, motion.resting_place(places, hand)))
+  """
+    <path d="{at_rest}" fill="none" stroke="{sleeves[ringer_of(hand) % sleeves.size]}" stroke-width="15">{timeline.animate(:curve, keys)}</path>
+
+    """
+}
+
+// The elbow hangs below the hand while the hand is up, and the arm straightens as it reaches down.
+fn arm_curve(places: Layout, hand: Size, wrist: Point) -> List<F64> {
+  shoulder = places.beside(hand, 28.0, 200.0)
+  elbow_x = (shoulder.x + wrist.x) / 2.0 + 20.0 * outward(hand)
+  [shoulder.x, shoulder.y, elbow_x, 272.0, wrist.x, wrist.y]
+}
+
+fn glove(places: Layout, timeline: Timeline, hand: Size, grips: [Grip]) -> Html {
+  keys = grips.map(grip => Key { time: grip.time, numbers: [grip.at.x, grip.at.y] })
+  rest = motion.resting_place(places, hand)
+  letter = if is_left(hand) { "L" } else { "R" }
+  """
+    <g class="hand" transform="translate({rest.x} {rest.y})">{timeline.animate(:translate, keys)}
+    <circle r="9" fill="#fff"/><text y="4" font-size="10" fill="#556">{letter}</text></g>
+
+    """
+}
+
+fn moving_bell(made: Plan, places: Layout, timeline: Timeline, bell: Bell, poses: [Pose]) -> Html {
+  path = poses.map(pose => Key { time: pose.time, numbers: [pose.at.x, pose.at.y] })
+  turns = poses.map(pose => Key { time: pose.time, numbers: [pose.angle] })
+  spot = places.spot(bell)
+  """
+    <g class="bell" transform="translate({spot.x} {spot.y})">{timeline.animate(:translate, path)}
+    {glow(made, timeline, bell)}
+    <g transform="rotate(180)">{timeline.animate(:rotate, turns)}
+    <rect x="-4" y="14" width="8" height="27" rx="4" fill="#17121a" stroke="#888"/>
+    <path d="{casting}" fill="#f0c75a" stroke="#8a6516"/>
+    <path d="M-16-16H16" stroke="{color_of(bell)}" stroke-width="5"/></g>
+    <text y="4" font-size="10.5" font-weight="bold" fill="#2b1d05">{made.piece.name(bell)}</text></g>
+
+    """
+}
+
+// A ring of light spreads from a bell for as long as it sounds.
+fn glow(made: Plan, timeline: Timeline, bell: Bell) -> Html {
+  var brightness = List<Key>(), size = List<Key>()
+  for index, note in made.piece.notes {
+    if note.bell != bell or made.hand_for(index) is none { continue }
+    (start, end) = (made.piece.seconds(note.start), made.piece.seconds(note.end))
+    for (time, opacity) in [(start, 0.0), (start, 0.9), (end, 0.3), (end, 0.0)] {
+      brightness.push(Key { time, numbers: [opacity] })
+    }
+
+    size.push(Key { time: start, numbers: [26.0] })
+    size.push(Key { time: end, numbers: [44.0] })
+  }
+
+  """
+    <circle r="26" opacity="0" fill="{color_of(bell)}" fill-opacity="0.5" stroke="{color_of(bell)}" stroke-width="3">
+    {timeline.animate(:opacity, brightness)}{timeline.animate(:radius, size)}</circle>
+    """
+}
