@@ -1,6 +1,7 @@
 // The animated practice guide, as an SVG file.
 import markup
 import ./animation { Timeline }
+import ./lanes
 import ./layout { Layout }
 import ./plan { Plan }
 import ./stage
@@ -12,7 +13,9 @@ const pause = 1.0
 pub fn svg(made: Plan) -> Text {
   places = Layout.new(made)
   timeline = timeline_of(made)
-  (width, height) = (places.width, places.table_bottom + 40.0)
+  score = lanes.draw(made, timeline, places.width)
+  score_top = places.table_bottom + 34.0
+  (width, height) = (places.width, score_top + score.height)
   picture: Html = """
     <svg xmlns="http://www.w3.org/2000/svg" viewBox="0 0 {width} {height}" style="background:#191b2b"
       font-family="Helvetica, Arial, sans-serif" text-anchor="middle" stroke-linecap="round">
@@ -22,6 +25,7 @@ pub fn svg(made: Plan) -> Text {
     <text x="{width / 2.0}" y="74" font-size="15" fill="#c5c8de">{summary.setting(made)}. {summary.coverage(made)}.</text>
     <text x="{width / 2.0}" y="95" font-size="12" fill="#8d91b0">Follow your number as you would in a mirror.</text>
     {stage.draw(made, places, timeline)}
+    <g transform="translate(0 {score_top})">{score.shapes}</g>
     </svg>
 
     """

@@ -25,3 +25,10 @@ test "a title can't add markup" {
   picture = svg(search.best_plan(tune, Choir { ringers: 1, swap: 1s }))
   expect picture.contains("&lt;script&gt;&amp;") and not picture.contains("<script")
 }
+
+test "uncovered notes are shown in the score" {
+  tune = notation.read("tempo: 60\na: C5+D5\nb: F#5")
+  short = svg(search.best_plan(tune, Choir { ringers: 1, swap: 1s }))
+  expect short.contains(">uncovered<") and short.count(">F#5<") == 1
+  expect not svg(search.best_plan(tune, Choir { ringers: 2, swap: 1s })).contains("uncovered")
+}

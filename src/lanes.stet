@@ -1,0 +1,156 @@
+// Draws the score that scrolls below the table. It has a lane for each hand, so that ringers can
+// see what's coming, and lanes for the notes that nobody rings.
+import markup
+import ./animation { Key, Timeline }
+import ./choir { is_left, ringer_of }
+import ./layout { color_of }
+import ./piece { Note, Piece, ticks_per_beat }
+import ./plan { Hold, Plan }
+import ./stage
+
+const beat_width = 56.0
+const lane_height = 22.0
+const ruler_height = 26.0
+const legend_height = 36.0
+const label_width = 104.0
+const now_x = 250.0
+
+pub data Drawing { shapes: Html, height: F64 }
+
+pub fn draw(made: Plan, timeline: Timeline, width: F64) -> Drawing {
+  (tune, hands) = (made.piece, made.choir.hands())
+  missed = stack(made.uncovered().map(index => tune.notes[index]))
+  bottom = top_of(hands + missed.size)
+
+  var score = made.holds.map(hold => hold_shape(hold))
+  for index, note in tune.notes {
+    if made.hand_for(index) is some(hand) {
+      score.push(note_shape(tune, note, hand, color_of(note.bell), "#14141f"))
+    }
+  }
+
+  for row, notes in missed {
+    for note in notes {
+      score.push(note_shape(tune, note, hands + row, "#b3202f", "#fff"))
+    }
+  }
+
+  pixels_per_second = beat_width / tune.seconds(ticks_per_beat)
+  scroll = [timeline.start, timeline.end].map(time => Key {
+    time,
+    numbers: [now_x - time * pixels_per_second, 0.0],
+  })
+
+  first_lift = made.holds.map(hold => hold.lift.start).min() else panic("one note always fits")
+  shapes: Html = """
+    <clipPath id="window"><rect x="{label_width}" width="{width - label_width - 20.0}" height="{bottom}"/></clipPath>
+    <g clip-path="url(#window)">{stripes(hands, width)}
+    <g transform="translate({now_x} 0)">{timeline.animate(:translate, scroll)}
+    {ruler(tune, first_lift, bottom)}{score}</g></g>
+    {labels(hands, missed.size)}
+    <path d="M{now_x} {ruler_height - 6.0}V{bottom}" stroke="#fff" stroke-width="2"/>
+    <text x="{width / 2.0}" y="{bottom + 23.0}" font-size="12" fill="#8d91b0">Ring as a note reaches the white line. A rising wedge lifts a bell, and a falling wedge puts it down.</text>
+
+    """
+  Drawing { shapes, height: bottom + legend_height }
+}
+
+fn x_of(ticks: Int) -> F64 {
+  (F64(ticks) / F64(ticks_per_beat) * beat_width * 10.0).round() / 10.0
+}
+
+fn top_of(lane: Int) -> F64 { ruler_height + F64(lane) * lane_height }
+
+// Deals notes into rows in which none overlap.
+fn stack(notes: [Note]) -> List<List<Note>> {
+  var rows = List<List<Note>>()
+  for note in notes {
+    match rows.find_where(row => row[row.size - 1].end <= note.start) {
+      some(free) => rows[free].push(note)
+      none => rows.push([note])
+    }
+  }
+
+  rows
+}
+
+fn stripes(hands: Size, width: F64) -> List<Html> {
+  List.filled_by(hands / 2, ringer => {
+    stripe: Html = """
+      <rect y="{top_of(2 * ringer)}" width="{width}" height="{2.0 * lane_height - 1.0}" fill="{stage.shirt_color(ringer)}" opacity="0.2"/>
+
+      """
+    stripe
+  })
+}
+
+fn labels(hands: Size, missed_rows: Size) -> List<Html> {
+  List.filled_by(hands + min(missed_rows, 1), lane => {
+    (words, color) = if lane < hands {
+      side = if is_left(lane) { "left" } else { "right" }
+      ("{ringer_of(lane) + 1} {side}", stage.shirt_color(ringer_of(lane)))
+    } else {
+      ("uncovered", "#b3202f")
+    }
+
+    label: Html = """
+      <rect x="20" y="{top_of(lane)}" width="{label_width - 20.0}" height="{lane_height - 1.0}" fill="{color}"/>
+      <text x="28" y="{top_of(lane) + 15.0}" text-anchor="start" font-size="13" fill="#fff">{words}</text>
+
+      """
+    label
+  })
+}
+
+// Draws a line for each beat from `start`, and numbers the bars.
+fn ruler(tune: Piece, start: Int, bottom: F64) -> List<Html> {
+  var marks = List<Html>()
+  for bar in start.floor_div(tune.ticks_per_bar())..=tune.bar_count() {
+    x = x_of(bar * tune.ticks_per_bar())
+    var beats = ""
+    if bar < tune.bar_count() {
+      for beat in 1..tune.beats_per_bar {
+        beats.add("M{x + F64(beat) * beat_width} {ruler_height}V{bottom}")
+      }
+    }
+
+    name = if bar < 0 {
+      "count in"
+    } else if bar == tune.bar_count() {
+      "end"
+    } else {
+      "bar {bar + 1}"
+    }
+
+    marks.push("""
+      <path d="{beats}" stroke="#343852"/><path d="M{x} 6V{bottom}" stroke="#7d82a8"/>
+      <text x="{x + 5.0}" y="18" text-anchor="start" font-size="13" fill="#c5c8de">{name}</text>
+
+      """)
+  }
+
+  marks
+}
+
+// A band shows the time that a bell is in the hand, and slopes while it's lifted and put down.
+fn hold_shape(hold: Hold) -> Html {
+  (top, bottom) = (top_of(hold.hand) + 5.0, top_of(hold.hand + 1) - 6.0)
+  """
+    <path d="M{x_of(hold.lift.start)} {bottom}L{x_of(hold.lift.end)} {top}H{x_of(hold.put_down.start)}L{x_of(hold.put_down.end)} {bottom}Z" fill="{color_of(hold.bell)}" opacity="0.33"/>
+
+    """
+}
+
+fn note_shape(tune: Piece, note: Note, lane: Int, fill: Str, ink: Str) -> Html {
+  (x, y) = (x_of(note.start), top_of(lane))
+  """
+    <rect x="{x}" y="{y + 2.0}" width="{x_of(note.end - note.start)}" height="{lane_height - 5.0}" rx="4" fill="{fill}" stroke="#14141f"/>
+    <text x="{x + 3.0}" y="{y + 15.0}" text-anchor="start" font-size="11" font-weight="bold" fill="{ink}">{tune.name(note.bell)}</text>
+
+    """
+}
+
+test "uncovered notes that overlap get lanes of their own" {
+  notes = [(0, 2), (1, 3), (2, 4)].map(((start, end)) => Note { bell: start, start, end })
+  expect stack(notes) == [[notes[0], notes[2]], [notes[1]]]
+}
