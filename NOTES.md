@@ -18,3 +18,24 @@
 4. I never get less time for a swap or a handover than the director allowed.
 5. I only share a bell with someone who stands next to me.
 6. My cue list and the animation show the same plan.
+
+## Other rules that a user would notice
+- Covering notes always comes first. After that, the plan avoids handovers, then swaps, and most of
+  all those with less than twice the time allowed. Last, it keeps low bells to the ringers' left, so
+  a crowded table won't be in scale order.
+- No note is left uncovered that some hand could ring with no other change to the plan.
+- The same piece and options always give the same plan.
+- There's one of each bell. A# and Bb are the same bell, named as it's first written. Voices that
+  strike a bell together share one stroke. If it's struck again while it sounds, the first note ends
+  there and the second lasts until both would have ended.
+- A bell only changes hands by way of the table, even between one ringer's own hands. Either hand
+  can reach any of its ringer's bells.
+- A bell is put down as soon as its last note ends, and the next is lifted as soon as it's free. One
+  that has to be waited for is lifted on the next beat or half beat, if there's time.
+- The first bells are lifted in a count-in of whole bars, and the last stay up until the piece ends.
+- A bell that nobody rings isn't on the table. A ringer with no notes still has a place.
+- Beats are printed cut to two decimal places, so a triplet is on beat 1.33 or 1.66.
+- The animation loops, and replaces any file of its name except the piece itself.
+- A piece has one tempo, of 1 to 10,000, and one bar length, of 1 to 100 beats. A length is at most
+  1,000 beats, and what it divides a beat by must go into 10,080, as 1 to 10, 12, 16 and 32 do. A
+  swap takes up to an hour. There can be 120 ringers, which is one for every bell.

@@ -1,3 +1,60 @@
 # Sharing Out the Handbells
 
-Divides a tune's bells among ringers with two hands each. SPEC.md has the brief.
+Divides a tune's bells among too few ringers. It plans each pickup, swap and handover, prints the
+table's layout and a cue list for each ringer, and saves an animated practice guide as an SVG.
+
+    stet build
+    tmp/main examples/ode-to-joy.txt --ringers 4 --swap 1s > cues.txt
+
+`--swap` is the time that it takes to put one bell down and lift another. Open guide.svg in a
+browser to watch the whole table, above a scrolling lane for each hand. `--out FILE` saves it under
+another name. cues.txt says who has which bells and which notes are uncovered, and then has rows
+like these for each ringer:
+
+    bar  beat  hand   cue
+      4  3     right  ring F5 for 2 beats
+      5  1     right  PUT DOWN F5 for ringer 2, LIFT F6 (rings in 1.20s)
+
+Bar 0 is the count-in. Four ringers miss one of this piece's 123 notes, and five miss none.
+
+It exits with 0 if it made a plan, even one with uncovered notes. It exits with 1 for a mistake in
+the piece, 2 for a wrong option or a file that can't be read, and 3 if output can't be written.
+
+## Writing a piece
+
+    title: A Little Waltz
+    tempo: 90  // beats a minute
+    beats: 3   // in a bar, or 4 if this is left out
+
+    melody: r:2 G5 | E6:3/2 D6:1/2 C6 |
+    chords: r:3    | C5+E5:2 r        |
+    melody: Bb5 A5 F#5 | G5:3 |
+
+Any other one-word label names a voice. Voices start together, a label that's repeated carries its
+voice on, and the first voice is the melody. A note is a bell from C0 to B9, `+` makes a chord, and
+`r` is a rest. Each lasts one beat unless it has a length, such as `:2` or `:1/3`. Bar lines are
+optional, and are checked. For a tie, write one long note and leave out the bar line that it
+crosses. For an upbeat, begin with rests.
+
+## How sure it is
+
+**Checked on every run.** A search proposes a plan, and nothing is printed or drawn unless the plan
+passes a check. It's proved (src/promises.stet) that in any plan that passes:
+- No hand holds two bells at once, and no bell is in two hands at once.
+- Each note is either among the uncovered ones, or its bell is up in one of the ringers' hands from
+  the note's start to its end.
+- Between one hand's notes on different bells, or one bell's notes in different hands, there's at
+  least the director's swap time.
+- Any two people who hold the same bell stand next to each other.
+
+It's also proved that each covered note gets a cue at its start, for the hand that rings it.
+
+**Only tested:** reading the piece, that the search's plan passes the check and covers what it can,
+the cues to lift and put down, turning cues and uncovered notes into each ringer's text, and the
+animation. test/rehearse.py checks the printed cues against the rules, and the SVG's strokes against
+the cues.
+
+**The plan may not be the best possible.** On small pieces, tests compare it with trying everything.
+On dense made-up pieces that could be fully covered, it missed nothing at 230 notes, under 2% at
+2,400 notes and 6% at 50,000. Those took about 2, 13 and 40 seconds. `slow/largest.sh tmp/main`
+checks a piece of the largest size.
