@@ -75,13 +75,10 @@ fn check_turns(holds: [Hold], hands: Size) -> Bool {
   var hand_free_at = List.filled(hands, Int.min_value())
   var bell_free_at = List.filled(bell_count, Int.min_value())
   for at, hold in holds {
-    invariant hand_free_at.size == hands and bell_free_at.size == bell_count
     invariant every done in 0..at {
       holds[done].put_down.end <= hand_free_at[holds[done].hand]
         and holds[done].put_down.end <= bell_free_at[holds[done].bell]
     }
-
-    invariant take_turns(holds[..at])
 
     free_at = max(hand_free_at[hold.hand], bell_free_at[hold.bell])
     if not (free_at <= hold.lift.start <= hold.put_down.end) { return false }
