@@ -47,14 +47,9 @@ pub fn read(text: Str) -> Piece {
 
   if reader.notes.is_empty() { fail ReadError.no_notes }
   tempo = reader.tempo else fail ReadError.no_tempo
-  Piece {
-    title: reader.title else "Untitled",
-    tempo,
-    beats_per_bar: reader.bar_beats(),
-    notes: merge_voices(reader.notes),
-    bell_names: reader.bell_names,
-    end: reader.voice_ends.values().max() else panic("notes come from a voice"),
-  }
+  title = reader.title else "Untitled"
+  end = reader.voice_ends.values().max() else panic("notes come from a voice")
+  Piece.new(title, tempo, reader.bar_beats(), reader.notes, reader.bell_names, end)
 }
 
 fn Reader.bar_beats(self) -> BeatsPerBar { @beats_per_bar else 4 }
@@ -140,28 +135,4 @@ fn read_length(text: Str) -> Int {
   if ticks_per_beat % parts != 0 { fail Problem.uneven_length }
   if beats > max_beats_per_note * parts { fail Problem.bad_length }
   beats * (ticks_per_beat / parts)
-}
-
-// There's only one of each bell. So voices that strike it together share a stroke, and a voice that
-// strikes it while it's sounding takes it over. Either way, it sounds until both have finished.
-fn merge_voices(written: [Note]) -> List<Note> {
-  var notes = List<Note>(), latest = Map<Bell, Int>()
-  for note in written.sorted_by(note => (note.start, note.bell)) {
-    var end = note.end
-    if latest.get(note.bell) is some(index) and notes[index].end > note.start {
-      edit sounding = notes[index]
-      end = max(end, sounding.end)
-      if sounding.start == note.start {
-        sounding = Note { ..sounding, end, is_melody: sounding.is_melody or note.is_melody }
-        continue
-      }
-
-      sounding = Note { ..sounding, end: note.start }
-    }
-
-    latest[note.bell] = notes.size
-    notes.push(Note { ..note, end })
-  }
-
-  notes
 }

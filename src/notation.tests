@@ -62,23 +62,6 @@ expect read("\na: C5 C5 C5 | C5") fails :at(2, "|", :misplaced_bar)
 expect read("a: C5") fails :no_tempo
 expect read(each("", "tempo: 60\na: r")) fails :no_notes
 
-type Small = Int where 0 <= it <= 3
-
-test "merging voices keeps every stroke and every moment of sound" (drawn: List<[Small; 3]>) {
-  written = drawn.map(n => Note { bell: n[0], start: n[1], end: n[1] + n[2] + 1 })
-  merged = merge_voices(written)
-  expect merged.map(note => note.start).is_sorted()
-  for bell in 0..4 {
-    for time in 0..8 {
-      expect merged.any(note => note.bell == bell and note.start == time)
-        == written.any(note => note.bell == bell and note.start == time)
-      sounds = written.any(note => note.bell == bell and note.start <= time < note.end)
-      expect merged.count(note => note.bell == bell and note.start <= time < note.end)
-        == if sounds { 1 } else { 0 }
-    }
-  }
-}
-
 test "damaged text is read or refused, without a panic" (position: u16, new_byte: u8?) {
   var input = copy "title: T\ntempo: 90\nbeats: 2\na: C5+Eb5:3/2 r:1/2 | // c\nb: F#4".bytes
   index = Int(position) % input.size

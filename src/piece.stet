@@ -14,19 +14,95 @@ pub type BeatsPerBar = Int where 1 <= it <= 100
 // A stroke of a bell, which sounds from `start` until it's damped at `end`.
 pub data Note { bell: Bell, start: Int, end: Int, is_melody: Bool = false } where start < end
 
-pub data Piece {
-  title: Text = "Untitled",
-  tempo: Tempo,
-  beats_per_bar: BeatsPerBar = 4,
-
-  // These are in order of their starts, and no two notes of one bell overlap.
-  notes: List<Note>,
+pub type Piece {
+  pub readonly title: Text,
+  pub readonly tempo: Tempo,
+  pub readonly beats_per_bar: BeatsPerBar,
+  pub readonly notes: List<Note>,
 
   // Each bell is named as the piece first spells it, so a B flat isn't shown as an A sharp.
-  bell_names: Map<Bell, Text>,
+  pub readonly bell_names: Map<Bell, Text>,
 
   // Where the longest voice ends, with any rests.
+  pub readonly end: Int,
+}
+  claim are_in_order(@notes)
+
+// Notes are in order of their starts, and a bell's note is over before its next one begins.
+spec fn are_in_order(notes: [Note]) -> Bool {
+  every second in 0..notes.size {
+    every first in 0..second {
+      notes[first].start <= notes[second].start
+        and if notes[first].bell == notes[second].bell { notes[first].end <= notes[second].start }
+    }
+  }
+}
+
+spec fn is_struck(notes: [Note], bell: Bell, time: Int) -> Bool {
+  any note in notes { note.bell == bell and note.start == time }
+}
+
+spec fn is_sounding(notes: [Note], bell: Bell, time: Int) -> Bool {
+  any note in notes { note.bell == bell and note.start <= time < note.end }
+}
+
+// Each bell is struck at the same moments in both, and sounds for the same stretches of time.
+spec fn sound_alike(a: [Note], b: [Note]) -> Bool {
+  every bell: Bell {
+    every time: Int {
+      is_struck(a, bell, time) == is_struck(b, bell, time)
+        and is_sounding(a, bell, time) == is_sounding(b, bell, time)
+    }
+  }
+}
+
+// `written` has the notes of all the voices, which may overlap and be in any order.
+pub fn Piece.new(
+  take title: Text,
+  tempo: Tempo,
+  beats_per_bar: BeatsPerBar,
+  written: [Note],
+  take bell_names: Map<Bell, Text>,
   end: Int,
+) -> Piece {
+  claim sound_alike(result.notes, written)
+  claim result.tempo == tempo
+
+  Piece { title, tempo, beats_per_bar, notes: merge_voices(written), bell_names, end }
+}
+
+// There's only one of each bell. So voices that strike it together share a stroke, and a voice that
+// strikes it while it's sounding takes it over. Either way, it sounds until both have finished.
+fn merge_voices(written: [Note]) -> List<Note> {
+  claim are_in_order(result) and sound_alike(result, written)
+
+  var notes = List<Note>(), latest = Map<Bell, Int>()
+  sorted = written.sorted_by(note => (note.start, note.bell))
+  for at, note in sorted {
+    invariant are_in_order(notes) and sound_alike(notes, sorted[..at])
+    invariant every merged in notes { at == sorted.size or merged.start <= sorted[at].start }
+    invariant every bell, index in latest { 0 <= index < notes.size and notes[index].bell == bell }
+    invariant every index, merged in notes {
+      latest.get(merged.bell) is some(last) and index <= last
+    }
+
+    var end = note.end
+    if latest.get(note.bell) is some(index) and notes[index].end > note.start {
+      edit sounding = notes[index]
+      end = max(end, sounding.end)
+      if sounding.start == note.start {
+        sounding = Note { ..sounding, end, is_melody: sounding.is_melody or note.is_melody }
+        continue
+      }
+
+      sounding = Note { ..sounding, end: note.start }
+    }
+
+    latest[note.bell] = notes.size
+    notes.push(Note { ..note, end })
+  }
+
+  notes
 }
 
 // Returns the bells that the piece uses, from low to high.

@@ -31,6 +31,15 @@ pub proof fn a_note_is_rung_or_listed(plan: Plan, note: Size) {
   }
 }
 
+// Two notes that sound at the same moment are on different bells, and in different hands.
+pub proof fn a_hand_rings_one_note_at_a_time(plan: Plan, time: Int, a: Size, b: Size) {
+  require a < plan.piece.notes.size and b < plan.piece.notes.size and a != b
+  require plan.piece.notes[a].start <= time < plan.piece.notes[a].end
+  require plan.piece.notes[b].start <= time < plan.piece.notes[b].end
+  claim plan.piece.notes[a].bell != plan.piece.notes[b].bell
+  claim plan.hand_for(a) is none or plan.hand_for(a) != plan.hand_for(b)
+}
+
 // If a hand rings two different bells, or a bell is rung by two different hands, then the silence
 // between the two notes lasts at least the director's time. Both sides are in microseconds, times
 // the ticks in a minute.

@@ -1,0 +1,16 @@
+type Small = Int where 0 <= it <= 3
+
+test "merging voices keeps every stroke and every moment of sound" (drawn: List<[Small; 3]>) {
+  written = drawn.map(n => Note { bell: n[0], start: n[1], end: n[1] + n[2] + 1 })
+  merged = merge_voices(written)
+  expect merged.map(note => note.start).is_sorted()
+  for bell in 0..4 {
+    for time in 0..8 {
+      expect merged.any(note => note.bell == bell and note.start == time)
+        == written.any(note => note.bell == bell and note.start == time)
+      sounds = written.any(note => note.bell == bell and note.start <= time < note.end)
+      expect merged.count(note => note.bell == bell and note.start <= time < note.end)
+        == if sounds { 1 } else { 0 }
+    }
+  }
+}
