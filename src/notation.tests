@@ -33,6 +33,52 @@ test "reads headers, chords, rests, lengths and comments" {
 expect read_bell("C0") == 0 and read_bell("B9") == 119 and read_bell("Cb5") == read_bell("B4")
 expect read_bell(each("Cb0", "B#9", "H5", "c5", "C", "C10", "C##5", " 5", "")) is none
 
+// Each semitone above C, with every way to write it that stays in its octave.
+const spellings: List<Text> = [
+  "C", "C# Db", "D", "D# Eb", "E Fb", "F E#", "F# Gb", "G", "G# Ab", "A", "A# Bb", "B",
+]
+
+test "every spelling of a pitch is the same bell" {
+  for semitone, names in spellings {
+    for name in names.words() {
+      for octave in 0..10 { expect read_bell("{name}{octave}") == 12 * octave + semitone }
+    }
+  }
+}
+
+type Voice = Int where 0 <= it <= 2
+type Semitone = Int where 0 <= it < 12
+type Count = Int where 1 <= it <= 10
+
+// A chord, or a rest if it's empty, that lasts `beats / parts`.
+data Word { voice: Voice, chord: Set<Semitone>, beats: Count, parts: Count, starts_line: Bool }
+
+// Each voice has an octave of its own, so that there's nothing to merge.
+test "every note that's written is read, at the time that its voice has reached" (
+  words: List<Word>,
+) {
+  var text = "tempo: 60\nv0: C0", last_voice = 0, reached = [beat, 0, 0]
+  var written: List<Note> = [Note { bell: 0, start: 0, end: beat, is_melody: true }]
+  for Word { voice, chord, beats, parts, starts_line } in words {
+    if starts_line or voice != last_voice { text.add("\nv{voice}:") }
+    names = chord.map(semitone => "{spellings[semitone].cut(' ').0}{voice}")
+    text.add(" {if names.is_empty() { "r" } else { names.join("+") }}:{beats}/{parts}")
+
+    (start, end) = (reached[voice], reached[voice] + beats * beat / parts)
+    for semitone in chord {
+      written.push(Note { bell: 12 * voice + semitone, start, end, is_melody: voice == 0 })
+    }
+
+    (last_voice, reached[voice]) = (voice, end)
+  }
+
+  tune = read(text)
+  expect tune.notes == written.sorted_by(note => (note.start, note.bell))
+  expect tune.end == reached.max()
+  expect Set.of(tune.bells()) == Set.of(written.map(note => note.bell))
+  expect tune.bells().all(bell => read_bell(tune.name(bell)) == bell)
+}
+
 test "voices that strike a bell together share one stroke" {
   expect notes_of("a: C5\nb: C5:2") == [Note { bell: 60, start: 0, end: 2 * beat, is_melody: true }]
 }
