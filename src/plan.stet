@@ -38,6 +38,9 @@ pub fn Plan.check(take tune: Piece, team: Choir, take draft: Draft) -> Plan? {
     identical(plan.piece, old tune) and plan.choir == team and plan.rung_in == (old draft).rung_in
   }
 
+  claim (result is not none)
+    == keeps_the_rules(old draft, (old tune).notes, team, team.pace((old tune).tempo))
+
   pace = team.pace(tune.tempo)
   if not draft.holds.all(hold => is_workable(hold, team, pace, draft.homes)) { return none }
   if not check_turns(draft.holds, team.hands()) { return none }
@@ -47,14 +50,21 @@ pub fn Plan.check(take tune: Piece, team: Choir, take draft: Draft) -> Plan? {
   Plan { piece: tune, choir: team, pace, homes, holds, rung_in }
 }
 
-// The hand exists, it can reach the bell, and neither move is rushed.
+spec fn keeps_the_rules(draft: Draft, notes: [Note], team: Choir, pace: Pace) -> Bool {
+  draft.holds.all(hold => is_workable(hold, team, pace, draft.homes))
+    and take_turns(draft.holds)
+    and are_rung_on_time(notes, draft.holds, draft.rung_in)
+}
+
+// The hand exists, it can reach the bell, and each move takes just its share of the swap time. A
+// cue only says when a move starts, so ringers would get ahead of a plan that had a slower one.
 fn is_workable(hold: Hold, team: Choir, pace: Pace, homes: Map<Bell, Home>) -> Bool {
   hold.hand < team.hands()
     and homes.get(hold.bell) is some(home)
     and home.is_in_reach(ringer_of(hold.hand))
-    and i128(hold.lift.start) + pace.lift <= hold.lift.end
+    and i128(hold.lift.start) + pace.lift == hold.lift.end
     and hold.lift.end <= hold.put_down.start
-    and i128(hold.put_down.start) + pace.put_down <= hold.put_down.end
+    and i128(hold.put_down.start) + pace.put_down == hold.put_down.end
 }
 
 // Of two holds with the same hand or the same bell, the first is over before the second begins.
@@ -70,7 +80,8 @@ spec fn take_turns(holds: [Hold]) -> Bool {
 
 fn check_turns(holds: [Hold], hands: Size) -> Bool {
   require every hold in holds { hold.hand < hands }
-  claim if result { take_turns(holds) }
+  proved require every hold in holds { hold.lift.start <= hold.put_down.end }
+  claim result == take_turns(holds)
 
   var hand_free_at = List.filled(hands, Int.min_value())
   var bell_free_at = List.filled(bell_count, Int.min_value())
@@ -80,8 +91,19 @@ fn check_turns(holds: [Hold], hands: Size) -> Bool {
         and holds[done].put_down.end <= bell_free_at[holds[done].bell]
     }
 
-    free_at = max(hand_free_at[hold.hand], bell_free_at[hold.bell])
-    if not (free_at <= hold.lift.start <= hold.put_down.end) { return false }
+    invariant every hand, time in hand_free_at {
+      time == Int.min_value() or any done in 0..at {
+        holds[done].hand == hand and holds[done].put_down.end == time
+      }
+    }
+
+    invariant every bell, time in bell_free_at {
+      time == Int.min_value() or any done in 0..at {
+        holds[done].bell == bell and holds[done].put_down.end == time
+      }
+    }
+
+    if hold.lift.start < max(hand_free_at[hold.hand], bell_free_at[hold.bell]) { return false }
     hand_free_at[hold.hand] = hold.put_down.end
     bell_free_at[hold.bell] = hold.put_down.end
   }

@@ -48,17 +48,22 @@ type Slip =
   | no_home
   | rushed_lift
   | rushed_put_down
+  | slow_lift
+  | slow_put_down
   | late
   | cut_short
   | wrong_bell
   | no_such_hold
   | forgotten_note
 
+fn Span.shift(edit self, ticks: Int) { self = Span { start: @start + ticks, end: @end + ticks } }
+
+// A slip in time is a single tick, and keeps every rule but the one that it's named for.
 test "a draft that breaks any rule is refused" {
   var draft = tight_draft()
   match each(Slip.all) {
-    :two_bells_in_a_hand => draft.holds[1].lift.start -= 1
-    :bell_in_two_hands => draft.holds[2].lift.start -= 1
+    :two_bells_in_a_hand => draft.holds[1].lift.shift(-1)
+    :bell_in_two_hands => draft.holds[2].lift.shift(-1)
     :not_a_neighbor => draft.holds[2].hand = 4
     :no_such_hand => {
       draft.holds[1].hand = 6
@@ -67,8 +72,10 @@ test "a draft that breaks any rule is refused" {
     :no_home => _ = draft.homes.swap_remove(d5)
     :rushed_lift => draft.holds[1].lift.start += 1
     :rushed_put_down => draft.holds[0].put_down.end -= 1
-    :late => draft.holds[1].lift.end += 1
-    :cut_short => draft.holds[0].put_down.start -= 1
+    :slow_lift => draft.holds[0].lift.start -= 1
+    :slow_put_down => draft.holds[1].put_down.end += 1
+    :late => draft.holds[1].lift.shift(1)
+    :cut_short => draft.holds[0].put_down.shift(-1)
     :wrong_bell => draft.rung_in = [0, 1, 2]
     :no_such_hold => draft.rung_in = [0, 2, 3]
     :forgotten_note => draft.rung_in = [0, 2]
