@@ -1,8 +1,10 @@
 // Each ringer's cue list.
+part cue_rules
+
 import unicode
 import ./choir { is_left, ringer_of }
 import ./piece { beats_text, bell_count }
-import ./plan { Plan }
+import ./plan { Hold, Plan }
 import ./summary { bells_at }
 
 // These name notes and holds by their indexes in the plan.
@@ -32,10 +34,23 @@ pub fn cue_lists(made: Plan) -> List<Text> {
 }
 
 fn link_holds(made: Plan) -> List<Links> {
+  claim are_links_of(result, made)
+
   var links = List.filled(made.holds.size, Links {})
   var latest_of_hand = List<Size?>.filled(made.choir.hands(), none)
   var latest_of_bell = List<Size?>.filled(bell_count, none)
   for index, hold in made.holds {
+    invariant are_linked(links, made.holds, index)
+    invariant every later in index..links.size { links[later] == Links {} }
+    invariant every link in links { link.first_note is none }
+    invariant every bell, latest in latest_of_bell {
+      is_last(latest, index, at => made.holds[at].bell == bell)
+    }
+
+    invariant every hand, latest in latest_of_hand {
+      is_last(latest, index, at => made.holds[at].hand == hand)
+    }
+
     if latest_of_hand[hold.hand] is some(before) { links[before].next_of_hand = index }
     if latest_of_bell[hold.bell] is some(before) { links[before].next_of_bell = index }
     links[index].previous_of_bell = latest_of_bell[hold.bell]
@@ -44,6 +59,9 @@ fn link_holds(made: Plan) -> List<Links> {
   }
 
   for note, rung_in in reverse made.rung_in {
+    invariant are_linked(links, made.holds, links.size)
+      and have_first_notes(links, made.rung_in, note)
+
     if rung_in is some(index) { links[index].first_note = note }
   }
 
