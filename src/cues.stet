@@ -71,20 +71,10 @@ fn link_holds(made: Plan) -> List<Links> {
 // Returns everyone's cues in order of time. A bell goes down before one comes up, and then it
 // rings.
 fn all_cues(made: Plan, links: [Links]) -> List<Cue> {
-  // Each covered note is cued at its start, for its hand, and no other stroke is cued.
-  claim every index, note in made.piece.notes {
-    if made.hand_for(index) is some(hand) {
-      result.has(Cue { time: note.start, hand, action: :ring(index) })
-    }
-  }
-
-  claim every cue in result {
-    if cue.action is :ring(index) {
-      index < made.piece.notes.size
-        and made.hand_for(index) == cue.hand
-        and made.piece.notes[index].start == cue.time
-    }
-  }
+  proved require are_links_of(links, made)
+  claim cue_every_note(result, made)
+  claim cue_every_move(result, made)
+  claim every at in 1..result.size { result[at - 1].time <= result[at].time }
 
   cues = move_cues(made, links) + ring_cues(made)
   cues.sorted_by(cue => {
@@ -100,8 +90,16 @@ fn all_cues(made: Plan, links: [Links]) -> List<Cue> {
 }
 
 fn ring_cues(made: Plan) -> List<Cue> {
+  claim cue_every_note(result, made) and every cue in result { cue.action is :ring(_) }
+
   var cues = List<Cue>()
   for index, note in made.piece.notes {
+    invariant every cue in cues { rings_on_time(cue, made) and cue.action is :ring(_) }
+    invariant every other in 0..made.piece.notes.size {
+      times_rung(cues, other)
+        == if other < index and made.hand_for(other) is not none { 1 } else { 0 }
+    }
+
     if made.hand_for(index) is some(hand) {
       cues.push(Cue { time: note.start, hand, action: :ring(index) })
     }
@@ -112,8 +110,24 @@ fn ring_cues(made: Plan) -> List<Cue> {
 
 // A put-down and a lift with no pause between them are one cue.
 fn move_cues(made: Plan, links: [Links]) -> List<Cue> {
+  proved require are_links_of(links, made)
+  claim cue_every_move(result, made) and every cue in result { cue.action is not :ring(_) }
+
   var cues = List<Cue>(), swapped_to = Set<Size>()
   for index, hold in made.holds {
+    invariant every cue in cues { moves_on_time(cue, made) and cue.action is not :ring(_) }
+    invariant every other: Size {
+      times_put_down(cues, other) == if other < index { 1 } else { 0 }
+    }
+
+    invariant every other: Size {
+      times_lifted(cues, other) == if other < index or swapped_to.has(other) { 1 } else { 0 }
+    }
+
+    invariant every next in swapped_to {
+      any done in 0..index { links[done].next_of_hand == next }
+    }
+
     if not swapped_to.has(index) {
       cues.push(Cue { time: hold.lift.start, hand: hold.hand, action: :lift(index) })
     }
