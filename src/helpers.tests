@@ -1,7 +1,8 @@
 // Small pieces for generated tests, and a slow model of the spec's rules.
+import sim
 import ./choir { Choir }
 import ./notation
-import ./piece { Piece, ticks_per_beat }
+import ./piece { BeatsPerBar, Piece, Tempo, ticks_per_beat }
 
 pub type Few = Int where 0 <= it <= 3
 
@@ -18,8 +19,8 @@ pub table Pitch | word: Str {
 // Each of these is a voice of its own, so they overlap in every way. The times are in half beats.
 pub data Stroke { pitch: Pitch, start: Few, delay: Few, length: Few }
 
-pub fn piece_of(strokes: [Stroke]) -> Piece {
-  var text = "tempo: 60\nmelody: C5:1/2 D5:1/2\n"
+pub fn piece_of(strokes: [Stroke], tempo: Tempo = 60, beats: BeatsPerBar = 4) -> Piece {
+  var text = "tempo: {tempo}\nbeats: {beats}\nmelody: C5:1/2 D5:1/2\n"
   for voice, stroke in strokes {
     start = stroke.start + 3 * stroke.delay
     rest = if start > 0 { "r:{start}/2" } else { "" }
@@ -47,4 +48,17 @@ pub fn is_playable(tune: Piece, team: Choir, hand_of: [Size?]) -> Bool {
   }
 
   true
+}
+
+// Gives each note to any hand that can ring it, or now and then to none. The search avoids
+// handovers, so its plans would seldom have one.
+pub fn any_playable_hands(tune: Piece, team: Choir) -> List<Size?> {
+  var hand_of = List<Size?>()
+  for _ in tune.notes {
+    hands = List.filled_by(team.hands(), hand => Size(hand))
+    free = hands.filter(hand => is_playable(tune, team, hand_of + [some(hand)]))
+    hand_of.push(if free.is_empty() or Sim.below(8) == 7 { none } else { sim.one_of(free) })
+  }
+
+  hand_of
 }

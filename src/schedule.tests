@@ -1,3 +1,5 @@
+import sim
+import ./helpers { Few, Stroke, any_playable_hands, choir_of, is_playable, piece_of }
 import ./notation
 
 // At this tempo, a beat is a second.
@@ -45,4 +47,18 @@ test "impossible hands give no plan" {
   expect plan_for("C5 C5", [0, 1]) is none
   expect plan_for("C5 r C5", [0, 4]) is none
   expect plan_for("C5 r C5 r C5", [0, 2, 4]) is none
+}
+
+test "hands get a plan just when people could play with them" (
+  strokes: List<Stroke>,
+  ringers: Few,
+  swap: Few,
+) {
+  (tune, team) = (piece_of(strokes), choir_of(ringers, swap))
+  var hand_of = any_playable_hands(tune, team)
+  made = schedule(tune, team, hand_of) else panic("those hands can play it")
+  expect List.filled_by(tune.notes.size, note => made.hand_for(note)) == hand_of
+
+  hand_of[Sim.below(hand_of.size)] = Sim.below(team.hands())
+  expect (schedule(tune, team, hand_of) is not none) == is_playable(tune, team, hand_of)
 }
