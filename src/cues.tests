@@ -1,6 +1,8 @@
 import ./choir { Choir }
-import ./helpers { Few, Stroke, choir_of, piece_of }
+import ./helpers { Few, Stroke, any_playable_hands, choir_of, piece_of }
 import ./notation
+import ./piece { ticks_per_beat }
+import ./reading { Step, read_steps, time_of }
 import ./schedule
 import ./search
 
@@ -76,4 +78,121 @@ test "ringers who follow their lists ring all but the uncovered notes" (
   uncovered: List<Text> = (listed else "").lines().map(line => line.trim().replace(" (melody)", ""))
   written = tune.notes.map(note => "{tune.place(note.start)}: {tune.name(note.bell)}")
   expect (rung + uncovered).sorted() == written.sorted()
+}
+
+// At these tempos, every move of `choir_of` is a whole number of hundredths of a beat. So nothing
+// that's printed is cut short, and the times below are compared exactly.
+data Rehearsal { strokes: List<Stroke>, speed: Few, beats: Few, ringers: Few, swap: Few }
+
+// Returns a plan with any playable hands, and the steps on its printed lists.
+fn Rehearsal.print(self) -> (Plan, List<Step>) {
+  tune = piece_of(@strokes, tempo: 30 * (@speed + 1), beats: @beats + 1)
+  team = choir_of(@ringers, @swap)
+  made = schedule.schedule(tune, team, any_playable_hands(tune, team))
+    else panic("those hands can play it")
+  move_time = team.swap.ms() * tune.tempo / 1200
+  (made, read_steps(cue_lists(made), tune.beats_per_bar, move_time))
+}
+
+// Returns each bell's steps from all the lists, in order of time.
+fn by_bell(steps: [Step]) -> List<List<Step>> {
+  steps.sorted_by(step => (step.start, Int(step.verb))).group_by(step => copy step.bell).values()
+}
+
+// Returns each hand's steps, in the order that they're printed.
+fn by_hand(steps: [Step]) -> List<List<Step>> {
+  steps.group_by(step => (step.ringer, copy step.side)).values()
+}
+
+test "each hand and each bell has the time to finish one step before the next" (drawn: Rehearsal) {
+  (_, steps) = drawn.print()
+  for own in by_hand(steps) + by_bell(steps) {
+    expect own.first()?.verb == :lift and own.last()?.verb == :put_down
+    for at in 1..own.size {
+      (last, next) = (own[at - 1], own[at])
+      expect last.end <= next.start
+      expect (last.verb is :put_down) == (next.verb is :lift)
+      if next.verb is not :lift {
+        expect (last.ringer, last.side, last.bell) == (next.ringer, next.side, next.bell)
+      }
+    }
+  }
+
+  for at in 1..steps.size {
+    expect (steps[at - 1].ringer, steps[at - 1].row_time) <= (steps[at].ringer, steps[at].row_time)
+  }
+}
+
+// What the ringer of `step` calls the hand of `other`.
+fn name_of_hand(step: Step, other: Step?) -> Text? {
+  theirs = try other
+  if theirs.ringer != step.ringer { return "ringer {theirs.ringer}" }
+  if theirs.side != step.side { "your other hand" } else { none }
+}
+
+test "a bell is for the hand that lifts it next, and from the one that had it last" (
+  drawn: Rehearsal,
+) {
+  (_, steps) = drawn.print()
+  for own in by_bell(steps) {
+    for at, step in own {
+      expect own.all(other => (other.ringer - step.ringer).abs() <= 1)
+      match step.verb {
+        :put_down => expect step.other_hand == name_of_hand(step, own.get(at + 1))
+        :lift => expect step.other_hand == name_of_hand(step, own.get(at - 1))
+        :ring => {}
+      }
+    }
+  }
+}
+
+test "'rings in' is the time from its row to that hand's next stroke" (drawn: Rehearsal) {
+  (made, steps) = drawn.print()
+  for own in by_hand(steps) {
+    for at, step in own {
+      rings_in = step.rings_in else continue
+      expect own[at + 1].verb is :ring
+
+      // It's rounded to the nearest hundredth of a second.
+      exact = F64(own[at + 1].start - step.row_time) * 60.0 / F64(made.piece.tempo)
+      expect (F64(rings_in) - exact).abs() <= 0.5
+    }
+  }
+}
+
+test "a bell goes down as its last note ends, or stays up until the piece does" (drawn: Rehearsal) {
+  (made, steps) = drawn.print()
+  for own in by_hand(steps) {
+    for at, step in own {
+      if step.verb is not :put_down { continue }
+      is_last = at == own.size - 1 and step.other_hand is none
+      expect step.start
+        == if is_last { made.piece.end * 100 / ticks_per_beat } else { own[at - 1].end }
+    }
+  }
+}
+
+test "each note is printed once, as a stroke of its full length or as uncovered" (
+  drawn: Rehearsal,
+) {
+  (made, steps) = drawn.print()
+  var rung = List<(Int, Int, Text)>(), missed = List<(Int, Text)>()
+  for index, note in made.piece.notes {
+    (start, end) = (note.start * 100 / ticks_per_beat, note.end * 100 / ticks_per_beat)
+    name = made.piece.name(note.bell)
+    if made.hand_for(index) is none {
+      missed.push((start, name))
+    } else {
+      rung.push((start, end, name))
+    }
+  }
+
+  strokes = steps.filter(step => step.verb is :ring)
+  expect strokes.map(step => (step.start, step.end, copy step.bell)).sorted() == rung.sorted()
+
+  (_, listed) = summary.summary(made).cut_text("Uncovered notes:\n")
+  expect missed == (listed else "").lines().map(line => {
+    words = line.replace(":", "").words().list()
+    (time_of(words[1], words[3], made.piece.beats_per_bar), "{words[4]}")
+  })
 }

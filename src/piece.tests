@@ -1,3 +1,5 @@
+import ./reading
+
 type Small = Int where 0 <= it <= 3
 
 test "merging voices keeps every stroke and every moment of sound" (drawn: List<[Small; 3]>) {
@@ -13,4 +15,13 @@ test "merging voices keeps every stroke and every moment of sound" (drawn: List<
         == if sounds { 1 } else { 0 }
     }
   }
+}
+
+test "a printed bar and beat is never late, and less than a hundredth of a beat early" (
+  time: i32,
+  beats_per_bar: BeatsPerBar,
+) {
+  (bar, beat) = Piece.new("", 60, beats_per_bar, [], Map(), 0).bar_and_beat(time)
+  printed = reading.time_of("{bar}", beat, beats_per_bar)
+  expect printed * ticks_per_beat <= 100 * Int(time) < (printed + 1) * ticks_per_beat
 }
