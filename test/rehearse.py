@@ -4,7 +4,6 @@
 It reads only the cue lists and the SVG, as a ringer would, and shares no code with the program.
 """
 import bisect
-import collections
 import math
 import os
 import random
@@ -12,54 +11,36 @@ import re
 import subprocess
 import sys
 import xml.etree.ElementTree as xml
+from fractions import Fraction
+
+sys.dont_write_bytecode = True
+import printed
+from printed import Setting
 
 SVG = "{http://www.w3.org/2000/svg}"
 NAMES = "C C# D Eb E F F# G Ab A Bb B".split()
-SECONDS_PER_BEAT = 0.5
 TOLERANCE = 0.001  # in seconds, for the SVG's rounded times
 
 
-def compose(bells, voices, beats, rng):
+def compose(bells, voices, beats, setting, rng):
     """Returns the text and the notes of a piece. No two voices have a bell in common."""
-    text, notes = "tempo: 120\n", []
+    text, notes = f"tempo: {setting.tempo}\nbeats: {setting.beats_per_bar}\n", []
     for voice in range(voices):
         words, at = [], 0
         while at < beats:
-            length = rng.choice([1, 1, 2, 4])
+            length = Fraction(rng.choice([1, 1, 2, 4]), setting.parts)
             pitch = rng.randrange(voice, bells, voices)
             name = "r" if rng.random() < 0.4 else f"{NAMES[pitch % 12]}{pitch // 12}"
-            words.append(f"{name}:{length}/2")
+            words.append(f"{name}:{length}")
             if name != "r":
-                notes.append((at, name))
-            at += length / 2
+                notes.append((as_printed(at), name, as_printed(length)))
+            at += length
         text += f"v{voice}: {' '.join(words)}\n"
     return text, notes
 
 
-def beat_of(bar, beat):
-    return (int(bar) - 1) * 4 + float(beat) - 1
-
-
-def read_strokes(printed):
-    """Returns each ring cue as (start, end, bell, hand), in beats."""
-    strokes = []
-    cue = r"(?m)^ *(\d+) +(\S+) +(left|right) +ring (\S+) for (\S+)"
-    for ringer, page in enumerate(printed.split("Cues for ringer")[1:]):
-        for bar, beat, side, bell, length in re.findall(cue, page):
-            start = beat_of(bar, beat)
-            strokes.append((start, start + float(length), bell, 2 * ringer + (side == "right")))
-    return sorted(strokes)
-
-
-def check_rules(strokes, swap):
-    last_of, ringers_of = {}, collections.defaultdict(set)
-    for start, end, bell, hand in strokes:
-        for key in (bell, hand):
-            if key in last_of and last_of[key][1:] != (bell, hand):
-                assert (start - last_of[key][0]) * SECONDS_PER_BEAT >= swap, (start, bell, hand)
-            last_of[key] = (end, bell, hand)
-        ringers_of[bell].add(hand // 2)
-    assert all(max(ringers) - min(ringers) <= 1 for ringers in ringers_of.values())
+def as_printed(beats):
+    return Fraction(math.floor(beats * 100), 100)
 
 
 def keys_of(animation):
@@ -77,7 +58,7 @@ def value_at(keys, time):
     return [a + (b - a) * share for a, b in zip(values[at - 1], values[at])]
 
 
-def check_picture(strokes):
+def check_picture(strokes, setting):
     """Each bell lights up for just its cues, and is then in the hand that was cued."""
     picture = xml.parse("guide.svg")
     gloves = [
@@ -97,36 +78,48 @@ def check_picture(strokes):
         times, opacities = keys_of(bell.find(f"{SVG}circle/*[@attributeName='opacity']"))
         lit = [times[at] for at in range(1, len(times)) if opacities[at] > opacities[at - 1]]
         name = bell.find(SVG + "text").text
-        cued = [stroke for stroke in strokes if stroke[2] == name]
+        cued = [stroke for stroke in strokes if stroke.bell == name]
         assert len(lit) == len(cued), name
-        for time, (start, _, _, hand) in zip(lit, cued):
-            assert abs(time - bar_one - start * SECONDS_PER_BEAT) < TOLERANCE, (name, start)
+        for time, (start, _, _, hand, *_) in zip(lit, cued):
+            assert abs(time - bar_one - start * setting.beat_seconds) < TOLERANCE, (name, start)
             handle = math.dist(value_at(path, time + 0.1), value_at(gloves[hand], time + 0.1))
             assert 29 < handle < 31, (name, start, handle)
         lit_count += len(lit)
     assert lit_count == len(strokes)
 
 
-def rehearse(bells, voices, beats, ringers, swap):
-    text, notes = compose(bells, voices, beats, random.Random(bells))
+def rehearse(bells, voices, beats, setting):
+    """Returns the steps that were cued."""
+    text, notes = compose(bells, voices, beats, setting, random.Random(bells))
     with open("piece.txt", "w") as file:
         file.write(text)
-    command = [os.environ["PROGRAM"], "piece.txt", "-r", str(ringers), "-s", f"{swap}s"]
-    printed = subprocess.run(command, check=True, stdout=subprocess.PIPE, text=True).stdout
+    options = ["-r", str(setting.ringers), "-s", f"{setting.swap}s"]
+    command = [os.environ["PROGRAM"], "piece.txt", *options]
+    output = subprocess.run(command, check=True, stdout=subprocess.PIPE, text=True).stdout
 
-    strokes = read_strokes(printed)
-    listed = re.findall(r"(?m)^  bar (\d+) beat (\S+): (\S+)", printed)
-    uncovered = [(beat_of(bar, beat), bell) for bar, beat, bell in listed]
-    assert sorted([(start, bell) for start, _, bell, _ in strokes] + uncovered) == sorted(notes)
+    steps, uncovered = printed.read_steps(output, setting), printed.read_uncovered(output, setting)
+    strokes = sorted(step for step in steps if step.verb == "ring")
+    rung = [(stroke.start, stroke.bell, stroke.end - stroke.start) for stroke in strokes]
+    assert sorted([note[:2] for note in rung] + uncovered) == sorted(note[:2] for note in notes)
+    assert set(rung) <= set(notes)
     assert len(strokes) > len(uncovered)
-    check_rules(strokes, swap)
-    check_picture(strokes)
+
+    printed.check_strokes(steps, setting)
+    printed.check_moves(steps, setting)
+    printed.check_table(output, steps, setting)
+    check_picture(strokes, setting)
+    return steps
 
 
 if sys.argv[1:] == ["largest"]:
     # Every bell there is, for an hour, which is about 50,000 notes.
-    rehearse(bells=120, voices=12, beats=7200, ringers=20, swap=1)
+    rehearse(bells=120, voices=12, beats=7200, setting=Setting(ringers=20, swap=1))
 else:
-    rehearse(bells=12, voices=3, beats=64, ringers=2, swap=0.75)
-    rehearse(bells=25, voices=5, beats=48, ringers=5, swap=1.3)
-    rehearse(bells=120, voices=12, beats=1200, ringers=120, swap=1)
+    cued = [
+        *rehearse(bells=12, voices=3, beats=64, setting=Setting(ringers=2, swap=0.75)),
+        *rehearse(bells=25, voices=5, beats=48, setting=Setting(ringers=5, swap=1.3)),
+        *rehearse(bells=120, voices=12, beats=1200, setting=Setting(ringers=120, swap=1)),
+    ]
+
+    # The search avoids handovers, so make sure that these pieces needed both kinds.
+    assert {"your other hand", "ringer 1", "ringer 2"} <= {step.other for step in cued}
