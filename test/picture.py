@@ -13,6 +13,7 @@ import printed
 
 SVG = "{http://www.w3.org/2000/svg}"
 TOLERANCE = 0.001  # in seconds, for the SVG's rounded times
+SCORE_TOLERANCE = 0.002  # in beats, since the score is drawn to a tenth of a pixel
 HANDLE = 30  # pixels from the middle of a bell to the hand that holds it
 
 Key = collections.namedtuple("Key", "time numbers")
@@ -224,9 +225,63 @@ def is_inside(point, rect):
     return x < point[0] < x + width and y < point[1] < y + height
 
 
-def check(file, setting, steps, table):
+def check_lanes(picture, steps, uncovered):
+    """The score has a band for each trip and a block for each note, in the right lane."""
+    lanes = [
+        (float(tab.get("y")), text.text)
+        for tab, text in itertools.pairwise(picture.lanes)
+        if tab.tag == SVG + "rect"
+    ]
+    colors = {name: bell.find(SVG + "circle").get("fill") for name, bell in picture.bells.items()}
+
+    def lane_at(y):
+        return max(lane for lane in lanes if lane[0] < y)[1]
+
+    def lane_of(hand):
+        return f"{hand // 2 + 1} {['left', 'right'][hand % 2]}"
+
+    # Each of these is a lane, some times, and what's shown at them.
+    bands, blocks = [], []
+    for shape, after in itertools.pairwise([*picture.score, None]):
+        if shape.get("opacity"):
+            start, low, up, high, down, end, low_again = numbers_in(shape.get("d"))
+            assert high < low == low_again and lane_at(high) == lane_at(low)
+            bands.append((lane_at(low), [start, up, down, end], shape.get("fill")))
+        elif shape.tag == SVG + "rect":
+            lane, x = lane_at(float(shape.get("y"))), float(shape.get("x"))
+            xs = [x] if lane == "uncovered" else [x, x + float(shape.get("width"))]
+            blocks.append((lane, xs, after.text))
+
+    cued_bands, cued_blocks = [], [("uncovered", [start], bell) for start, bell in uncovered]
+    for hand, trips in printed.trips_by_hand(steps).items():
+        for lift, strokes, put_down in trips:
+            times = [lift.start, lift.end, put_down.start, put_down.end]
+            cued_bands.append((lane_of(hand), times, colors[lift.bell]))
+            cued_blocks += [(lane_of(hand), [step.start, step.end], step.bell) for step in strokes]
+
+    for drawn, cued in [(bands, cued_bands), (blocks, cued_blocks)]:
+        for (lane, xs, look), cue in zip(sorted(drawn), sorted(cued), strict=True):
+            assert (lane, look) == (cue[0], cue[2]), cue
+            for x, beats in zip(xs, cue[1], strict=True):
+                assert picture.is_at(picture.time_of(x), beats, SCORE_TOLERANCE), cue
+
+
+def check_ruler(picture, steps):
+    """The score numbers its bars as the cues do, from the first cue's bar to the last one's."""
+    beats_per_bar = picture.setting.beats_per_bar
+    first_bar = min(step.start for step in steps) // beats_per_bar + 1
+    for bar, (name, x) in enumerate(picture.bar_lines, start=first_bar):
+        is_last = bar == first_bar + len(picture.bar_lines) - 1
+        assert name == ("end" if is_last else f"bar {bar}" if bar > 0 else "count in")
+        assert picture.is_at(picture.time_of(x), (bar - 1) * beats_per_bar), name
+    assert max(step.row_time for step in steps) <= (bar - 1) * beats_per_bar
+
+
+def check(file, setting, steps, uncovered, table):
     picture = Picture(file, setting)
     check_glows(picture, steps)
     check_bells(picture, steps)
     check_arms(picture)
     check_table(picture, table)
+    check_lanes(picture, steps, uncovered)
+    check_ruler(picture, steps)

@@ -58,7 +58,7 @@ def rehearse(bells, voices, beats, setting):
     printed.check_strokes(steps, setting)
     printed.check_moves(steps, setting)
     printed.check_table(output, steps, setting)
-    picture.check("guide.svg", setting, steps, printed.read_table(output))
+    picture.check("guide.svg", setting, steps, uncovered, printed.read_table(output))
     return steps
 
 
