@@ -12,9 +12,12 @@ import xml.etree.ElementTree as xml
 import printed
 
 SVG = "{http://www.w3.org/2000/svg}"
-TOLERANCE = 0.001  # in seconds, for the SVG's rounded times
-SCORE_TOLERANCE = 0.002  # in beats, since the score is drawn to a tenth of a pixel
 HANDLE = 30  # pixels from the middle of a bell to the hand that holds it
+
+# The SVG's numbers are rounded. A beat in the score is 56 pixels wide.
+KEY_TOLERANCE = 0.001  # in seconds, or in beats if those are shorter, for the times of keys
+SCROLL_TOLERANCE = 0.01 / 56  # in beats, for the scrolling that the picture's clock is read from
+SHAPE_TOLERANCE = 0.1 / 56  # in beats, for the shapes in the score
 
 Key = collections.namedtuple("Key", "time numbers")
 Pose = collections.namedtuple("Pose", "time at angle")
@@ -108,7 +111,7 @@ class Picture:
         """Whether a time in the picture is a cue's. Cutting a cue's time only makes it earlier."""
         beat = float(self.setting.beat_seconds)
         late_by = time - self.bar_one - float(cued_beats) * beat
-        slack = TOLERANCE + slack_beats * beat
+        slack = KEY_TOLERANCE * min(beat, 1) + (SCROLL_TOLERANCE + slack_beats) * beat
         return -slack < late_by < slack + float(self.setting.cut) * beat
 
 
@@ -263,7 +266,7 @@ def check_lanes(picture, steps, uncovered):
         for (lane, xs, look), cue in zip(sorted(drawn), sorted(cued), strict=True):
             assert (lane, look) == (cue[0], cue[2]), cue
             for x, beats in zip(xs, cue[1], strict=True):
-                assert picture.is_at(picture.time_of(x), beats, SCORE_TOLERANCE), cue
+                assert picture.is_at(picture.time_of(x), beats, SHAPE_TOLERANCE), cue
 
 
 def check_ruler(picture, steps):

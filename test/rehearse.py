@@ -39,7 +39,7 @@ def as_printed(beats):
     return Fraction(math.floor(beats * 100), 100)
 
 
-def rehearse(bells, voices, beats, setting):
+def rehearse(setting, bells, voices, beats):
     """Returns the steps that were cued."""
     text, notes = compose(bells, voices, beats, setting, random.Random(bells))
     with open("piece.txt", "w") as file:
@@ -64,13 +64,19 @@ def rehearse(bells, voices, beats, setting):
 
 if sys.argv[1:] == ["largest"]:
     # Every bell there is, for an hour, which is about 50,000 notes.
-    rehearse(bells=120, voices=12, beats=7200, setting=Setting(ringers=20, swap=1))
+    rehearse(Setting(ringers=20, swap=1), bells=120, voices=12, beats=7200)
 else:
-    cued = [
-        *rehearse(bells=12, voices=3, beats=64, setting=Setting(ringers=2, swap=0.75)),
-        *rehearse(bells=25, voices=5, beats=48, setting=Setting(ringers=5, swap=1.3)),
-        *rehearse(bells=120, voices=12, beats=1200, setting=Setting(ringers=120, swap=1)),
-    ]
+    cued = rehearse(Setting(ringers=2, swap=0.75), bells=12, voices=3, beats=64)
+    cued += rehearse(Setting(ringers=5, swap=1.3), bells=25, voices=5, beats=48)
+    cued += rehearse(Setting(ringers=120, swap=1), bells=120, voices=12, beats=1200)
+    for unusual in [
+        Setting(ringers=1, swap=0),
+        Setting(ringers=3, swap=1, tempo=100, beats_per_bar=3, parts=3),  # its times are cut
+        Setting(ringers=3, swap=2.5, tempo=200, beats_per_bar=1),  # a count-in of several bars
+        Setting(ringers=2, swap=45, tempo=1, beats_per_bar=5),
+        Setting(ringers=2, swap=0.006, tempo=10_000, beats_per_bar=7),
+    ]:
+        cued += rehearse(unusual, bells=13, voices=3, beats=20)
 
     # The search avoids handovers, so make sure that these pieces needed both kinds.
     assert {"your other hand", "ringer 1", "ringer 2"} <= {step.other for step in cued}
