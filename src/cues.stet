@@ -24,7 +24,7 @@ data Links {
   first_note: Size? = none,
 }
 
-pub fn cue_lists(made: Plan) -> List<Text> {
+pub fn cue_lists(made: Plan) -> List<Text> uses nothing {
   links = link_holds(made)
   cues = all_cues(made, links)
   List.filled_by(made.choir.ringers, ringer => {

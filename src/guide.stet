@@ -10,7 +10,7 @@ import ./summary
 // The seconds of stillness before the first lift and after the last bell is down.
 const pause = 1.0
 
-pub fn svg(made: Plan) -> Text {
+pub fn svg(made: Plan) -> Text uses markup.any_html {
   places = Layout.new(made)
   timeline = timeline_of(made)
   score = lanes.draw(made, timeline, places.width)

@@ -37,7 +37,7 @@ type Reader {
   bell_names: Map<Bell, Text> = Map(),
 }
 
-pub fn read(text: Str) -> Piece {
+pub fn read(text: Str) -> Piece uses nothing {
   var reader = Reader {}
   for index, line in text.trim_prefix("\u{feff}").lines() {
     reader.read_line(line.cut_text("//").0.trim()) catch mistake {

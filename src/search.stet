@@ -1,6 +1,6 @@
 // Looks for the choice of hands that loses the fewest notes, and then takes the least effort. It
-// uses simulated annealing with a fixed seed and a fixed amount of work, so every run gives the
-// same plan.
+// uses simulated annealing with a fixed seed and a fixed amount of work, and can't read a clock or
+// the system's random numbers, so every run gives the same plan.
 import random { Rng }
 import ./assignment { Assignment, Score }
 import ./choir { Choir }
@@ -20,7 +20,8 @@ table Stage | loss_weight: F64 | first_temperature: F64 | last_temperature: F64 
   ease      | 1e12             | 30.0                   | 1.0
 }
 
-pub fn best_plan(tune: Piece, team: Choir, work_per_note: Size = usual_work_per_note) -> Plan {
+pub fn best_plan(tune: Piece, team: Choir, work_per_note: Size = usual_work_per_note) -> Plan
+    uses nothing {
   claim identical(result.piece, tune) and result.choir == team
 
   var current = Assignment.new(tune, team), rng = random.new(1)

@@ -4,7 +4,7 @@ import ./choir { Home }
 import ./piece { Bell }
 import ./plan { Plan }
 
-pub fn summary(made: Plan) -> Text {
+pub fn summary(made: Plan) -> Text uses nothing {
   tune = made.piece
   var text = """
     {printf.replace_control_chars(tune.title)}

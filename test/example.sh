@@ -1,0 +1,19 @@
+#!/bin/sh
+# Runs README.md's example with the built program, $PROGRAM. It runs in an empty folder.
+set -eu
+
+piece=$(dirname "$0")/../examples/ode-to-joy.txt
+
+"$PROGRAM" "$piece" --ringers 5 --swap 1s > cues.txt
+grep -x '123 of 123 notes rung' cues.txt
+
+# Four ringers can't cover it, so the search does all of its work and has many plans to choose from.
+"$PROGRAM" "$piece" --ringers 4 --swap 1s > cues.txt
+grep -x '122 of 123 notes rung, 1 uncovered' cues.txt
+
+# The same piece and options give the same plan, whatever else is different.
+mkdir elsewhere
+cp "$piece" elsewhere/renamed
+(cd elsewhere && TZ=Asia/Tokyo LC_ALL=C "$PROGRAM" renamed -s 1000ms -r 4 -o other.svg > cues.txt)
+cmp cues.txt elsewhere/cues.txt
+cmp guide.svg elsewhere/other.svg
