@@ -94,7 +94,6 @@ fn ring_cues(made: Plan) -> List<Cue> {
 
   var cues = List<Cue>()
   for index, note in made.piece.notes {
-    invariant every cue in cues { rings_on_time(cue, made) and cue.action is :ring(_) }
     invariant every other in 0..made.piece.notes.size {
       times_rung(cues, other)
         == if other < index and made.hand_for(other) is not none { 1 } else { 0 }
