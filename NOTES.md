@@ -33,8 +33,11 @@
 - A bell is put down as soon as its last note ends, and the next is lifted as soon as it's free. One
   that has to be waited for is lifted on the next beat or half beat, if there's time.
 - The first bells are lifted in a count-in of whole bars, and the last stay up until the piece ends.
+  A count-in of several bars is numbered up to 0, as in -2, -1, 0.
 - A bell that nobody rings isn't on the table. A ringer with no notes still has a place.
 - Beats are printed cut to two decimal places, so a triplet is on beat 1.33 or 1.66.
+- "Rings in" counts from its row's time, so in a swap it includes putting the other bell down. It's
+  rounded to the nearest hundredth of a second.
 - The animation loops, and replaces any file of its name except the piece itself.
 - A piece has one tempo, of 1 to 10,000, and one bar length, of 1 to 100 beats. A length is at most
   1,000 beats, and what it divides a beat by must go into 10,080, as 1 to 10, 12, 16 and 32 do. A

@@ -38,21 +38,47 @@ crosses. For an upbeat, begin with rests.
 
 ## How sure it is
 
+**Proved of the piece** (src/piece.stet). Its notes are in order, and no two notes of one bell
+overlap. Merging the voices loses and adds no stroke, and a bell sounds just when some voice has it
+sounding. This starts from the notes that were read. Reading them from the text is only tested.
+
 **Checked on every run.** A search proposes a plan, and nothing is printed or drawn unless the plan
 passes a check. It's proved (src/promises.stet) that in any plan that passes:
-- No hand holds two bells at once, and no bell is in two hands at once.
+- No hand holds two bells at once or rings two notes at once, and no bell is in two hands at once.
 - Each note is either among the uncovered ones, or its bell is up in one of the ringers' hands from
   the note's start to its end.
 - Between one hand's notes on different bells, or one bell's notes in different hands, there's at
   least the director's swap time.
 - Any two people who hold the same bell stand next to each other.
 
-It's also proved that each covered note gets a cue at its start, for the hand that rings it.
+That the search's plan passes the check, and covers what it can, is only tested. If one didn't pass,
+the program would stop with no output.
 
-**Only tested:** reading the piece, that the search's plan passes the check and covers what it can,
-the cues to lift and put down, turning cues and uncovered notes into each ringer's text, and the
-animation. test/rehearse.py checks the printed cues against the rules, and the SVG's strokes against
-the cues.
+**Proved of the cues** (src/cue_rules.stet):
+- Each of the plan's strokes, lifts and put-downs is cued exactly once, at its time and for its
+  hand. Nothing else is cued, and the cues are in order of time.
+- Before a hand is cued to lift again, or a bell to be lifted again, there's a cue to put the last
+  one down, and the time to do it. A cue to swap comes at least the swap time before the new bell
+  rings.
+- The hands that are found for "from" and "for" are those that have the bell just before and just
+  after, and the note that's found for "rings in" is the first that's rung after the lift.
+
+These proofs stop short of the text. Dealing the cues out to the ringers, ordering those that fall
+at one moment, and printing times as bars, beats and seconds and hands and bells as names are only
+tested. So are the director's page and the headings. Printed beats are cut to two places, so a row
+can be up to a hundredth of a beat earlier than its cue.
+
+**Only tested:** all of the animation, and so that it agrees with the cues.
+- src/cues.tests reads the printed rows of generated plans as a ringer would, and checks their
+  times, "rings in", "for" and "from" against each other and the rules.
+- test/rehearse.py (which needs Python 3.10) does the same for the built program. Then it compares
+  those rows with the SVG: each lift, stroke and put-down, the hand that makes it, each bell's place
+  on the table, and the lanes' wedges, notes and bar lines. It reads the SVG's numbers, and doesn't
+  play it in a browser.
+
+**The same piece and options give the same plan.** The compiler checks that reading, planning and
+drawing use no clock, no random source and no other input, and test/example.sh compares two runs.
+Nothing compares one kind of machine with another.
 
 **The plan may not be the best possible.** On small pieces, tests compare it with trying everything.
 On dense made-up pieces that could be fully covered, it missed nothing at 230 notes, under 2% at
