@@ -73,7 +73,8 @@ class Picture:
             self.gloves[hand] = keys_of(glove, "translate")
 
         # Everything loops together, or the parts would drift apart.
-        loops = {(a.get("dur"), a.get("repeatCount")) for a in self.root.iterfind(".//*[@keyTimes]")}
+        animations = self.root.iterfind(".//*[@keyTimes]")
+        loops = {(animation.get("dur"), animation.get("repeatCount")) for animation in animations}
         assert len(loops) == 1 and loops.pop()[1] == "indefinite"
 
         # Bar 1 starts when its line in the score reaches the white line.
@@ -155,7 +156,8 @@ def check_bells(picture, steps):
     """Each bell is lifted, struck and put down when it's cued, and otherwise lies at its home."""
     carried = collections.defaultdict(list)
     for name, cued in printed.trips_by_bell(steps).items():
-        for poses, (lift, strokes, put_down) in zip(trips_of(picture.bells[name]), cued, strict=True):
+        drawn = trips_of(picture.bells[name])
+        for poses, (lift, strokes, put_down) in zip(drawn, cued, strict=True):
             upright = [at for at, pose in enumerate(poses) if pose.angle == 0]
             assert picture.is_at(poses[upright[0]].time, lift.end), lift
             assert picture.is_at(poses[upright[-1]].time, put_down.start), put_down
@@ -201,14 +203,15 @@ def check_arms(picture):
 
 
 def check_table(picture, table):
-    """Each bell lies on its outline, in front of its ringer or on the mat that two of them share."""
+    """Each bell lies on its outline, in front of its ringer or on the mat that two share."""
     homes = {name: position(bell) for name, bell in picture.bells.items()}
     assert homes == {name: position(outline) for name, outline in picture.outlines.items()}
     assert all(math.dist(a, b) > 34 for a, b in itertools.combinations(homes.values(), 2))
 
     mats = []
     for mat, text in itertools.pairwise(picture.root):
-        if mat.tag == SVG + "rect" and (names := re.fullmatch(r"(\d+) and (\d+) share", text.text or "")):
+        names = re.fullmatch(r"(\d+) and (\d+) share", text.text or "")
+        if mat.tag == SVG + "rect" and names:
             first, second = (int(name) - 1 for name in names.groups())
             assert picture.ringer_xs[first] < float(mat.get("x")) < picture.ringer_xs[second]
             mats.append((mat, {first, second}))
