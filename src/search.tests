@@ -86,6 +86,13 @@ test "nobody swaps more often than the piece needs" {
   expect best_plan(tune, Choir { ringers: 1, swap: 1s }).holds.size == 3
 }
 
+test "nobody swaps just to keep the bells in scale order" {
+  // With C5 and D5 in a hand each, the only swap is for the last note.
+  phrase = "C5 ".repeat(30) + "r:2 " + "D5 ".repeat(30) + "r:2 "
+  tune = notation.read("tempo: 60\na: {phrase}{phrase}E5")
+  expect best_plan(tune, Choir { ringers: 1, swap: 1s }, work_per_note: 2_000).holds.size == 3
+}
+
 const ode_to_joy: Str = embed "../examples/ode-to-joy.txt"
 
 test "five ringers cover the example's twenty bells" {
