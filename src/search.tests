@@ -1,4 +1,4 @@
-import ./helpers { Few, Stroke, choir_of, is_playable, piece_of }
+import ./helpers { Few, Pitch, Stroke, choir_of, is_playable, piece_of }
 import ./notation
 
 fn hands_in(made: Plan) -> List<Size?> {
@@ -91,6 +91,61 @@ test "nobody swaps just to keep the bells in scale order" {
   phrase = "C5 ".repeat(30) + "r:2 " + "D5 ".repeat(30) + "r:2 "
   tune = notation.read("tempo: 60\na: {phrase}{phrase}E5")
   expect best_plan(tune, Choir { ringers: 1, swap: 1s }, work_per_note: 2_000).holds.size == 3
+}
+
+type Repeats = Int where 1 <= it <= 40
+
+// A bell that's rung over and over, and then a rest of one swap's time, or of two.
+data Phrase { pitch: Pitch, repeats: Repeats, is_hurried: Bool }
+
+// Returns what NOTES.md says to avoid, if each phrase has this hand: first the swaps and handovers,
+// and then how far the notes are from their places in the scale.
+fn cost_of(phrases: [Phrase], hand_of: [Int], hands: Int) -> (Int, Int) {
+  scale = Pitch.all.filter(pitch => phrases.any(phrase => phrase.pitch == pitch))
+  var changes = 0, distance = 0
+  for at, phrase in phrases {
+    hurry = if at > 0 and phrases[at - 1].is_hurried { 1 } else { 0 }
+    if hand_of[..at].find_last_where(hand => hand == hand_of[at]) is some(last)
+        and phrases[last].pitch != phrase.pitch {
+      changes += if last == at - 1 { 2 + hurry } else { 2 }
+    }
+
+    if phrases[..at].find_last_where(other => other.pitch == phrase.pitch) is some(last)
+        and hand_of[last] != hand_of[at] {
+      changes += if last == at - 1 { 3 + hurry } else { 3 }
+    }
+
+    rank = scale.count(pitch => Int(pitch) < Int(phrase.pitch))
+    distance += phrase.repeats * (hand_of[at] - rank * hands / scale.size).abs()
+  }
+
+  (changes, distance)
+}
+
+fn least_cost(phrases: [Phrase], chosen: [Int], hands: Int) -> (Int, Int) {
+  if chosen.size == phrases.size { return cost_of(phrases, chosen, hands) }
+  List.filled_by(hands, hand => least_cost(phrases, chosen + [hand], hands)).min()
+    else panic("there's a hand")
+}
+
+test "however often a bell rings, the plan is as easy as any, and then as near to scale order" (
+  phrases: [Phrase; 6],
+  is_alone: Bool,
+) {
+  var text = "tempo: 60\na: "
+  for Phrase { pitch, repeats, is_hurried } in phrases {
+    text.add("{pitch.word} ".repeat(repeats) + if is_hurried { "r " } else { "r:2 " })
+  }
+
+  team = Choir { ringers: if is_alone { 1 } else { 2 }, swap: 1s }
+  made = best_plan(notation.read(text), team, work_per_note: 2_000)
+  expect made.uncovered().is_empty()
+
+  hand_of = List.filled_by(phrases.size, at => {
+    Int(made.hand_for(phrases[..at].sum(phrase => phrase.repeats)) else panic("it's covered"))
+  })
+
+  expect cost_of(phrases, hand_of, team.hands()) == least_cost(phrases, [], team.hands())
 }
 
 const ode_to_joy: Str = embed "../examples/ode-to-joy.txt"
