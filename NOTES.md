@@ -20,9 +20,10 @@
 6. My cue list and the animation show the same plan.
 
 ## Other rules that a user would notice
-- Covering notes always comes first. After that, the plan avoids handovers, then swaps, and most of
-  all those with less than twice the time allowed. Last, it keeps low bells to the ringers' left, so
-  a crowded table won't be in scale order.
+- Covering notes always comes first. After that, the plan avoids handovers and swaps: a handover
+  counts 3, a swap 2, and either counts 1 more if it has less than twice the time allowed. Low bells
+  are kept to the ringers' left only where that adds nothing to this count, so a crowded table won't
+  be in scale order.
 - No note is left uncovered that some hand could ring with no other change to the plan.
 - The same piece and options always give the same plan.
 - There's one of each bell. A# and Bb are the same bell, named as it's first written. Voices that

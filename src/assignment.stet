@@ -8,14 +8,14 @@ const melody_loss = 3
 const harmony_loss = 1
 
 // What each of these adds to the effort. A change is hurried if it has less than twice the time
-// that it needs. A note also adds 1 for each hand between its own and its bell's place in the
-// scale.
+// that it needs.
 const swap_effort = 20
 const handover_effort = 30
 const hurry_effort = 10
 
-// A lower loss is better, whatever the effort.
-pub data Score { loss: Int, effort: Int }
+// Lower is better, and each part only settles a tie in those before it. A note adds 1 to the
+// disorder for each hand between its own and its bell's place in the scale.
+pub data Score { loss: Int, effort: Int, disorder: Int }
 
 pub Score is Ordered
 
@@ -55,7 +55,7 @@ pub fn Assignment.new(tune: Piece, team: Choir) -> Assignment {
     notes: tune.notes,
     hands: team.hands(),
     hand_of: List<Size?>.filled(tune.notes.size, none),
-    score: Score { loss: tune.notes.sum(note => loss_of(note)), effort: 0 },
+    score: Score { loss: tune.notes.sum(note => loss_of(note)), effort: 0, disorder: 0 },
     swap: team.pace(tune.tempo).swap(),
     by_hand: List.filled(team.hands(), List<Size>()),
     by_bell: List.filled(bell_count, List<Size>()),
@@ -128,6 +128,7 @@ fn Assignment.add(edit self, note: Size, hand: Size) {
 
   @score.effort += @added_effort(note, hand) else panic("the note fits the hand")
   @score.loss -= loss_of(@notes[note])
+  @score.disorder += @disorder_of(note, hand)
   bell = @notes[note].bell
   @by_hand[hand].insert(position(@by_hand[hand], note), note)
   @by_bell[bell].insert(position(@by_bell[bell], note), note)
@@ -143,6 +144,11 @@ fn Assignment.remove(edit self, note: Size) {
   @hand_of[note] = none
   @score.effort -= @added_effort(note, hand) else panic("the note was in that hand")
   @score.loss += loss_of(@notes[note])
+  @score.disorder -= @disorder_of(note, hand)
+}
+
+fn Assignment.disorder_of(self, note: Size, hand: Size) -> Int {
+  (hand - @natural_hand(note)).abs()
 }
 
 pub fn Assignment.fits(self, note: Size, hand: Size) -> Bool {
@@ -173,7 +179,8 @@ fn Assignment.too_close(self, notes: [Size], note: Size) -> [Size] {
   notes[first..end]
 }
 
-// Returns the hand that can take an uncovered note with the least effort, if any can.
+// Returns the hand that can take an uncovered note with the least effort, and then the least
+// disorder, if any can.
 fn Assignment.easiest_hand(self, note: Size) -> Size? {
   // Once a bell has a ringer, only that ringer and the two neighbors are worth trying.
   var low = 0, high = @hands
@@ -182,11 +189,11 @@ fn Assignment.easiest_hand(self, note: Size) -> Size? {
     (low, high) = (max(left_hand - 2, 0), min(left_hand + 4, @hands))
   }
 
-  var easiest: Size? = none, least = Int.max_value()
+  var easiest: Size? = none, least = (Int.max_value(), 0)
   for hand in low..high {
-    if @added_effort(note, hand) is some(effort) and effort < least {
-      (easiest, least) = (hand, effort)
-    }
+    effort = @added_effort(note, hand) else continue
+    cost = (effort, @disorder_of(note, hand))
+    if cost < least { (easiest, least) = (hand, cost) }
   }
 
   easiest
@@ -198,9 +205,8 @@ fn Assignment.added_effort(self, note: Size, hand: Size) -> Int? {
   bell = @notes[note].bell
   if not @can_reach(bell, ringer_of(hand)) { return none }
 
-  var effort = (hand - @natural_hands[bell]).abs()
   (last_in_hand, next_in_hand) = around(@by_hand[hand], note)
-  effort += try @swap_between(last_in_hand, note)
+  var effort = try @swap_between(last_in_hand, note)
   effort += try @swap_between(note, next_in_hand)
 
   (last_of_bell, next_of_bell) = around(@by_bell[bell], note)

@@ -1,6 +1,6 @@
-// Looks for the choice of hands that loses the fewest notes, and then takes the least effort. It
-// uses simulated annealing with a fixed seed and a fixed amount of work, and can't read a clock or
-// the system's random numbers, so every run gives the same plan.
+// Looks for the choice of hands that loses the fewest notes, then takes the least effort, and then
+// is nearest to scale order. It uses simulated annealing with a fixed seed and a fixed amount of
+// work, and can't read a clock or the system's random numbers, so every run gives the same plan.
 import random { Rng }
 import ./assignment { Assignment, Score }
 import ./choir { Choir }
@@ -13,11 +13,22 @@ import ./schedule
 const usual_work_per_note = 20_000
 const max_work_per_stage = 20_000_000
 
-// The search has two stages. The first may drop notes on its way to covering more, and stops once
-// all are covered. The second makes the parts easier, and never gives up a note for that.
-table Stage | loss_weight: F64 | first_temperature: F64 | last_temperature: F64 {
-  cover     | 1000.0           | 2000.0                 | 150.0
-  ease      | 1e12             | 30.0                   | 1.0
+// The search has a stage for each part of the score. The first may drop notes on its way to
+// covering more. The second makes the parts easier, and never gives up a note for that. The third
+// is shorter, and puts bells in scale order where that costs nothing else.
+table Stage | weights: Weights | first_temperature: F64 | last_temperature: F64
+    | work_percent: Int {
+  cover | Weights { loss: 1000.0, effort: 1.0, disorder: 0.0 } | 2000.0 | 150.0 | 100
+  ease  | Weights { loss: 1e12, effort: 1.0, disorder: 0.0 }   | 30.0   | 1.0   | 100
+  tidy  | Weights { loss: 1e12, effort: 1e6, disorder: 1.0 }   | 10.0   | 0.3   | 20
+}
+
+data Weights { loss: F64, effort: F64, disorder: F64 }
+
+fn Weights.worsening(self, before: Score, after: Score) -> F64 {
+  @loss * F64(after.loss - before.loss)
+    + @effort * F64(after.effort - before.effort)
+    + @disorder * F64(after.disorder - before.disorder)
 }
 
 pub fn best_plan(tune: Piece, team: Choir, work_per_note: Size = usual_work_per_note) -> Plan
@@ -26,8 +37,9 @@ pub fn best_plan(tune: Piece, team: Choir, work_per_note: Size = usual_work_per_
 
   var current = Assignment.new(tune, team), rng = random.new(1)
   cover_what_fits(edit current)
+  work = min(work_per_note * tune.notes.size, max_work_per_stage)
   for stage in Stage.all {
-    anneal(edit current, edit rng, stage, min(work_per_note * tune.notes.size, max_work_per_stage))
+    anneal(edit current, edit rng, stage, work * stage.work_percent / 100)
     cover_what_fits(edit current)
   }
 
@@ -52,8 +64,7 @@ fn anneal(edit current: Assignment, edit rng: Rng, stage: Stage, work: Int) {
     moves.change_at_random(edit current, edit rng)
     done += 1 + current.change_count()
 
-    worsening = stage.loss_weight * F64(current.score.loss - before.loss)
-      + F64(current.score.effort - before.effort)
+    worsening = stage.weights.worsening(before, current.score)
     if current.score < best {
       best = current.score
       best_hands = current.hand_of
@@ -69,6 +80,7 @@ fn Stage.is_finished(self, score: Score) -> Bool {
   match self {
     :cover => score.loss == 0
     :ease => score.loss == 0 and score.effort == 0
+    :tidy => score.loss == 0 and score.effort == 0 and score.disorder == 0
   }
 }
 

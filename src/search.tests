@@ -132,13 +132,14 @@ test "however often a bell rings, the plan is as easy as any, and then as near t
   phrases: [Phrase; 6],
   is_alone: Bool,
 ) {
+  set_time_limit(120s)
   var text = "tempo: 60\na: "
   for Phrase { pitch, repeats, is_hurried } in phrases {
     text.add("{pitch.word} ".repeat(repeats) + if is_hurried { "r " } else { "r:2 " })
   }
 
   team = Choir { ringers: if is_alone { 1 } else { 2 }, swap: 1s }
-  made = best_plan(notation.read(text), team, work_per_note: 2_000)
+  made = best_plan(notation.read(text), team)
   expect made.uncovered().is_empty()
 
   hand_of = List.filled_by(phrases.size, at => {
