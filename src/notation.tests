@@ -90,6 +90,16 @@ test "a bell that's struck again while it sounds goes on to the later end" {
   ]
 }
 
+test "a label carries its voice on, whatever its case and however its accents are typed" {
+  (first, second) = each(
+    ("Melody", "melody"),
+    ("Мелодия", "мелодия"),
+    ("m\u{e9}lodie", "me\u{301}lodie"),
+    ("chant", "chant\u{a0}"),
+  )
+  expect notes_of("{first}: C5\n{second}: D5") == notes_of("a: C5 D5")
+}
+
 test "each mistake is named" {
   expect problem_in(each("C5 D5", "C5 D5:2", ": C5")) == :no_label
   expect problem_in(each("tempo: 1\ntempo: 1", "title: a\ntitle: a", "beats: 2\nbeats: 2"))
