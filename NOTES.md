@@ -26,6 +26,7 @@
   be in scale order.
 - No note is left uncovered that some hand could ring with no other change to the plan.
 - The same piece and options always give the same plan.
+- Labels are the same if they differ only in case, or in how an accented letter was typed.
 - There's one of each bell. A# and Bb are the same bell, named as it's first written. Voices that
   strike a bell together share one stroke. If it's struck again while it sounds, the first note ends
   there and the second lasts until both would have ended.

@@ -1,4 +1,5 @@
 // Reads a piece from the text that README.md describes.
+import unicode
 import ./piece { BeatsPerBar, Bell, Note, Piece, Tempo, ticks_per_beat }
 
 const max_beats_per_note = 1_000
@@ -59,7 +60,7 @@ fn Reader.read_line(edit self, line: Str) {
 
   // A length has a colon too, so a line of notes with no label mustn't pass for a new voice.
   (before, some(after)) = line.cut(':') else fail Mistake { word: line, problem: :no_label }
-  label = before.trim().lower_ascii()
+  label = unicode.name_key(before)
   value = after.trim()
   if label.is_empty() or label.has(' ') { fail Mistake { word: before, problem: :no_label } }
 
