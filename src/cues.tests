@@ -40,6 +40,11 @@ test "both sides of a handover are cued, and so is a swap" {
 
 expect lists_for("C5 r C5", [0, 1])[0].contains("LIFT C5 from your other hand")
 
+test "a length that two decimal places can't show is cued as a fraction" {
+  (length, cued) = each(("1/120", "1/120"), ("121/120", "121/120"), ("2/6", "1/3"))
+  expect lists_for("C5:{length}", [0])[0].contains("ring C5 for {cued} beats\n")
+}
+
 // Reads the printed lists as a ringer would, and knows nothing of holds.
 test "ringers who follow their lists ring all but the uncovered notes" (
   strokes: List<Stroke>,
