@@ -25,10 +25,10 @@ class Setting:
         self.beat_seconds = Fraction(60, tempo)
         self.move = Fraction(str(swap)) / self.beat_seconds / 2
 
-        # Beats are printed cut to two places, and a stroke's end is the sum of two such numbers. If
-        # there's nothing to cut, the printed times have to be exact.
+        # A row's beat is cut to two places, and a move is rounded to a tick, which is 1/10080 of a
+        # beat. If there's nothing to cut, the printed times have to be exact.
         is_exact = 100 % parts == 0 and 20 % self.move.denominator == 0
-        self.cut = 0 if is_exact else Fraction(2, 100)
+        self.cut = 0 if is_exact else Fraction(1, 100) + Fraction(1, 10080)
 
     def time_of(self, bar, beat):
         return (int(bar) - 1) * self.beats_per_bar + Fraction(beat) - 1

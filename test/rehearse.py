@@ -29,7 +29,7 @@ def compose(bells, voices, beats, setting, rng):
             name = "r" if rng.random() < 0.4 else f"{NAMES[pitch % 12]}{pitch // 12}"
             words.append(f"{name}:{length}")
             if name != "r":
-                notes.append((as_printed(at), name, as_printed(length)))
+                notes.append((as_printed(at), name, length))
             at += length
         text += f"v{voice}: {' '.join(words)}\n"
     return text, notes
