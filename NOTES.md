@@ -37,7 +37,8 @@
 - The first bells are lifted in a count-in of whole bars, and the last stay up until the piece ends.
   A count-in of several bars is numbered up to 0, as in -2, -1, 0.
 - A bell that nobody rings isn't on the table. A ringer with no notes still has a place.
-- Beats are printed cut to two decimal places, so a triplet is on beat 1.33 or 1.66.
+- A row's beat is cut to two decimal places, so a triplet is on beat 1.33 or 1.66. A note's length
+  is exact: 0.5 or 1.25 if two places can show it, and otherwise a fraction, such as 1/3 or 9/8.
 - "Rings in" counts from its row's time, so in a swap it includes putting the other bell down. It's
   rounded to the nearest hundredth of a second.
 - The animation loops, and replaces any file of its name except the piece itself.

@@ -65,7 +65,7 @@ the program would stop with no output.
 
 These proofs stop short of the text. Dealing the cues out to the ringers, ordering those that fall
 at one moment, and printing times as bars, beats and seconds and hands and bells as names are only
-tested. So are the director's page and the headings. Printed beats are cut to two places, so a row
+tested. So are the director's page and the headings. A row's beat is cut to two places, so a row
 can be up to a hundredth of a beat earlier than its cue.
 
 **Only tested:** all of the animation, and so that it agrees with the cues.

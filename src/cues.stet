@@ -3,7 +3,7 @@ part cue_rules
 
 import unicode
 import ./choir { is_left, ringer_of }
-import ./piece { beats_text, bell_count }
+import ./piece { bell_count, length_text }
 import ./plan { Hold, Plan }
 import ./summary { bells_at }
 
@@ -176,7 +176,7 @@ fn instruction(made: Plan, links: [Links], cue: Cue) -> Text {
   match cue.action {
     :ring(index) => {
       note = made.piece.notes[index]
-      length = beats_text(note.end - note.start)
+      length = length_text(note.end - note.start)
       "ring {made.piece.name(note.bell)} for {length} {if length == "1" { "beat" } else { "beats" }}"
     }
     :put_down(hold) => put_down_text(made, links, hold)

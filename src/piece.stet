@@ -130,7 +130,14 @@ pub fn Piece.place(self, time: Int) -> Text {
 }
 
 // This is cut to two places and not rounded, so that a time never seems to be on the next beat.
-pub fn beats_text(ticks: Int) -> Text { "{F64(ticks * 100 / ticks_per_beat) / 100.0}" }
+fn beats_text(ticks: Int) -> Text { "{F64(ticks * 100 / ticks_per_beat) / 100.0}" }
+
+// A length is exact. If two places can't show it, it's a fraction, as it would be in a piece.
+pub fn length_text(ticks: Int) -> Text {
+  if ticks * 100 % ticks_per_beat == 0 { return beats_text(ticks) }
+  common = ticks.gcd(ticks_per_beat)
+  "{ticks / common}/{ticks_per_beat / common}"
+}
 
 pub fn Piece.seconds(self, ticks: Int) -> F64 { F64(ticks) * 60.0 / F64(@tempo * ticks_per_beat) }
 
