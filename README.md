@@ -39,8 +39,9 @@ crosses. For an upbeat, begin with rests.
 ## How sure it is
 
 **Proved of the piece** (src/piece.stet). Its notes are in order, and no two notes of one bell
-overlap. Merging the voices loses and adds no stroke, and a bell sounds just when some voice has it
-sounding. This starts from the notes that were read. Reading them from the text is only tested.
+overlap. Merging the voices loses and adds no stroke, a stroke counts as melody just when the melody
+makes it, and a bell sounds just when some voice has it sounding. This starts from the notes that
+were read. Reading them from the text is only tested.
 
 **Checked on every run.** A search proposes a plan, and nothing is printed or drawn unless the plan
 passes a check. It's proved (src/promises.stet) that in any plan that passes:

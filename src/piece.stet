@@ -42,15 +42,21 @@ spec fn is_struck(notes: [Note], bell: Bell, time: Int) -> Bool {
   any note in notes { note.bell == bell and note.start == time }
 }
 
+spec fn is_struck_in_melody(notes: [Note], bell: Bell, time: Int) -> Bool {
+  any note in notes { note.bell == bell and note.start == time and note.is_melody }
+}
+
 spec fn is_sounding(notes: [Note], bell: Bell, time: Int) -> Bool {
   any note in notes { note.bell == bell and note.start <= time < note.end }
 }
 
-// Each bell is struck at the same moments in both, and sounds for the same stretches of time.
+// Each bell is struck at the same moments in both, the same strokes belong to the melody, and it
+// sounds for the same stretches of time.
 spec fn sound_alike(a: [Note], b: [Note]) -> Bool {
   every bell: Bell {
     every time: Int {
       is_struck(a, bell, time) == is_struck(b, bell, time)
+        and is_struck_in_melody(a, bell, time) == is_struck_in_melody(b, bell, time)
         and is_sounding(a, bell, time) == is_sounding(b, bell, time)
     }
   }
