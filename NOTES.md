@@ -9,6 +9,17 @@
   table and always goes back there, so at most two people ever ring it.
 - **Which notes should go when there aren't enough hands?** The first voice is taken to be the
   melody, and losing one of its notes counts as much as losing three others.
+- **May another voice cut a melody note short?** Today it may. If the melody holds C5 for four beats
+  and the harmony strikes C5 on the second, the last three beats are the harmony's note. If that's
+  uncovered, the melody stops after one beat, and no melody note is listed. The alternative is to
+  count such a stroke as melody, or to let the first note ring on.
+- **Should a piece that looks mistyped be refused?** Today it isn't. A misspelled label on a later
+  line is a new voice, which starts at bar 1, and an empty bar, as in `C5:4 | | D5:4`, takes no
+  time. Either moves notes with no warning. The alternative is to refuse empty bars, and voices that
+  end in different bars, which would also refuse some pieces that are read today.
+- **Should a row's beat be exact?** Today it's cut to two places, since 1.63 is easier to read than
+  1 19/30. So by the printed beats, a tight swap or handover can seem up to 0.01 beat short, which
+  is 10 ms at 60 beats a minute. The plan and the animation give it its full time.
 
 ## Rules that must always hold
 1. None of my hands is ever asked to hold two bells.

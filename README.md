@@ -53,7 +53,8 @@ passes a check. It's proved (src/promises.stet) that in any plan that passes:
 - Any two people who hold the same bell stand next to each other.
 
 That the search's plan passes the check, and covers what it can, is only tested. If one didn't pass,
-the program would stop with no output.
+the program would stop with no output. The check would accept a plan that left every note uncovered.
+That it's given the ringers and the swap time from the command line is only tested too.
 
 **Proved of the cues** (src/cue_rules.stet):
 - Each of the plan's strokes, lifts and put-downs is cued exactly once, at its time and for its
@@ -61,13 +62,13 @@ the program would stop with no output.
 - Before a hand is cued to lift again, or a bell to be lifted again, there's a cue to put the last
   one down, and the time to do it. A cue to swap comes at least the swap time before the new bell
   rings.
-- The hands that are found for "from" and "for" are those that have the bell just before and just
-  after, and the note that's found for "rings in" is the first that's rung after the lift.
+- For each lift, the lookups find who has the bell just before and just after, and the first note
+  that's then rung.
 
 These proofs stop short of the text. Dealing the cues out to the ringers, ordering those that fall
-at one moment, and printing times as bars, beats and seconds and hands and bells as names are only
-tested. So are the director's page and the headings. A row's beat is cut to two places, so a row
-can be up to a hundredth of a beat earlier than its cue.
+at one moment, using the right lookup for "from", "for" and "rings in", and printing times, lengths,
+hands and bells are only tested. So are the director's page and the headings. A row's beat is cut to
+two places, so a row can be up to a hundredth of a beat earlier than its cue.
 
 **Only tested:** all of the animation, and so that it agrees with the cues.
 - src/cues.tests reads the printed rows of generated plans as a ringer would, and checks their
@@ -81,7 +82,8 @@ can be up to a hundredth of a beat earlier than its cue.
 drawing use no clock, no random source and no other input, and test/example.sh compares two runs.
 Nothing compares one kind of machine with another.
 
-**The plan may not be the best possible.** On small pieces, tests compare it with trying everything.
-On dense made-up pieces that could be fully covered, it missed nothing at 230 notes, under 2% at
-2,400 notes and 6% at 50,000. Those took about 2, 13 and 40 seconds. `slow/largest.sh tmp/main`
-checks a piece of the largest size.
+**The plan may not be the best possible.** On small pieces, tests compare its uncovered notes, its
+swaps and its scale order with trying everything. On dense made-up pieces that could be fully
+covered, it missed nothing at 280 notes, up to 1.3% at 1,100 to 2,900 notes, and 7% at 55,000. Those
+took about 2, 13 and 25 seconds. Tens of thousands of notes for one hand take minutes.
+`slow/largest.sh tmp/main` checks a piece of the largest size.
