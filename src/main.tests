@@ -1,5 +1,5 @@
 // These tests run the real main on a simulated machine.
-import server/scenarios { CommandResult, check_all_or_nothing, read_file, run_command }
+import server/scenarios { CommandResult, check_all_or_nothing, read_file, run_command, write_file }
 
 fn with_tool(scene: fn()) {
   scenarios.run(
@@ -57,4 +57,65 @@ test "saves the animation, but never over the piece" with scenarios {
 
 test "whatever fails, the animation is saved whole or not at all" with scenarios {
   with_tool(() => check_all_or_nothing("tune -r 2 -s 1s"))
+}
+
+// Expects a piece to be refused with this message, and the last animation to be left as it was.
+fn expect_refused(text: Str, message: Str) {
+  write_file("piece", text)
+  write_file("guide.svg", "the last animation")
+  expect run_command("piece -r 2 -s 1s")
+    == CommandResult { exit_code: 1, stderr: "handbells: piece: {message}\n" }
+  expect read_file("guide.svg") == "the last animation"
+}
+
+const ode_to_joy: Str = embed "../examples/ode-to-joy.txt"
+
+test "a piece whose voices end in different bars is refused" with scenarios {
+  (text, counts) = each(
+    (
+      ode_to_joy.replace("bass:   G4:2", "base:   G4:2"),
+      "melody has 16 bars, chords has 16 bars, bass has 12 bars, base has 4 bars",
+    ),
+    (
+      "tempo: 60\nmelody: E5:4 |\nbass: C4:4 |\nmelody: D5:4 |\nbase: G4:4 |\n",
+      "melody has 2 bars, bass has 1 bar, base has 1 bar",
+    ),
+    (
+      "tempo: 60\nbeats: 3\nmelody: E5:3 | D5:3 |\ndescant: G5:3 | G5:3 | G5:1/2\n",
+      "melody has 2 bars, descant has 3 bars",
+    ),
+  )
+  with_tool(
+    () => expect_refused(
+      text,
+      "the voices end in different bars ({counts}): check the labels, or add rests",
+    )
+  )
+}
+
+test "voices may end on different beats of the last bar" with scenarios {
+  with_tool(() => {
+    write_file("piece", "tempo: 60\nmelody: E5:4 |\nmelody: | E5:4 |\nbass: C4:4 | r:1/2\n")
+    stdout = """
+      Untitled
+      2 bells, 1 ringer, 60 beats a minute, 1s to swap
+      3 of 3 notes rung
+
+      The table, from left to right as the ringers see it:
+        Ringer 1: C4 E5
+
+      Cues for ringer 1
+      In front of you: C4 E5
+      bar  beat  hand   cue
+        0  1     left   LIFT C4 (rings in 4.00s)
+        0  1     right  LIFT E5 (rings in 4.00s)
+        1  1     left   ring C4 for 4 beats
+        1  1     right  ring E5 for 4 beats
+        2  1     right  ring E5 for 4 beats
+        3  1     left   PUT DOWN C4
+        3  1     right  PUT DOWN E5
+
+      """
+    expect run_command("piece -r 1 -s 1s") == CommandResult { stdout }
+  })
 }
