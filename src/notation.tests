@@ -79,6 +79,32 @@ test "every note that's written is read, at the time that its voice has reached"
   expect tune.bells().all(bell => read_bell(tune.name(bell)) == bell)
 }
 
+type HalfBeats = Int where 1 <= it <= 7
+type Meter = Int where 2 <= it <= 4
+
+// A line with one note or rest. With so few labels, lines often carry a voice on.
+data Line { voice: Voice, half_beats: HalfBeats, is_rest: Bool }
+
+test "a piece is read just when its voices end in the same bar, or else each count is given" (
+  lines: List<Line>,
+  beats: Meter,
+) {
+  var text = "tempo: 60\nbeats: {beats}\nV0: C5:1/2\n", lengths = Map.of_pairs([(0, 1)])
+  for Line { voice, half_beats, is_rest } in lines {
+    text.add("V{voice}: {if is_rest { "r" } else { "D5" }}:{half_beats}/2\n")
+    lengths.get_or_insert(voice, 0) += half_beats
+  }
+
+  last_bars = lengths.map((voice, length) => (voice, (length - 1) / (2 * beats) + 1))
+  tune = read(text) catch e {
+    expect last_bars.any(((_, bar)) => bar != last_bars[0].1)
+    expect last_bars.all(((voice, bar)) => e.message().contains("V{voice} has {bar} bar"))
+    return
+  }
+
+  expect last_bars.all(((_, bar)) => bar == tune.bar_count())
+}
+
 test "voices that strike a bell together share one stroke" {
   expect notes_of("a: C5\nb: C5:2") == [Note { bell: 60, start: 0, end: 2 * beat, is_melody: true }]
 }
