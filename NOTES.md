@@ -13,10 +13,8 @@
   and the harmony strikes C5 on the second, the last three beats are the harmony's note. If that's
   uncovered, the melody stops after one beat, and no melody note is listed. The alternative is to
   count such a stroke as melody, or to let the first note ring on.
-- **Should a piece that looks mistyped be refused?** Today it isn't. A misspelled label on a later
-  line is a new voice, which starts at bar 1, and an empty bar, as in `C5:4 | | D5:4`, takes no
-  time. Either moves notes with no warning. The alternative is to refuse empty bars, and voices that
-  end in different bars, which would also refuse some pieces that are read today.
+- **Should a piece that looks mistyped be refused?** Today it isn't. An empty bar, as in
+  `C5:4 | | D5:4`, takes no time, and so moves notes with no warning.
 - **Should a row's beat be exact?** Today it's cut to two places, since 1.63 is easier to read than
   1 19/30. So by the printed beats, a tight swap or handover can seem up to 0.01 beat short, which
   is 10 ms at 60 beats a minute. The plan and the animation give it its full time.
@@ -29,6 +27,7 @@
 4. I never get less time for a swap or a handover than the director allowed.
 5. I only share a bell with someone who stands next to me.
 6. My cue list and the animation show the same plan.
+7. No plan is made for a piece whose voices end in different bars.
 
 ## Other rules that a user would notice
 - Covering notes always comes first. After that, the plan avoids handovers and swaps: a handover
@@ -38,6 +37,8 @@
 - No note is left uncovered that some hand could ring with no other change to the plan.
 - The same piece and options always give the same plan.
 - Labels are the same if they differ only in case, or in how an accented letter was typed.
+- Any other mistake in a piece is reported before voices that end in different bars. That message
+  spells each label as it's first written, and a label with nothing after it has 0 bars.
 - There's one of each bell. A# and Bb are the same bell, named as it's first written. Voices that
   strike a bell together share one stroke. If it's struck again while it sounds, the first note ends
   there and the second lasts until both would have ended.

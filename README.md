@@ -28,13 +28,19 @@ the piece, 2 for a wrong option or a file that can't be read, and 3 if output ca
 
     melody: r:2 G5 | E6:3/2 D6:1/2 C6 |
     chords: r:3    | C5+E5:2 r        |
-    melody: Bb5 A5 F#5 | G5:3 |
+    melody: Bb5 A5 F#5 | G5:3      |
+    chords: D5:2 r     | B4+D5:2 r |
 
 Any other one-word label names a voice. Voices start together, a label that's repeated carries its
 voice on, and the first voice is the melody. A note is a bell from C0 to B9, `+` makes a chord, and
 `r` is a rest. Each lasts one beat unless it has a length, such as `:2` or `:1/3`. Bar lines are
 optional, and are checked. For a tie, write one long note and leave out the bar line that it
 crosses. For an upbeat, begin with rests.
+
+All the voices must end in the same bar, on any of its beats, so fill out with rests one that drops
+out earlier. Otherwise the piece is refused, with each voice's label and its count of bars, which is
+its whole length rounded up. That catches most misspelled labels, since each starts a new voice at
+bar 1. A slip that leaves the counts equal isn't caught.
 
 ## How sure it is
 

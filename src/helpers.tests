@@ -19,12 +19,20 @@ pub table Pitch | word: Str {
 // Each of these is a voice of its own, so they overlap in every way. The times are in half beats.
 pub data Stroke { pitch: Pitch, start: Few, delay: Few, length: Few }
 
+fn Stroke.onset(self) -> Int { @start + 3 * @delay }
+
+fn Stroke.end(self) -> Int { @onset() + @length + 1 }
+
+fn rest(half_beats: Int) -> Text {
+  if half_beats > 0 { "r:{half_beats}/2" } else { "" }
+}
+
 pub fn piece_of(strokes: [Stroke], tempo: Tempo = 60, beats: BeatsPerBar = 4) -> Piece {
-  var text = "tempo: {tempo}\nbeats: {beats}\nmelody: C5:1/2 D5:1/2\n"
+  end = max(strokes.map(stroke => stroke.end()).max() else 0, 2)
+  var text = "tempo: {tempo}\nbeats: {beats}\nmelody: C5:1/2 D5:1/2 {rest(end - 2)}\n"
   for voice, stroke in strokes {
-    start = stroke.start + 3 * stroke.delay
-    rest = if start > 0 { "r:{start}/2" } else { "" }
-    text.add("v{voice}: {rest} {stroke.pitch.word}:{stroke.length + 1}/2\n")
+    note = "{stroke.pitch.word}:{stroke.length + 1}/2"
+    text.add("v{voice}: {rest(stroke.onset())} {note} {rest(end - stroke.end())}\n")
   }
 
   notation.read(text)

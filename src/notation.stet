@@ -16,24 +16,35 @@ pub table Problem | message: Str {
   misplaced_bar   | "this bar line isn't at the end of a bar"
 }
 
-pub type ReadError = at(line: Int, word: Text, problem: Problem) | no_tempo | no_notes
+pub type ReadError =
+  | at(line: Int, word: Text, problem: Problem)
+  | no_tempo
+  | no_notes
+  | uneven_voices(bar_counts: List<(Text, Int)>)
 
 pub fn ReadError.message(self) -> Text {
   match self {
     :at(line, word, problem) => "line {line}, at '{word}': {problem.message}"
     :no_tempo => "the piece needs a tempo, as in 'tempo: 100'"
     :no_notes => "the piece has no notes"
+    :uneven_voices(bar_counts) => {
+      counts = bar_counts.map(((label, bars)) => "{label} has {bars.with_noun("bar", "bars")}")
+      "the voices end in different bars ({counts.join(", ")}): check the labels, or add rests"
+    }
   }
 }
 
 type Mistake { word: Text, problem: Problem }
 
+// A voice's label as it was first written, and the time that its notes and rests have reached.
+type Voice { label: Text, end: Int = 0 }
+
 type Reader {
   title: Text? = none,
   tempo: Tempo? = none,
   beats_per_bar: BeatsPerBar? = none,
-  melody: Text? = none,  // the first voice's label
-  voice_ends: Map<Text, Int> = Map(),
+  melody: Text? = none,  // the first voice's key
+  voices: Map<Text, Voice> = Map(),
   notes: List<Note> = [],
   bell_names: Map<Bell, Text> = Map(),
 }
@@ -49,8 +60,31 @@ pub fn read(text: Str) -> Piece uses nothing {
   if reader.notes.is_empty() { fail ReadError.no_notes }
   tempo = reader.tempo else fail ReadError.no_tempo
   title = reader.title else "Untitled"
-  end = reader.voice_ends.values().max() else panic("notes come from a voice")
+  end = common_end(reader.voices.values(), reader.bar_beats() * ticks_per_beat)
   Piece.new(title, tempo, reader.bar_beats(), reader.notes, reader.bell_names, end)
+}
+
+// Returns where the longest voice ends, and fails if another ends in an earlier bar. A misspelled
+// label starts a new voice at bar 1, and this is usually the only sign of it.
+fn common_end(voices: [Voice], bar_length: Size) -> Int {
+  require not voices.is_empty() and bar_length > 0
+  claim fails == any a in voices {
+    any b in voices { a.end.ceil_div(bar_length) != b.end.ceil_div(bar_length) }
+  }
+
+  claim if succeeds {
+    every voice in voices {
+      voice.end <= result and voice.end.ceil_div(bar_length) == result.ceil_div(bar_length)
+    }
+  }
+
+  end = voices.map(voice => voice.end).max() else panic("there's a voice")
+  if voices.any(voice => voice.end.ceil_div(bar_length) != end.ceil_div(bar_length)) {
+    counts = voices.map(voice => (copy voice.label, voice.end.ceil_div(bar_length)))
+    fail ReadError.uneven_voices(counts)
+  }
+
+  end
 }
 
 fn Reader.bar_beats(self) -> BeatsPerBar { @beats_per_bar else 4 }
@@ -76,18 +110,18 @@ fn Reader.read_line(edit self, line: Str) {
     }
     "beats" => {
       if @beats_per_bar is not none { fail Mistake { word: label, problem: :repeated } }
-      if not @voice_ends.is_empty() { fail Mistake { word: label, problem: :late_beats } }
+      if not @voices.is_empty() { fail Mistake { word: label, problem: :late_beats } }
       some(number) = value.to_int() else fail Mistake { word: value, problem: :bad_beats }
       @beats_per_bar = BeatsPerBar.of(number) else fail Mistake { word: value, problem: :bad_beats }
     }
-    else => @read_voice(label, value)
+    else => @read_voice(label, unicode.trim(before), value)
   }
 }
 
-fn Reader.read_voice(edit self, voice: Str, words: Str) {
-  if @melody is none { @melody = voice }
-  is_melody = @melody == voice
-  var time: Int = @voice_ends.get(voice) else 0
+fn Reader.read_voice(edit self, key: Str, label: Str, words: Str) {
+  if @melody is none { @melody = key }
+  is_melody = @melody == key
+  var time = @voices.get_or_insert(key, Voice { label }).end
   for word in words.words() {
     if word == "|" {
       if time % (@bar_beats() * ticks_per_beat) != 0 {
@@ -110,7 +144,7 @@ fn Reader.read_voice(edit self, voice: Str, words: Str) {
     time = end
   }
 
-  @voice_ends[voice] = time
+  @voices[key].end = time
 }
 
 fn read_bell(name: Str) -> Bell? {

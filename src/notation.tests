@@ -16,7 +16,7 @@ test "reads headers, chords, rests, lengths and comments" {
     Tempo: 90
     beats: 3
     melody: C5 r:1/2 F#5+Bb4:3/2 |
-    bass: C4:3
+    bass: C4:3 | r
     melody: A#4 r:2 |
     """)
   expect (tune.title, tune.tempo, tune.beats_per_bar, tune.bar_count()) == ("A: B", 90, 3, 2)
@@ -46,12 +46,18 @@ test "every spelling of a pitch is the same bell" {
   }
 }
 
-type Voice = Int where 0 <= it <= 2
+type VoiceNumber = Int where 0 <= it <= 2
 type Semitone = Int where 0 <= it < 12
 type Count = Int where 1 <= it <= 10
 
 // A chord, or a rest if it's empty, that lasts `beats / parts`.
-data Word { voice: Voice, chord: Set<Semitone>, beats: Count, parts: Count, starts_line: Bool }
+data Word {
+  voice: VoiceNumber,
+  chord: Set<Semitone>,
+  beats: Count,
+  parts: Count,
+  starts_line: Bool,
+}
 
 // Each voice has an octave of its own, so that there's nothing to merge.
 test "every note that's written is read, at the time that its voice has reached" (
@@ -72,6 +78,12 @@ test "every note that's written is read, at the time that its voice has reached"
     (last_voice, reached[voice]) = (voice, end)
   }
 
+  longest = reached.max() else panic("there are three voices")
+  for voice, end in reached {
+    text.add("\nv{voice}:" + " r".repeat((longest - end) / beat))
+    if (longest - end) % beat > 0 { text.add(" r:{(longest - end) % beat}/{beat}") }
+  }
+
   tune = read(text)
   expect tune.notes == written.sorted_by(note => (note.start, note.bell))
   expect tune.end == reached.max()
@@ -83,7 +95,7 @@ type HalfBeats = Int where 1 <= it <= 7
 type Meter = Int where 2 <= it <= 4
 
 // A line with one note or rest. With so few labels, lines often carry a voice on.
-data Line { voice: Voice, half_beats: HalfBeats, is_rest: Bool }
+data Line { voice: VoiceNumber, half_beats: HalfBeats, is_rest: Bool }
 
 test "a piece is read just when its voices end in the same bar, or else each count is given" (
   lines: List<Line>,
@@ -104,6 +116,17 @@ test "a piece is read just when its voices end in the same bar, or else each cou
 
   expect last_bars.all(((_, bar)) => bar == tune.bar_count())
 }
+
+test "any other mistake is reported before voices that end in different bars" {
+  expect read("tempo: 60\na: C5\nb: C5:8\nc: H5") fails :at(4, "H5", :bad_bell)
+  expect read("a: C5\nb: C5:8") fails :no_tempo
+  expect read("tempo: 60\na: r\nb: r:8") fails :no_notes
+}
+
+expect read("tempo: 60\nAlto : C5\nalto: r:4\nbass:") fails :uneven_voices([
+  ("Alto", 2),
+  ("bass", 0),
+])
 
 test "voices that strike a bell together share one stroke" {
   expect notes_of("a: C5\nb: C5:2") == [Note { bell: 60, start: 0, end: 2 * beat, is_melody: true }]

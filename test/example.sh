@@ -1,5 +1,5 @@
 #!/bin/sh
-# Runs README.md's example with the built program, $PROGRAM. It runs in an empty folder.
+# Runs README.md's examples with the built program, $PROGRAM. It runs in an empty folder.
 set -eu
 
 piece=$(dirname "$0")/../examples/ode-to-joy.txt
@@ -17,3 +17,7 @@ cp "$piece" elsewhere/renamed
 (cd elsewhere && TZ=Asia/Tokyo LC_ALL=C "$PROGRAM" renamed -s 1000ms -r 4 -o other.svg > cues.txt)
 cmp cues.txt elsewhere/cues.txt
 cmp guide.svg elsewhere/other.svg
+
+sed -n '/^    title:/,/^[^ ]/s/^    //p' "$(dirname "$0")/../README.md" > waltz.txt
+"$PROGRAM" waltz.txt --ringers 4 --swap 1s > cues.txt
+grep -x '13 of 13 notes rung' cues.txt

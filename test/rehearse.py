@@ -21,6 +21,7 @@ NAMES = "C C# D Eb E F F# G Ab A Bb B".split()
 def compose(bells, voices, beats, setting, rng):
     """Returns the text and the notes of a piece. No two voices have a bell in common."""
     text, notes = f"tempo: {setting.tempo}\nbeats: {setting.beats_per_bar}\n", []
+    ends = []
     for voice in range(voices):
         words, at = [], 0
         while at < beats:
@@ -32,6 +33,10 @@ def compose(bells, voices, beats, setting, rng):
                 notes.append((as_printed(at), name, length))
             at += length
         text += f"v{voice}: {' '.join(words)}\n"
+        ends.append(at)
+    for voice, end in enumerate(ends):
+        if end < max(ends):
+            text += f"v{voice}: r:{max(ends) - end}\n"
     return text, notes
 
 
