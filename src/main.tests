@@ -119,3 +119,12 @@ test "voices may end on different beats of the last bar" with scenarios {
     expect run_command("piece -r 1 -s 1s") == CommandResult { stdout }
   })
 }
+
+test "a piece with an empty bar is refused" with scenarios {
+  with_tool(
+    () => expect_refused(
+      "tempo: 60\nmelody: C5:4 | | D5:4 |\n",
+      "line 2, at '|': an empty bar needs a rest",
+    )
+  )
+}
