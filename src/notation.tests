@@ -117,6 +117,42 @@ test "a piece is read just when its voices end in the same bar, or else each cou
   expect last_bars.all(((_, bar)) => bar == tune.bar_count())
 }
 
+table Filling | words: Str {
+  note        | "C5:4"
+  rest        | "r:4"
+  empty       | ""
+  blank       | " \t "
+}
+
+// A line that a bar starts may open with a bar line. It has to if there's nothing else to show
+// that the bar is there.
+data Bar { filling: Filling, starts_line: Bool, opens_line: Bool }
+
+test "each note is read in the bar that it's written in, or the first empty bar is refused" (
+  bars: List<Bar>,
+) {
+  var text = "tempo: 60\na: C5:4 |", line = 2, starts: List<Int> = [0], empty_on: Int? = none
+  for index, Bar { filling, starts_line, opens_line } in bars {
+    is_empty = filling.words.is_blank()
+    if starts_line {
+      text.add(if opens_line or is_empty { "\na: |" } else { "\na:" })
+      line += 1
+    }
+
+    text.add(" {filling.words} |")
+    if filling is :note { starts.push((index + 1) * 4 * beat) }
+    if is_empty and empty_on is none { empty_on = line }
+  }
+
+  tune = read(text) catch e {
+    expect empty_on is some(first) and e.message().starts_with("line {first},")
+    expect e.message().contains("empty bar")
+    return
+  }
+
+  expect tune.notes.map(note => note.start) == starts and tune.bar_count() == bars.size + 1
+}
+
 test "any other mistake is reported before voices that end in different bars" {
   expect read("tempo: 60\na: C5\nb: C5:8\nc: H5") fails :at(4, "H5", :bad_bell)
   expect read("a: C5\nb: C5:8") fails :no_tempo
