@@ -13,8 +13,6 @@
   and the harmony strikes C5 on the second, the last three beats are the harmony's note. If that's
   uncovered, the melody stops after one beat, and no melody note is listed. The alternative is to
   count such a stroke as melody, or to let the first note ring on.
-- **Should a piece that looks mistyped be refused?** Today it isn't. An empty bar, as in
-  `C5:4 | | D5:4`, takes no time, and so moves notes with no warning.
 - **Should a row's beat be exact?** Today it's cut to two places, since 1.63 is easier to read than
   1 19/30. So by the printed beats, a tight swap or handover can seem up to 0.01 beat short, which
   is 10 ms at 60 beats a minute. The plan and the animation give it its full time.
@@ -27,7 +25,7 @@
 4. I never get less time for a swap or a handover than the director allowed.
 5. I only share a bell with someone who stands next to me.
 6. My cue list and the animation show the same plan.
-7. No plan is made for a piece whose voices end in different bars.
+7. No plan is made for a piece with an empty bar, or whose voices end in different bars.
 
 ## Other rules that a user would notice
 - Covering notes always comes first. After that, the plan avoids handovers and swaps: a handover
@@ -39,6 +37,8 @@
 - Labels are the same if they differ only in case, or in how an accented letter was typed.
 - Any other mistake in a piece is reported before voices that end in different bars. That message
   spells each label as it's first written, and a label with nothing after it has 0 bars.
+- `||` is refused as an empty bar. Bar lines on different lines never make one, so a line with only
+  a bar line is allowed, and takes no time.
 - There's one of each bell. A# and Bb are the same bell, named as it's first written. Voices that
   strike a bell together share one stroke. If it's struck again while it sounds, the first note ends
   there and the second lasts until both would have ended.

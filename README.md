@@ -34,8 +34,10 @@ the piece, 2 for a wrong option or a file that can't be read, and 3 if output ca
 Any other one-word label names a voice. Voices start together, a label that's repeated carries its
 voice on, and the first voice is the melody. A note is a bell from C0 to B9, `+` makes a chord, and
 `r` is a rest. Each lasts one beat unless it has a length, such as `:2` or `:1/3`. Bar lines are
-optional, and are checked. For a tie, write one long note and leave out the bar line that it
-crosses. For an upbeat, begin with rests.
+optional, and are checked. An empty bar needs a rest, so two bar lines on one line with nothing
+between them are refused. A line may begin with a bar line even if the voice's last line ended with
+one. For a tie, write one long note and leave out the bar line that it crosses. For an upbeat, begin
+with rests.
 
 All the voices must end in the same bar, on any of its beats, so fill out with rests one that drops
 out earlier. Otherwise the piece is refused, with each voice's label and its count of bars, which is

@@ -14,6 +14,7 @@ pub table Problem | message: Str {
   bad_length      | "expected a length above 0 and up to 1000 beats, such as 2, 1/2 or 3/2"
   uneven_length   | "a beat can't be divided that way"
   misplaced_bar   | "this bar line isn't at the end of a bar"
+  empty_bar       | "an empty bar needs a rest"
 }
 
 pub type ReadError =
@@ -122,12 +123,16 @@ fn Reader.read_voice(edit self, key: Str, label: Str, words: Str) {
   if @melody is none { @melody = key }
   is_melody = @melody == key
   var time = @voices.get_or_insert(key, Voice { label }).end
+  var last_bar_line: Int? = none  // on this line, since the next may open with the same one
   for word in words.words() {
+    if word.contains("||") { fail Mistake { word, problem: :empty_bar } }
     if word == "|" {
+      if last_bar_line == time { fail Mistake { word, problem: :empty_bar } }
       if time % (@bar_beats() * ticks_per_beat) != 0 {
         fail Mistake { word, problem: :misplaced_bar }
       }
 
+      last_bar_line = time
       continue
     }
 

@@ -200,6 +200,10 @@ expect problem_in("a: C5:{each("0", "-1", "1/0", "1001", "9223372036854775807", 
 
 expect problem_in("a: C5:1/11") == :uneven_length
 expect read("\na: C5 C5 C5 | C5") fails :at(2, "|", :misplaced_bar)
+
+expect problem_in(each("a: | | C5", "a: C5:4 | |", "a: C5:4 || D5", "a: C5\nb: r:8 | |"))
+  == :empty_bar
+
 expect read("a: C5") fails :no_tempo
 expect read(each("", "tempo: 60\na: r")) fails :no_notes
 
