@@ -128,3 +128,89 @@ test "a piece with an empty bar is refused" with scenarios {
     )
   )
 }
+
+test "the harmony can't cut a held melody note short to save notes of its own" with scenarios {
+  with_tool(() => {
+    write_file(
+      "piece",
+      """
+        tempo: 60
+        melody: C5:4 |
+        alto:   r C5:3 |
+        tenor:  r:2 G4 G4 |
+        bass:   E4 E4 E4 E4 |
+        """,
+    )
+    stdout = """
+      Untitled
+      3 bells, 1 ringer, 60 beats a minute, 1s to swap
+      6 of 8 notes rung, 2 uncovered
+
+      The table, from left to right as the ringers see it:
+        Ringer 1: E4 C5
+
+      Uncovered notes:
+        bar 1 beat 3: G4
+        bar 1 beat 4: G4
+
+      Cues for ringer 1
+      In front of you: E4 C5
+      bar  beat  hand   cue
+        0  1     left   LIFT E4 (rings in 4.00s)
+        0  1     right  LIFT C5 (rings in 4.00s)
+        1  1     left   ring E4 for 1 beat
+        1  1     right  ring C5 for 1 beat
+        1  2     left   ring E4 for 1 beat
+        1  2     right  ring C5 for 3 beats
+        1  3     left   ring E4 for 1 beat
+        1  4     left   ring E4 for 1 beat
+        2  1     left   PUT DOWN E4
+        2  1     right  PUT DOWN C5
+
+      """
+    expect run_command("piece -r 1 -s 1s") == CommandResult { stdout }
+  })
+}
+
+test "an uncovered stroke is marked as melody until the melody's note ends" with scenarios {
+  with_tool(() => {
+    write_file(
+      "piece",
+      """
+        tempo: 60
+        melody: C5+E5+G5:2 C5+E5 C5+E5 |
+        alto: r G5:3 |
+        tenor: r:2 G5:2 |
+        """,
+    )
+    stdout = """
+      Untitled
+      3 bells, 1 ringer, 60 beats a minute, 2s to swap
+      6 of 9 notes rung, 3 uncovered
+
+      The table, from left to right as the ringers see it:
+        Ringer 1: C5 E5
+
+      Uncovered notes:
+        bar 1 beat 1: G5 (melody)
+        bar 1 beat 2: G5 (melody)
+        bar 1 beat 3: G5
+
+      Cues for ringer 1
+      In front of you: C5 E5
+      bar  beat  hand   cue
+        0  1     left   LIFT C5 (rings in 4.00s)
+        0  1     right  LIFT E5 (rings in 4.00s)
+        1  1     left   ring C5 for 2 beats
+        1  1     right  ring E5 for 2 beats
+        1  3     left   ring C5 for 1 beat
+        1  3     right  ring E5 for 1 beat
+        1  4     left   ring C5 for 1 beat
+        1  4     right  ring E5 for 1 beat
+        2  1     left   PUT DOWN C5
+        2  1     right  PUT DOWN E5
+
+      """
+    expect run_command("piece -r 1 -s 2s") == CommandResult { stdout }
+  })
+}
