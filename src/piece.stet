@@ -50,6 +50,12 @@ spec fn is_sounding(notes: [Note], bell: Bell, time: Int) -> Bool {
   any note in notes { note.bell == bell and note.start <= time < note.end }
 }
 
+pub spec fn is_sounding_in_melody(notes: [Note], bell: Bell, time: Int) -> Bool {
+  any note in notes {
+    note.bell == bell and note.start <= time < note.end and note.is_melody
+  }
+}
+
 // Each bell is struck at the same moments in both, the same strokes belong to the melody, and it
 // sounds for the same stretches of time.
 spec fn sound_alike(a: [Note], b: [Note]) -> Bool {
@@ -58,6 +64,15 @@ spec fn sound_alike(a: [Note], b: [Note]) -> Bool {
       is_struck(a, bell, time) == is_struck(b, bell, time)
         and is_struck_in_melody(a, bell, time) == is_struck_in_melody(b, bell, time)
         and is_sounding(a, bell, time) == is_sounding(b, bell, time)
+    }
+  }
+}
+
+// Whenever the melody has a bell sounding, so does a stroke that counts as melody.
+pub spec fn carries_the_melody(strokes: [Note], written: [Note]) -> Bool {
+  every bell: Bell {
+    every time: Int {
+      if is_sounding_in_melody(written, bell, time) { is_sounding_in_melody(strokes, bell, time) }
     }
   }
 }
@@ -72,6 +87,7 @@ pub fn Piece.new(
   end: Int,
 ) -> Piece {
   claim sound_alike(result.notes, written)
+  claim carries_the_melody(result.notes, written)
   claim result.tempo == tempo
 
   Piece { title, tempo, beats_per_bar, notes: merge_voices(written), bell_names, end }

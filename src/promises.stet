@@ -1,6 +1,6 @@
 // What every Plan promises its ringers, in their terms. These are only for the prover. They're
 // about moments and notes, and don't use the helpers of the check in plan.stet.
-import ./piece { ticks_per_beat }
+import ./piece { Note, carries_the_melody, is_sounding_in_melody, ticks_per_beat }
 import ./plan { Hold, Plan }
 
 // A bell counts as held from the start of its lift until it's back on the table.
@@ -28,6 +28,26 @@ pub proof fn a_note_is_rung_or_listed(plan: Plan, note: Size) {
         and hold.lift.end <= plan.piece.notes[note].start
         and plan.piece.notes[note].end <= hold.put_down.start
     }
+  }
+}
+
+// At each moment of a melody note as it's written, its bell is being rung, or a stroke that would
+// be sounding is listed as uncovered melody. `Piece.new` proves the first `require`.
+pub proof fn the_melody_is_heard_or_listed(plan: Plan, written: [Note], note: Note, time: Int) {
+  require carries_the_melody(plan.piece.notes, written)
+  require written.has(note) and note.is_melody and note.start <= time < note.end
+  claim any at, stroke in plan.piece.notes {
+    stroke.bell == note.bell
+      and stroke.start <= time < stroke.end
+      and (plan.hand_for(at) is not none or (plan.uncovered().has(at) and stroke.is_melody))
+  }
+
+  prove is_sounding_in_melody(written, note.bell, time)
+  prove is_sounding_in_melody(plan.piece.notes, note.bell, time)
+  prove every at in 0..plan.piece.notes.size {
+    plan.uncovered().has(at) == (plan.hand_for(at) is none)
+  } by {
+    a_note_is_rung_or_listed(plan, at)
   }
 }
 
