@@ -9,10 +9,6 @@
   table and always goes back there, so at most two people ever ring it.
 - **Which notes should go when there aren't enough hands?** The first voice is taken to be the
   melody, and losing one of its notes counts as much as losing three others.
-- **May another voice cut a melody note short?** Today it may. If the melody holds C5 for four beats
-  and the harmony strikes C5 on the second, the last three beats are the harmony's note. If that's
-  uncovered, the melody stops after one beat, and no melody note is listed. The alternative is to
-  count such a stroke as melody, or to let the first note ring on.
 - **Should a row's beat be exact?** Today it's cut to two places, since 1.63 is easier to read than
   1 19/30. So by the printed beats, a tight swap or handover can seem up to 0.01 beat short, which
   is 10 ms at 60 beats a minute. The plan and the animation give it its full time.
@@ -26,6 +22,7 @@
 5. I only share a bell with someone who stands next to me.
 6. My cue list and the animation show the same plan.
 7. No plan is made for a piece with an empty bar, or whose voices end in different bars.
+8. If any part of a melody note goes unsounded, the uncovered notes list that bell as melody.
 
 ## Other rules that a user would notice
 - Covering notes always comes first. After that, the plan avoids handovers and swaps: a handover
@@ -42,6 +39,9 @@
 - There's one of each bell. A# and Bb are the same bell, named as it's first written. Voices that
   strike a bell together share one stroke. If it's struck again while it sounds, the first note ends
   there and the second lasts until both would have ended.
+- A stroke counts as melody, whichever voice makes it, when the melody as written strikes that bell
+  at that moment or is still holding it. One just as the melody's note ends, or later, doesn't, even
+  if another voice keeps the bell sounding. If it's uncovered, it's marked "(melody)".
 - A bell only changes hands by way of the table, even between one ringer's own hands. Either hand
   can reach any of its ringer's bells.
 - A bell is put down as soon as its last note ends, and the next is lifted as soon as it's free. One

@@ -47,15 +47,17 @@ bar 1. A slip that leaves the counts equal isn't caught.
 ## How sure it is
 
 **Proved of the piece** (src/piece.stet). Its notes are in order, and no two notes of one bell
-overlap. Merging the voices loses and adds no stroke, a stroke counts as melody just when the melody
-makes it, and a bell sounds just when some voice has it sounding. This starts from the notes that
-were read. Reading them from the text is only tested.
+overlap. Merging the voices loses and adds no stroke, and a bell sounds just when some voice has it
+sounding. A stroke counts as melody just when the melody strikes that bell then, or is still holding
+it. This starts from the notes that were read. Reading them from the text is only tested.
 
 **Checked on every run.** A search proposes a plan, and nothing is printed or drawn unless the plan
 passes a check. It's proved (src/promises.stet) that in any plan that passes:
 - No hand holds two bells at once or rings two notes at once, and no bell is in two hands at once.
 - Each note is either among the uncovered ones, or its bell is up in one of the ringers' hands from
   the note's start to its end.
+- At each moment of a melody note as it's written, its bell is being rung, or the stroke that would
+  be sounding is uncovered and counts as melody. Printing "(melody)" beside it is only tested.
 - Between one hand's notes on different bells, or one bell's notes in different hands, there's at
   least the director's swap time.
 - Any two people who hold the same bell stand next to each other.

@@ -171,8 +171,13 @@ test "voices that strike a bell together share one stroke" {
 test "a bell that's struck again while it sounds goes on to the later end" {
   expect notes_of("a: C5:4\nb: r C5") == [
     Note { bell: 60, start: 0, end: beat, is_melody: true },
-    Note { bell: 60, start: beat, end: 4 * beat },
+    Note { bell: 60, start: beat, end: 4 * beat, is_melody: true },
   ]
+}
+
+test "a stroke counts as melody until the melody's note ends, however long the bell sounds" {
+  notes = notes_of("a: C5:3\nb: r C5:3\nc: r:2 C5 C5")
+  expect notes.map(note => note.is_melody) == [true, true, true, false]
 }
 
 test "a label carries its voice on, whatever its case and however its accents are typed" {

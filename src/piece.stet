@@ -56,14 +56,15 @@ pub spec fn is_sounding_in_melody(notes: [Note], bell: Bell, time: Int) -> Bool 
   }
 }
 
-// Each bell is struck at the same moments in both, the same strokes belong to the melody, and it
-// sounds for the same stretches of time.
-spec fn sound_alike(a: [Note], b: [Note]) -> Bool {
+// Each bell is struck at the same moments in both, and sounds for the same stretches of time. A
+// stroke counts as melody just when the written melody strikes that bell or is still holding it.
+spec fn sound_alike(strokes: [Note], written: [Note]) -> Bool {
   every bell: Bell {
     every time: Int {
-      is_struck(a, bell, time) == is_struck(b, bell, time)
-        and is_struck_in_melody(a, bell, time) == is_struck_in_melody(b, bell, time)
-        and is_sounding(a, bell, time) == is_sounding(b, bell, time)
+      is_struck(strokes, bell, time) == is_struck(written, bell, time)
+        and is_sounding(strokes, bell, time) == is_sounding(written, bell, time)
+        and is_struck_in_melody(strokes, bell, time)
+          == (is_struck(written, bell, time) and is_sounding_in_melody(written, bell, time))
     }
   }
 }
@@ -95,25 +96,44 @@ pub fn Piece.new(
 
 // There's only one of each bell. So voices that strike it together share a stroke, and a voice that
 // strikes it while it's sounding takes it over. Either way, it sounds until both have finished.
+// A stroke that takes over a note of the melody counts as melody, since the rest of it is at stake.
 fn merge_voices(written: [Note]) -> List<Note> {
   claim are_in_order(result) and sound_alike(result, written)
+  claim carries_the_melody(result, written)
 
   var notes = List<Note>(), latest = Map<Bell, Int>()
+  var melody_ends = List.filled(bell_count, Int.min_value())
   sorted = written.sorted_by(note => (note.start, note.bell))
   for at, note in sorted {
     invariant are_in_order(notes) and sound_alike(notes, sorted[..at])
+    invariant carries_the_melody(notes, sorted[..at])
     invariant every merged in notes { at == sorted.size or merged.start <= sorted[at].start }
     invariant every bell, index in latest { 0 <= index < notes.size and notes[index].bell == bell }
     invariant every index, merged in notes {
       latest.get(merged.bell) is some(last) and index <= last
     }
 
+    invariant melody_ends.size == bell_count
+    invariant every done in sorted[..at] {
+      if done.is_melody { done.end <= melody_ends[done.bell] }
+    }
+
+    invariant every bell, time in melody_ends {
+      time == Int.min_value()
+        or any done in sorted[..at] { done.is_melody and done.bell == bell and done.end == time }
+    }
+
+    if note.is_melody {
+      melody_ends[note.bell] = max(melody_ends[note.bell], note.end)
+    }
+
+    is_melody = note.start < melody_ends[note.bell]
     var end = note.end
     if latest.get(note.bell) is some(index) and notes[index].end > note.start {
       edit sounding = notes[index]
       end = max(end, sounding.end)
       if sounding.start == note.start {
-        sounding = Note { ..sounding, end, is_melody: sounding.is_melody or note.is_melody }
+        sounding = Note { ..sounding, end, is_melody }
         continue
       }
 
@@ -121,7 +141,7 @@ fn merge_voices(written: [Note]) -> List<Note> {
     }
 
     latest[note.bell] = notes.size
-    notes.push(Note { ..note, end })
+    notes.push(Note { ..note, end, is_melody })
   }
 
   notes
