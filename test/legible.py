@@ -1,0 +1,104 @@
+#!/usr/bin/env python3
+"""Has Chromium lay out the built program's SVG, and checks that its names and title can be read."""
+import collections
+import html
+import json
+import os
+import re
+import shutil
+import subprocess
+import sys
+from fractions import Fraction
+from pathlib import Path
+
+BROWSER = shutil.which("chromium") or shutil.which("chromium-browser")
+
+# Replaces the page with the measures of each picture on it.
+MEASURE = """<script>
+const box = shape => { const b = shape.getBBox(); return [b.x, b.y, b.x + b.width, b.y + b.height] }
+const words = text => {
+  const shown = box(text), size = Number(text.getAttribute("font-size"))
+  text.removeAttribute("textLength")
+  return [text.textContent, shown, size, (shown[2] - shown[0]) / text.getBBox().width]
+}
+document.body.textContent = JSON.stringify([...document.querySelectorAll("svg")].map(svg => [
+  box(svg.querySelector("rect")),
+  [...svg.querySelectorAll(":scope > text")].map(words),
+  [...svg.querySelectorAll("[clip-path] > g > rect")].map(block => {
+    const next = block.nextElementSibling
+    return [box(block), next?.tagName == "text" ? words(next) : null]
+  }),
+]))
+</script>"""
+
+# `stretch` is how much wider the words are drawn than their font would have them.
+Words = collections.namedtuple("Words", "text box size stretch")
+
+# `notes` has a (name, beats) for each note of the melody.
+Piece = collections.namedtuple("Piece", "title notes ringers swap", defaults=[2, "0s"])
+
+
+def draw(piece):
+    melody = " ".join(f"{name}:{beats}" for name, beats in piece.notes)
+    Path("piece.txt").write_text(f"title: {piece.title}\ntempo: 60\nmelody: {melody}\n", "utf-8")
+    command = [os.environ["PROGRAM"], "piece.txt", "-r", str(piece.ringers), "-s", piece.swap]
+    subprocess.run(command, check=True, stdout=subprocess.DEVNULL)
+    return Path("guide.svg").read_text("utf-8")
+
+
+def measure(pictures):
+    page = Path("page.html").resolve()
+    page.write_text(f"<meta charset=utf-8><body>{''.join(pictures)}{MEASURE}", "utf-8")
+    flags = ["--headless", "--no-sandbox", "--disable-gpu", "--user-data-dir=profile", "--dump-dom"]
+    shown = subprocess.run(
+        [BROWSER, *flags, page.as_uri()], check=True, capture_output=True, encoding="utf-8", timeout=120
+    ).stdout
+    return json.loads(html.unescape(re.search(r"(?s)<body>(.*)</body>", shown)[1]))
+
+
+def is_within(inner, outer):
+    return all(outer[axis] <= inner[axis] and inner[axis + 2] <= outer[axis + 2] for axis in (0, 1))
+
+
+def overlap(a, b):
+    return all(a[axis] < b[axis + 2] and b[axis] < a[axis + 2] for axis in (0, 1))
+
+
+def faults_in(piece, frame, headings, blocks):
+    assert headings[0][0] == piece.title
+    for words in map(Words._make, headings):
+        if words.text and not is_within(words.box, frame):
+            yield f"doesn't fit the picture: {words}"
+
+    # A melody's notes come one after another, whichever lanes they're in.
+    for (name, beats), (block, label) in zip(piece.notes, sorted(blocks), strict=True):
+        if label is None:
+            if Fraction(beats) >= Fraction(1, 4):
+                yield f"{name}:{beats} has no name"
+            continue
+
+        words = Words(*label)
+        if [other for other, _ in blocks if overlap(words.box, other)] != [block]:
+            yield f"{name}:{beats} has its name under another note: {words}"
+        elif not is_within(words.box, block):
+            yield f"{name}:{beats} has its name run off it: {words}"
+        elif words.text != name or words.size < 11 or words.stretch < 0.8:
+            yield f"{name}:{beats} can't be read: {words}"
+
+
+if not BROWSER:
+    Path(os.environ["SKIP_FILE"]).write_text("it needs Chromium")
+    sys.exit()
+
+pieces = [
+    Piece("Quick", [("C#6", "1/4"), ("C#6", "1/4"), ("F#6", "1/4"), ("G6", "1/4")]),
+    Piece("WHEN MORNING COMES, WHOM SHALL WE WELCOME HOME AGAIN", [("C5", 1)]),
+]
+
+measures = measure([draw(piece) for piece in pieces])
+faults = [
+    fault
+    for piece, measured in zip(pieces, measures, strict=True)
+    for fault in faults_in(piece, *measured)
+]
+assert not faults, "\n".join([f"{len(faults)} faults, such as:", *faults[:10]])
