@@ -4,6 +4,7 @@ import collections
 import html
 import json
 import os
+import random
 import re
 import shutil
 import subprocess
@@ -94,6 +95,22 @@ pieces = [
     Piece("Quick", [("C#6", "1/4"), ("C#6", "1/4"), ("F#6", "1/4"), ("G6", "1/4")]),
     Piece("WHEN MORNING COMES, WHOM SHALL WE WELCOME HOME AGAIN", [("C5", 1)]),
 ]
+
+# Every name a bell can have, on notes of every kind of length. With a slow swap, most are uncovered.
+rng = random.Random(1)
+for accidental in ["", "#", "b"]:
+    names = [f"{letter}{accidental}{octave}" for letter in "ABCDEFG" for octave in range(10)]
+    names = [name for name in names if name not in ("Cb0", "B#9")]
+    for length in ["1/32", "1/8", "1/5", "2/9", "1/4", "2/7", "1/3", "3/8", "2/5", "1/2", "1"]:
+        notes = [(name, rng.choice([length, length, "1/5", "2"])) for name in rng.sample(names, 10)]
+        pieces.append(Piece("Lengths", notes, 1, rng.choice(["0s", "5s"])))
+    pieces.append(Piece("Names", [(name, "1/4") for name in names], 1))
+
+# Titles of any length, in letters of any width, over narrow and wide tables.
+for letters in ["W", "MW@m", "il.", "ABCDEFGH abcdefgh", "ЖШЩЮ", "鐘の歌", "🔔🎄", "‰—", "⸻﷽", "e\u0301"]:
+    for length in [0, 1, 12, 25, 40, 100, 1000]:
+        title = "".join(rng.choices(letters, k=length)).strip()
+        pieces.append(Piece(title, [("C5", 1)], rng.choice([1, 2, 3, 8]), "3599.999999s"))
 
 measures = measure([draw(piece) for piece in pieces])
 faults = [
