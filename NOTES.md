@@ -53,6 +53,10 @@
   is exact: 0.5 or 1.25 if two places can show it, and otherwise a fraction, such as 1/3 or 9/8.
 - "Rings in" counts from its row's time, so in a swap it includes putting the other bell down. It's
   rounded to the nearest hundredth of a second.
+- In the lanes, a note of a quarter beat or more shows its whole name, and a shorter one shows it
+  only if it fits. If quick notes need the room, the whole score is spread out, to at most about
+  twice its usual width, so it scrolls faster and shows less of what's coming.
+- The title is on one line, and is set as small as it has to be to fit the picture.
 - The animation loops, and replaces any file of its name except the piece itself.
 - A piece has one tempo, of 1 to 10,000, and one bar length, of 1 to 100 beats. A length is at most
   1,000 beats, and what it divides a beat by must go into 10,080, as 1 to 10, 12, 16 and 32 do. A

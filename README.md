@@ -87,6 +87,8 @@ two places, so a row can be up to a hundredth of a beat earlier than its cue.
   those rows with the SVG: each lift, stroke and put-down, the hand that makes it, each bell's place
   on the table, and the lanes' wedges, notes and bar lines. It reads the SVG's numbers, and doesn't
   play it in a browser.
+- test/legible.py has Chromium measure the SVG's words: that the title fits, and that each name in
+  the lanes is whole and on its own note. It's skipped where there's no Chromium.
 
 **The same piece and options give the same plan.** The compiler checks that reading, planning and
 drawing use no clock, no random source and no other input, and test/example.sh compares two runs.

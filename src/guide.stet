@@ -1,5 +1,6 @@
 // The animated practice guide, as an SVG file.
 import markup
+import unicode
 import ./animation { Timeline }
 import ./lanes
 import ./layout { Layout }
@@ -10,21 +11,22 @@ import ./summary
 // The seconds of stillness before the first lift and after the last bell is down.
 const pause = 1.0
 
+const usual_title_size = 30.0
+const title_margin = 20.0
+const title_baseline = 48.0
+
 pub fn svg(made: Plan) -> Text uses markup.any_html {
   places = Layout.new(made)
   timeline = timeline_of(made)
   score = lanes.draw(made, timeline, places.width)
   score_top = places.table_bottom + 34.0
   (width, height) = (places.width, score_top + score.height)
-
-  // A long title is set smaller. A letter is a little over half as wide as its font's size.
-  title_size = min(30.0, 1.7 * width / F64(made.piece.title.char_count() + 1))
   picture: Html = """
     <svg xmlns="http://www.w3.org/2000/svg" viewBox="0 0 {width} {height}" style="background:#191b2b"
       font-family="Helvetica, Arial, sans-serif" text-anchor="middle" stroke-linecap="round">
     <title>{made.piece.title}</title>
     <rect width="{width}" height="{height}" fill="#191b2b"/>
-    <text x="{width / 2.0}" y="48" font-size="{title_size}" font-family="Georgia, serif" fill="#f0c75a">{made.piece.title}</text>
+    {heading(made.piece.title, width)}
     <text x="{width / 2.0}" y="74" font-size="15" fill="#c5c8de">{summary.setting(made)}. {summary.coverage(made)}.</text>
     <text x="{width / 2.0}" y="95" font-size="12" fill="#8d91b0">Follow your number as you would in a mirror.</text>
     {stage.draw(made, places, timeline)}
@@ -34,6 +36,31 @@ pub fn svg(made: Plan) -> Text uses markup.any_html {
     """
   picture.xml()
 }
+
+// A long title is set smaller. Its width in the viewer's font can only be guessed, so it's drawn at
+// just the width that was guessed, and a wrong guess only makes its letters narrower or wider.
+fn heading(title: Str, picture_width: F64) -> Html {
+  var width = 0.0, height = 1.0
+  for letter in unicode.graphemes(title.words().list().join(" ")) {
+    (width, height) = (width + width_of(letter), max(height, height_of(letter)))
+  }
+
+  largest = min((picture_width - 2.0 * title_margin) / max(width, 1.0), title_baseline / height)
+  size = min(usual_title_size, largest)
+  """
+    <text x="{picture_width / 2.0}" y="{title_baseline}" font-size="{size}" textLength="{(width * size).to_fixed(1)}" lengthAdjust="spacingAndGlyphs" font-family="Georgia, serif" fill="#f0c75a">{title}</text>
+    """
+}
+
+// About how wide a letter is, as a share of its font's size.
+fn width_of(letter: Str) -> F64 {
+  if "MWmw".contains(letter) or unicode.display_width(letter) > 1 { return 1.0 }
+  if " Ifijlrt.,:;!'()-".contains(letter) { return 0.32 }
+  if unicode.lower(letter) != letter { 0.72 } else { 0.52 }
+}
+
+// About how tall it is. Accents stack, and each is a character of its own.
+fn height_of(letter: Str) -> F64 { 0.75 + 0.25 * F64(letter.char_count()) }
 
 fn timeline_of(made: Plan) -> Timeline {
   var start = 0, end = copy made.piece.end

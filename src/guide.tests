@@ -32,3 +32,16 @@ test "uncovered notes are shown in the score" {
   expect short.contains(">uncovered<") and short.count(">F#5<") == 1
   expect not svg(search.best_plan(tune, Choir { ringers: 2, swap: 1s })).contains("uncovered")
 }
+
+type Sixtieths = Int where 1 <= it <= 60
+
+test "a note of a quarter beat or more shows its name, covered or not" (
+  length: Sixtieths,
+  has_sharp: Bool,
+) {
+  name = if has_sharp { "G#6" } else { "G6" }
+  tune = notation.read("tempo: 60\na: C5+D5\nb: {name}:{length}/60")
+  picture = svg(search.best_plan(tune, Choir { ringers: each(1, 2), swap: 1s }, work_per_note: 20))
+  (_, some(score)) = picture.cut_text("<clipPath") else panic("there's a score")
+  expect length < 15 or score.contains(">{name}<")
+}

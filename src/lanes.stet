@@ -8,12 +8,20 @@ import ./piece { Note, Piece, ticks_per_beat }
 import ./plan { Hold, Plan }
 import ./stage
 
-const beat_width = 56.0
+const usual_beat_width = 56
 const lane_height = 22.0
 const ruler_height = 26.0
 const legend_height = 36.0
 const label_width = 104.0
 const now_x = 250.0
+
+// A bell's name is drawn this wide for each of its characters, whatever font the viewer has, and
+// keeps this far from both ends of its note.
+const letter_width = 7
+const name_margin = 3
+
+// Every note that's at least this long shows its name.
+const shortest_named = ticks_per_beat / 4
 
 pub data Drawing { shapes: Html, height: F64 }
 
@@ -21,17 +29,18 @@ pub fn draw(made: Plan, timeline: Timeline, width: F64) -> Drawing {
   (tune, hands) = (made.piece, made.choir.hands())
   missed = stack(made.uncovered().map(index => tune.notes[index]))
   bottom = top_of(hands + missed.size)
+  beat_width = beat_width_of(tune)
 
-  var score = made.holds.map(hold => hold_shape(hold))
+  var score = made.holds.map(hold => hold_shape(hold, beat_width))
   for index, note in tune.notes {
     if made.hand_for(index) is some(hand) {
-      score.push(note_shape(tune, note, hand, color_of(note.bell), "#14141f"))
+      score.push(note_shape(tune, note, beat_width, hand, color_of(note.bell), "#14141f"))
     }
   }
 
   for row, notes in missed {
     for note in notes {
-      score.push(note_shape(tune, note, hands + row, "#b3202f", "#fff"))
+      score.push(note_shape(tune, note, beat_width, hands + row, "#b3202f", "#fff"))
     }
   }
 
@@ -46,7 +55,7 @@ pub fn draw(made: Plan, timeline: Timeline, width: F64) -> Drawing {
     <clipPath id="window"><rect x="{label_width}" width="{width - label_width - 20.0}" height="{bottom}"/></clipPath>
     <g clip-path="url(#window)">{stripes(hands, width)}
     <g transform="translate({now_x} 0)">{timeline.animate(:translate, scroll)}
-    {ruler(tune, first_lift, bottom)}{score}</g></g>
+    {ruler(tune, beat_width, first_lift, bottom)}{score}</g></g>
     {labels(hands, missed.size)}
     <path d="M{now_x} {ruler_height - 6.0}V{bottom}" stroke="#fff" stroke-width="2"/>
     <text x="{width / 2.0}" y="{bottom + 23.0}" font-size="12" fill="#8d91b0">Ring as a note reaches the white line. A rising wedge lifts a bell, and a falling wedge puts it down.</text>
@@ -55,7 +64,23 @@ pub fn draw(made: Plan, timeline: Timeline, width: F64) -> Drawing {
   Drawing { shapes, height: bottom + legend_height }
 }
 
-fn x_of(ticks: Int) -> F64 {
+// The score is spread out if its quick notes need that to fit their names, and no further, since
+// ringers then see less of what's coming.
+fn beat_width_of(tune: Piece) -> F64 {
+  var width = usual_beat_width
+  for note in tune.notes {
+    length = note.end - note.start
+    if length >= shortest_named {
+      width = max(width, (room_for(tune.name(note.bell)) * ticks_per_beat).ceil_div(length))
+    }
+  }
+
+  F64(width)
+}
+
+fn room_for(name: Str) -> Int { name.size * letter_width + 2 * name_margin }
+
+fn x_of(ticks: Int, beat_width: F64) -> F64 {
   (F64(ticks) / F64(ticks_per_beat) * beat_width * 10.0).round() / 10.0
 }
 
@@ -103,10 +128,10 @@ fn labels(hands: Size, missed_rows: Size) -> List<Html> {
 }
 
 // Draws a line for each beat from `start`, and numbers the bars.
-fn ruler(tune: Piece, start: Int, bottom: F64) -> List<Html> {
+fn ruler(tune: Piece, beat_width: F64, start: Int, bottom: F64) -> List<Html> {
   var marks = List<Html>()
   for bar in start.floor_div(tune.ticks_per_bar())..=tune.bar_count() {
-    x = x_of(bar * tune.ticks_per_bar())
+    x = x_of(bar * tune.ticks_per_bar(), beat_width)
     var beats = ""
     if bar < tune.bar_count() {
       for beat in 1..tune.beats_per_bar {
@@ -133,19 +158,27 @@ fn ruler(tune: Piece, start: Int, bottom: F64) -> List<Html> {
 }
 
 // A band shows the time that a bell is in the hand, and slopes while it's lifted and put down.
-fn hold_shape(hold: Hold) -> Html {
+fn hold_shape(hold: Hold, beat_width: F64) -> Html {
   (top, bottom) = (top_of(hold.hand) + 5.0, top_of(hold.hand + 1) - 6.0)
+  (start, up) = (x_of(hold.lift.start, beat_width), x_of(hold.lift.end, beat_width))
+  (down, end) = (x_of(hold.put_down.start, beat_width), x_of(hold.put_down.end, beat_width))
   """
-    <path d="M{x_of(hold.lift.start)} {bottom}L{x_of(hold.lift.end)} {top}H{x_of(hold.put_down.start)}L{x_of(hold.put_down.end)} {bottom}Z" fill="{color_of(hold.bell)}" opacity="0.33"/>
+    <path d="M{start} {bottom}L{up} {top}H{down}L{end} {bottom}Z" fill="{color_of(hold.bell)}" opacity="0.33"/>
 
     """
 }
 
-fn note_shape(tune: Piece, note: Note, lane: Int, fill: Str, ink: Str) -> Html {
-  (x, y) = (x_of(note.start), top_of(lane))
+fn note_shape(tune: Piece, note: Note, beat_width: F64, lane: Int, fill: Str, ink: Str) -> Html {
+  (x, y) = (x_of(note.start, beat_width), top_of(lane))
+  (width, name) = (x_of(note.end - note.start, beat_width), tune.name(note.bell))
+  block: Html = """
+    <rect x="{x}" y="{y + 2.0}" width="{width}" height="{lane_height - 5.0}" rx="4" fill="{fill}" stroke="#14141f"/>
+
+    """
+  if width < F64(room_for(name)) { return block }
+
   """
-    <rect x="{x}" y="{y + 2.0}" width="{x_of(note.end - note.start)}" height="{lane_height - 5.0}" rx="4" fill="{fill}" stroke="#14141f"/>
-    <text x="{x + 3.0}" y="{y + 15.0}" text-anchor="start" font-size="11" font-weight="bold" fill="{ink}">{tune.name(note.bell)}</text>
+    {block}<text x="{x + F64(name_margin)}" y="{y + 15.0}" textLength="{name.size * letter_width}" lengthAdjust="spacingAndGlyphs" text-anchor="start" font-size="11" font-weight="bold" fill="{ink}">{name}</text>
 
     """
 }

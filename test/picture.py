@@ -14,7 +14,7 @@ import printed
 SVG = "{http://www.w3.org/2000/svg}"
 HANDLE = 30  # pixels from the middle of a bell to the hand that holds it
 
-# The SVG's numbers are rounded. A beat in the score is 56 pixels wide.
+# The SVG's numbers are rounded. A beat in the score is at least 56 pixels wide.
 KEY_TOLERANCE = 0.001  # in seconds, or in beats if those are shorter, for the times of keys
 SCROLL_TOLERANCE = 0.01 / 56  # in beats, for the scrolling that the picture's clock is read from
 SHAPE_TOLERANCE = 0.1 / 56  # in beats, for the shapes in the score

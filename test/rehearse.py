@@ -77,6 +77,7 @@ else:
     for unusual in [
         Setting(ringers=1, swap=0),
         Setting(ringers=3, swap=1, tempo=100, beats_per_bar=3, parts=3),  # its times are cut
+        Setting(ringers=3, swap=0.5, parts=4),  # its score is spread out
         Setting(ringers=3, swap=2.5, tempo=200, beats_per_bar=1),  # a count-in of several bars
         Setting(ringers=2, swap=45, tempo=1, beats_per_bar=5),
         Setting(ringers=2, swap=0.006, tempo=10_000, beats_per_bar=7),
