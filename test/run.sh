@@ -27,3 +27,7 @@ expect_text err 'no such file or folder'
 
 expect_exit 0 "$PROGRAM" --help
 expect_text out usage
+
+# The cue lists would be lost if they were printed to the file that the animation replaces.
+expect_exit 2 sh -c '"$PROGRAM" in -r 1 -s 1s > guide.svg'
+expect_text err 'choose another file'
