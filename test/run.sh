@@ -31,3 +31,28 @@ expect_text out usage
 # The cue lists would be lost if they were printed to the file that the animation replaces.
 expect_exit 2 sh -c '"$PROGRAM" in -r 1 -s 1s > guide.svg'
 expect_text err 'choose another file'
+
+# However the two files are named, a run either saves both outputs, or refuses and writes nothing.
+for animation in one ./one "$PWD/one" soft hard two /dev/stdout; do
+  for cues in one soft hard two; do
+    rm -f one two soft hard
+    echo old | tee one > two
+    ln -s one soft
+    ln one hard
+    if [ "$animation" = /dev/stdout ] || [ "$animation" -ef "$cues" ]; then
+      expect_exit 2 sh -c '"$PROGRAM" in -r 1 -s 1s -o "$0" >> "$1"' "$animation" "$cues"
+      expect_text err 'choose another file'
+      [ "$(cat "$cues")" = old ]
+    else
+      expect_exit 0 sh -c '"$PROGRAM" in -r 1 -s 1s -o "$0" >> "$1"' "$animation" "$cues"
+      expect_text "$animation" '</svg>'
+      expect_text "$cues" 'Cues for ringer 1'
+    fi
+  done
+done
+
+# A device or a pipe isn't replaced, so both outputs can go to one.
+expect_exit 0 sh -c '"$PROGRAM" in -r 1 -s 1s -o /dev/null > /dev/null'
+"$PROGRAM" in -r 1 -s 1s -o /dev/stdout | cat > both
+expect_text both '</svg>'
+expect_text both 'Cues for ringer 1'
