@@ -57,7 +57,8 @@
   only if it fits. If quick notes need the room, the whole score is spread out, to at most about
   twice its usual width, so it scrolls faster and shows less of what's coming.
 - The title is on one line, and is set as small as it has to be to fit the picture.
-- The animation loops, and replaces any file of its name except the piece itself.
+- The animation loops, and replaces any file of its name except the piece itself, or the file that
+  standard output goes to. Both outputs may go to one pipe or device, such as /dev/null.
 - A piece has one tempo, of 1 to 10,000, and one bar length, of 1 to 100 beats. A length is at most
   1,000 beats, and what it divides a beat by must go into 10,080, as 1 to 10, 12, 16 and 32 do. A
   swap takes up to an hour. There can be 120 ringers, which is one for every bell.

@@ -20,6 +20,10 @@ Bar 0 is the count-in. Four ringers miss one of this piece's 123 notes, and five
 It exits with 0 if it made a plan, even one with uncovered notes. It exits with 1 for a mistake in
 the piece, 2 for a wrong option or a file that can't be read, and 3 if output can't be written.
 
+Don't send the cue lists to the animation's own file, as in `> guide.svg`. That's refused with 2,
+but the shell has emptied the file by then. On a system with no /dev/stdout, such as Windows, it
+can't be detected, and the cue lists may be lost.
+
 ## Writing a piece
 
     title: A Little Waltz

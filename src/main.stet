@@ -30,6 +30,12 @@ fn read_piece(file: cli.File) -> Piece {
   notation.read(text) catch e { fail Failure.bad_piece("{file}: {e.message()}") }
 }
 
+// Whether saving to this path would replace the file that the cue lists are printed to. A pipe or a
+// device isn't replaced.
+fn is_stdout_file(path: Path) -> Bool {
+  io.stat(path)?.kind == :file and io.is_same_file(path, "/dev/stdout")
+}
+
 fn run(options: Options) {
   tune = read_piece(options.piece)
   out: Path = if options.out is some(file) { file.path() } else { "guide.svg" }
@@ -39,6 +45,11 @@ fn run(options: Options) {
 
   if is_the_piece {
     fail Failure.bad_option("the animation would replace the piece: choose another --out")
+  }
+
+  is_printed_to = is_stdout_file(out) catch e { fail Failure.write_failed("{e}") }
+  if is_printed_to {
+    fail Failure.bad_option("standard output goes to the animation's own file: choose another file")
   }
 
   plan = search.best_plan(tune, Choir { ringers: options.ringers, swap: options.swap })
