@@ -1,17 +1,7 @@
 # Notes
 
 ## Open questions about the spec
-- **May a ringer cut a note short to start a swap?** The spec says that swaps happen during rests,
-  so no: a note is held for its written length. To damp early, write a shorter note and a rest.
-- **How is the swap time divided?** Half is for putting a bell down and half for lifting one. So a
-  handover, which is one ringer's putting down and the other's lifting, takes a whole swap too.
-- **May a bell travel down the table, from neighbor to neighbor?** No. Each bell has one home on the
-  table and always goes back there, so at most two people ever ring it.
-- **Which notes should go when there aren't enough hands?** The first voice is taken to be the
-  melody, and losing one of its notes counts as much as losing three others.
-- **Should a row's beat be exact?** Today it's cut to two places, since 1.63 is easier to read than
-  1 19/30. So by the printed beats, a tight swap or handover can seem up to 0.01 beat short, which
-  is 10 ms at 60 beats a minute. The plan and the animation give it its full time.
+None.
 
 ## Rules that must always hold
 1. None of my hands is ever asked to hold two bells.
@@ -25,6 +15,13 @@
 8. If any part of a melody note goes unsounded, the uncovered notes list that bell as melody.
 
 ## Other rules that a user would notice
+- A note is held for its written length, and is never cut short to start a swap. To damp early,
+  write a shorter note and a rest.
+- Half of the swap time is for putting a bell down, and half for lifting one. So a handover, which
+  is one ringer's putting down and the other's lifting, takes a whole swap too.
+- Each bell has one home on the table and always goes back there, so at most two people ever ring
+  it. It never travels down the table from neighbor to neighbor.
+- When there aren't enough hands, losing a melody stroke counts as much as losing three others.
 - Covering notes always comes first. After that, the plan avoids handovers and swaps: a handover
   counts 3, a swap 2, and either counts 1 more if it has less than twice the time allowed. Low bells
   are kept to the ringers' left only where that adds nothing to this count, so a crowded table won't
@@ -49,8 +46,10 @@
 - The first bells are lifted in a count-in of whole bars, and the last stay up until the piece ends.
   A count-in of several bars is numbered up to 0, as in -2, -1, 0.
 - A bell that nobody rings isn't on the table. A ringer with no notes still has a place.
-- A row's beat is cut to two decimal places, so a triplet is on beat 1.33 or 1.66. A note's length
-  is exact: 0.5 or 1.25 if two places can show it, and otherwise a fraction, such as 1/3 or 9/8.
+- A row's beat is cut to two decimal places, so a triplet is on beat 1.33 or 1.66. By the printed
+  beats, a tight swap or handover can seem up to 0.01 beat short, though it has its full time.
+- A note's length is exact: 0.5 or 1.25 if two places can show it, and otherwise a fraction, such as
+  1/3 or 9/8.
 - "Rings in" counts from its row's time, so in a swap it includes putting the other bell down. It's
   rounded to the nearest hundredth of a second.
 - In the lanes, a note of a quarter beat or more shows its whole name, and a shorter one shows it

@@ -55,6 +55,10 @@ overlap. Merging the voices loses and adds no stroke, and a bell sounds just whe
 sounding. A stroke counts as melody just when the melody strikes that bell then, or is still holding
 it. This starts from the notes that were read. Reading them from the text is only tested.
 
+It's also proved (src/notation.stet) that the check on the voices' lengths passes just when they all
+end in the same bar. Adding up those lengths, making that check on each piece, wording its message
+and refusing an empty bar are only tested.
+
 **Checked on every run.** A search proposes a plan, and nothing is printed or drawn unless the plan
 passes a check. It's proved (src/promises.stet) that in any plan that passes:
 - No hand holds two bells at once or rings two notes at once, and no bell is in two hands at once.
