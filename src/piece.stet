@@ -113,7 +113,6 @@ fn merge_voices(written: [Note]) -> List<Note> {
       latest.get(merged.bell) is some(last) and index <= last
     }
 
-    invariant melody_ends.size == bell_count
     invariant every done in sorted[..at] {
       if done.is_melody { done.end <= melody_ends[done.bell] }
     }

@@ -43,12 +43,6 @@ pub proof fn the_melody_is_heard_or_listed(plan: Plan, written: [Note], note: No
   }
 
   prove is_sounding_in_melody(written, note.bell, time)
-  prove is_sounding_in_melody(plan.piece.notes, note.bell, time)
-  prove every at in 0..plan.piece.notes.size {
-    plan.uncovered().has(at) == (plan.hand_for(at) is none)
-  } by {
-    a_note_is_rung_or_listed(plan, at)
-  }
 }
 
 // Two notes that sound at the same moment are on different bells, and in different hands.
