@@ -51,9 +51,8 @@ def measure(pictures):
     page = Path("page.html").resolve()
     page.write_text(f"<meta charset=utf-8><body>{''.join(pictures)}{MEASURE}", "utf-8")
     flags = ["--headless", "--no-sandbox", "--disable-gpu", "--user-data-dir=profile", "--dump-dom"]
-    shown = subprocess.run(
-        [BROWSER, *flags, page.as_uri()], check=True, capture_output=True, encoding="utf-8", timeout=120
-    ).stdout
+    command = [BROWSER, *flags, page.as_uri()]
+    shown = subprocess.run(command, check=True, capture_output=True, timeout=120).stdout.decode()
     return json.loads(html.unescape(re.search(r"(?s)<body>(.*)</body>", shown)[1]))
 
 
@@ -96,7 +95,7 @@ pieces = [
     Piece("WHEN MORNING COMES, WHOM SHALL WE WELCOME HOME AGAIN", [("C5", 1)]),
 ]
 
-# Every name a bell can have, on notes of every kind of length. With a slow swap, most are uncovered.
+# Every name a bell can have, on notes of every kind of length. A slow swap leaves most uncovered.
 rng = random.Random(1)
 for accidental in ["", "#", "b"]:
     names = [f"{letter}{accidental}{octave}" for letter in "ABCDEFG" for octave in range(10)]
@@ -107,7 +106,8 @@ for accidental in ["", "#", "b"]:
     pieces.append(Piece("Names", [(name, "1/4") for name in names], 1))
 
 # Titles of any length, in letters of any width, over narrow and wide tables.
-for letters in ["W", "MW@m", "il.", "ABCDEFGH abcdefgh", "ЖШЩЮ", "鐘の歌", "🔔🎄", "‰—", "⸻﷽", "e\u0301"]:
+plain_letters = ["W", "MW@m", "il.", "ABCDEFGH abcdefgh"]
+for letters in [*plain_letters, "ЖШЩЮ", "鐘の歌", "🔔🎄", "‰—", "⸻﷽", "e\u0301"]:
     for length in [0, 1, 12, 25, 40, 100, 1000]:
         title = "".join(rng.choices(letters, k=length)).strip()
         pieces.append(Piece(title, [("C5", 1)], rng.choice([1, 2, 3, 8]), "3599.999999s"))
