@@ -8,27 +8,40 @@ None.
 2. A bell is in exactly one place: at its home on the table, or in one hand.
 3. Every note is either rung on time, by a hand that has its bell for the whole note, or listed as
    uncovered.
-4. I never get less time for a swap or a handover than the director allowed.
+4. No swap or handover gets less time than the people who make it need. That's each one's own time,
+   or `--swap` for someone who has none.
 5. I only share a bell with someone who stands next to me.
 6. My cue list and the animation show the same plan.
 7. No plan is made for a piece with an empty bar, or whose voices end in different bars.
 8. If any part of a melody note goes unsounded, the uncovered notes list that bell as melody.
+9. I'm never given a hand or a bell that my line rules out, or a bell that someone else keeps.
 
 ## Other rules that a user would notice
 - A note is held for its written length, and is never cut short to start a swap. To damp early,
   write a shorter note and a rest.
-- Half of the swap time is for putting a bell down, and half for lifting one. So a handover, which
-  is one ringer's putting down and the other's lifting, takes a whole swap too.
+- Half of a ringer's swap time is for putting a bell down, and half for lifting one. So a handover,
+  which is one ringer's putting down and the other's lifting, needs the average of their times,
+  either way. What a change needs is rounded up to 1/10,080 of a beat, and no further.
 - Each bell has one home on the table and always goes back there, so at most two people ever ring
   it. It never travels down the table from neighbor to neighbor.
 - When there aren't enough hands, losing a melody stroke counts as much as losing three others.
-- Covering notes always comes first. After that, the plan avoids handovers and swaps: a handover
-  counts 3, a swap 2, and either counts 1 more if it has less than twice the time allowed. Low bells
-  are kept to the ringers' left only where that adds nothing to this count, so a crowded table won't
-  be in scale order.
-- No note is left uncovered that some hand could ring with no other change to the plan.
+- The ringers' limits come first, even before the melody, and then covering notes. After that, the
+  plan avoids handovers and swaps: a handover counts 3, a swap 2, and either counts 1 more if it has
+  less than twice the time that it needs. Low bells are kept to the ringers' left only where that
+  adds nothing to this count, so a crowded table won't be in scale order.
+- No note is left uncovered that a permitted hand could ring with no other change to the plan. If
+  the limits rule out every note, the plan has them all uncovered.
+- A choir with no limits gets the plan of `--ringers`. A kept bell that the piece doesn't use
+  changes nothing in the plan, though it's still checked for mistakes.
 - The same piece and options always give the same plan.
-- Labels are the same if they differ only in case, or in how an accented letter was typed.
+- Two labels, or two ringers' names, are the same if they differ only in case, or in how an accented
+  letter was typed.
+- A name's characters are counted as a reader sees them, so an accented letter is one however it was
+  typed. A control character in a name is shown as U+FFFD, as in a title.
+- A limit's words are in lower case. A colon with nothing after it gives no limits, but a comma with
+  nothing after it is a mistake. A ringer may list a kept bell twice.
+- The piece's mistakes are reported before anything about the choir's file, and then that file's
+  first mistake. A name or a kept bell that's on two lines is reported at the later one.
 - Any other mistake in a piece is reported before voices that end in different bars. That message
   spells each label as it's first written, and a label with nothing after it has 0 bars.
 - `||` is refused as an empty bar. Bar lines on different lines never make one, so a line with only
@@ -44,7 +57,8 @@ None.
 - A bell is put down as soon as its last note ends, and the next is lifted as soon as it's free. One
   that has to be waited for is lifted on the next beat or half beat, if there's time.
 - The first bells are lifted in a count-in of whole bars, and the last stay up until the piece ends.
-  A count-in of several bars is numbered up to 0, as in -2, -1, 0.
+  Everyone shares the count-in, which is set by the slowest ringer, even one with nothing to ring. A
+  count-in of several bars is numbered up to 0, as in -2, -1, 0.
 - A bell that nobody rings isn't on the table. A ringer with no notes still has a place.
 - A row's beat is cut to two decimal places, so a triplet is on beat 1.33 or 1.66. By the printed
   beats, a tight swap or handover can seem up to 0.01 beat short, though it has its full time.
@@ -56,8 +70,11 @@ None.
   only if it fits. If quick notes need the room, the whole score is spread out, to at most about
   twice its usual width, so it scrolls faster and shows less of what's coming.
 - The title is on one line, and is set as small as it has to be to fit the picture.
-- The animation loops, and replaces any file of its name except the piece itself, or the file that
-  standard output goes to. Both outputs may go to one pipe or device, such as /dev/null.
+- A ringer's name is shown whole above their head and on their lanes. Long names widen the lanes'
+  labels, so the score shows less of what's coming. A hand that's ruled out has no lane, and rests
+  at the table.
+- The animation loops, and replaces any file of its name except the piece, the choir's file, or the
+  file that standard output goes to. Both outputs may go to one pipe or device, such as /dev/null.
 - A piece has one tempo, of 1 to 10,000, and one bar length, of 1 to 100 beats. A length is at most
   1,000 beats, and what it divides a beat by must go into 10,080, as 1 to 10, 12, 16 and 32 do. A
   swap takes up to an hour. There can be 120 ringers, which is one for every bell.
