@@ -59,7 +59,7 @@ pub fn Assignment.new(tune: Piece, team: Choir) -> Assignment {
     swap: team.pace(tune.tempo).swap(),
     by_hand: List.filled(team.hands(), List<Size>()),
     by_bell: List.filled(bell_count, List<Size>()),
-    shares: List.filled(bell_count, List.filled(team.ringers, 0)),
+    shares: List.filled(bell_count, List.filled(team.ringers.size, 0)),
     natural_hands,
     written,
   }

@@ -4,14 +4,27 @@ import ./piece { Tempo, bell_count, ticks_per_beat }
 pub type RingerCount = Int where 1 <= it <= bell_count, "must be from 1 to 120"
 pub type SwapTime = Duration where 0s <= it <= 1h, "must be from 0s to 1h"
 
-pub data Choir { ringers: RingerCount, swap: SwapTime }
+// A ringer with no name is known by their number.
+pub data Ringer { name: Text? = none }
+
+// The ringers are in order from left to right, as they see the table.
+pub data Choir { ringers: List<Ringer>, swap: SwapTime } where 1 <= ringers.size <= bell_count
+
+pub fn Choir.numbered(count: RingerCount, swap: SwapTime) -> Choir {
+  Choir { ringers: List.filled(count, Ringer {}), swap }
+}
+
+// Returns a ringer's name, or else their number, which counts from 1 and follows `prefix`.
+pub fn Choir.name_of(self, ringer: Size, prefix: Str = "") -> Text {
+  @ringers[ringer].name else "{prefix}{ringer + 1}"
+}
 
 // Ringers and hands are both numbered from 0 along the table, with each left hand before its right.
 pub fn ringer_of(hand: Size) -> Size { hand / 2 }
 
 pub fn is_left(hand: Size) -> Bool { hand % 2 == 0 }
 
-pub fn Choir.hands(self) -> Size { 2 * @ringers }
+pub fn Choir.hands(self) -> Size { 2 * @ringers.size }
 
 // Where a bell lies while nobody is holding it.
 pub type Home =
@@ -45,6 +58,6 @@ pub fn Choir.pace(self, tempo: Tempo) -> Pace {
   Pace { put_down: ticks / 2, lift: ticks - ticks / 2 }
 }
 
-expect Choir { ringers: 1, swap: 500ms }.pace(120).swap() == ticks_per_beat
-expect Choir { ringers: 1, swap: 1us }.pace(1) == Pace { put_down: 0, lift: 1 }
-expect Choir { ringers: 1, swap: 1h }.pace(10_000).swap() == 600_000 * ticks_per_beat
+expect Choir.numbered(1, 500ms).pace(120).swap() == ticks_per_beat
+expect Choir.numbered(1, 1us).pace(1) == Pace { put_down: 0, lift: 1 }
+expect Choir.numbered(1, 1h).pace(10_000).swap() == 600_000 * ticks_per_beat

@@ -27,7 +27,7 @@ data Links {
 pub fn cue_lists(made: Plan) -> List<Text> uses nothing {
   links = link_holds(made)
   cues = all_cues(made, links)
-  List.filled_by(made.choir.ringers, ringer => {
+  List.filled_by(made.choir.ringers.size, ringer => {
     own = cues.filter(cue => ringer_of(cue.hand) == ringer)
     heading(made, ringer) + cue_table(made, links, own)
   })
@@ -145,14 +145,15 @@ fn move_cues(made: Plan, links: [Links]) -> List<Cue> {
 }
 
 fn heading(made: Plan, ringer: Size) -> Text {
-  var text = "Cues for ringer {ringer + 1}\n"
+  var text = "Cues for {made.choir.name_of(ringer, "ringer ")}\n"
   own = bells_at(made, :in_front_of(ringer))
   if not own.is_empty() { text.add("In front of you: {made.piece.names(own)}\n") }
   for (side, neighbor) in [("left", ringer - 1), ("right", ringer + 1)] {
     if neighbor < 0 { continue }
     shared = bells_at(made, :between(min(ringer, neighbor)))
     if not shared.is_empty() {
-      text.add("Shared with ringer {neighbor + 1}, on your {side}: {made.piece.names(shared)}\n")
+      name = made.choir.name_of(neighbor, "ringer ")
+      text.add("Shared with {name}, on your {side}: {made.piece.names(shared)}\n")
     }
   }
 
@@ -202,5 +203,5 @@ fn other_hand(made: Plan, hold: Size, other: Size?) -> Text? {
   (mine, theirs) = (made.holds[hold].hand, made.holds[try other].hand)
   if mine == theirs { return none }
   if ringer_of(mine) == ringer_of(theirs) { return "your other hand" }
-  "ringer {ringer_of(theirs) + 1}"
+  made.choir.name_of(ringer_of(theirs), "ringer ")
 }

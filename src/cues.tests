@@ -1,5 +1,5 @@
 import ./choir { Choir }
-import ./helpers { Few, Stroke, any_playable_hands, choir_of, piece_of }
+import ./helpers { Few, Stroke, any_playable_hands, choir_named, choir_of, piece_of }
 import ./notation
 import ./piece { ticks_per_beat }
 import ./reading { Step, read_steps, time_of }
@@ -8,7 +8,7 @@ import ./search
 
 fn lists_for(notes: Str, hand_of: [Size?]) -> List<Text> {
   tune = notation.read("tempo: 60\na: {notes}")
-  made = schedule.schedule(tune, Choir { ringers: 3, swap: 1s }, hand_of)
+  made = schedule.schedule(tune, Choir.numbered(3, 1s), hand_of)
   cue_lists(made else panic("those hands can play it"))
 }
 
@@ -36,6 +36,16 @@ test "both sides of a handover are cued, and so is a swap" {
 
     """
   expect third == "Cues for ringer 3\nYou have nothing to ring in this piece.\n"
+}
+
+test "names take the place of numbers" {
+  tune = notation.read("tempo: 60\na: C5 r C5")
+  made = schedule.schedule(tune, choir_named(["Ann", "Mary Jo"]), [1, 2])
+  [ann, mary_jo] = cue_lists(made else panic("those hands can play it")) else panic("two ringers")
+  expect ann.starts_with("Cues for Ann\nShared with Mary Jo, on your right: C5\n")
+  expect ann.contains("PUT DOWN C5 for Mary Jo\n")
+  expect mary_jo.starts_with("Cues for Mary Jo\nShared with Ann, on your left: C5\n")
+  expect mary_jo.contains("LIFT C5 from Ann (")
 }
 
 expect lists_for("C5 r C5", [0, 1])[0].contains("LIFT C5 from your other hand")

@@ -1,6 +1,6 @@
 // Small pieces for generated tests, and a slow model of the spec's rules.
 import sim
-import ./choir { Choir }
+import ./choir { Choir, Ringer }
 import ./notation
 import ./piece { BeatsPerBar, Piece, Tempo, ticks_per_beat }
 
@@ -38,8 +38,10 @@ pub fn piece_of(strokes: [Stroke], tempo: Tempo = 60, beats: BeatsPerBar = 4) ->
   notation.read(text)
 }
 
-pub fn choir_of(ringers: Few, swap: Few) -> Choir {
-  Choir { ringers: ringers + 1, swap: 400ms * swap }
+pub fn choir_of(ringers: Few, swap: Few) -> Choir { Choir.numbered(ringers + 1, 400ms * swap) }
+
+pub fn choir_named(names: [Str]) -> Choir {
+  Choir { ringers: names.map(name => Ringer { name: "{name}" }), swap: 1s }
 }
 
 // Whether people could ring the first `hand_of.size` notes with these hands.

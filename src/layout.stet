@@ -24,7 +24,7 @@ pub type Layout {
 }
 
 pub fn Layout.new(made: Plan) -> Layout {
-  ringers = made.choir.ringers
+  ringers = made.choir.ringers.size
   width = max(F64(ringers) * ringer_width + 60.0, min_width)
   first_ringer_x = (width - F64(ringers - 1) * ringer_width) / 2.0
   var spots = Map<Bell, Point>(), rows = 1

@@ -52,7 +52,7 @@ fn run(options: Options) {
     fail Failure.bad_option("standard output goes to the animation's own file: choose another file")
   }
 
-  plan = search.best_plan(tune, Choir { ringers: options.ringers, swap: options.swap })
+  plan = search.best_plan(tune, Choir.numbered(options.ringers, options.swap))
   io.save(out, guide.svg(plan)) catch e { fail Failure.write_failed("{e}") }
 
   pages = [summary.summary(plan)] + cues.cue_lists(plan)

@@ -25,7 +25,7 @@ fn tight_draft() -> Draft {
 }
 
 fn check(take draft: Draft, swap: Duration = 1s) -> Plan? {
-  Plan.check(notation.read("tempo: 60\na: C5 r C5+D5"), Choir { ringers: 3, swap }, draft)
+  Plan.check(notation.read("tempo: 60\na: C5 r C5+D5"), Choir.numbered(3, swap), draft)
 }
 
 test "a swap and a handover may take exactly the time allowed, and not a microsecond less" {

@@ -22,7 +22,7 @@ pub proof fn a_note_is_rung_or_listed(plan: Plan, note: Size) {
   require note < plan.piece.notes.size
   claim plan.uncovered().has(note) == (plan.hand_for(note) is none)
   claim if plan.hand_for(note) is some(hand) {
-    hand < 2 * plan.choir.ringers and any hold in plan.holds {
+    hand < 2 * plan.choir.ringers.size and any hold in plan.holds {
       hold.hand == hand
         and hold.bell == plan.piece.notes[note].bell
         and hold.lift.end <= plan.piece.notes[note].start

@@ -4,7 +4,7 @@ import ./notation
 
 // At this tempo, a beat is a second.
 fn plan_for(notes: Str, hand_of: [Size?], swap: Duration = 1s) -> Plan? {
-  schedule(notation.read("tempo: 60\na: {notes}"), Choir { ringers: 3, swap }, hand_of)
+  schedule(notation.read("tempo: 60\na: {notes}"), Choir.numbered(3, swap), hand_of)
 }
 
 // Gives the beats on which each hold's two moves start.

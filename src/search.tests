@@ -23,12 +23,12 @@ test "a plan is playable, and no uncovered note could just be added" (
 }
 
 test "with hands to spare, bells are dealt from low to high and nobody swaps" {
-  made = best_plan(notation.read("tempo: 60\na: E5 C5 F5 D5 C5"), Choir { ringers: 2, swap: 1s })
+  made = best_plan(notation.read("tempo: 60\na: E5 C5 F5 D5 C5"), Choir.numbered(2, 1s))
   expect hands_in(made) == [2, 0, 3, 1, 0]
 }
 
 test "the melody is kept when a chord is too big" {
-  made = best_plan(notation.read("tempo: 60\na: G5\nb: C5+E5"), Choir { ringers: 1, swap: 1s })
+  made = best_plan(notation.read("tempo: 60\na: G5\nb: C5+E5"), Choir.numbered(1, 1s))
   expect made.uncovered().map(note => made.piece.notes[note].is_melody) == [false]
 }
 
@@ -76,21 +76,21 @@ test "neighbors share a bell when nothing else covers the piece" {
     tempo: 60
     a: C5+D5+E5+F5 r C5+D5+E5+G5 r C5+D5+F5+G5 r C5+E5+F5+G5 r D5+E5+F5+G5
     """)
-  made = best_plan(tune, Choir { ringers: 2, swap: 1s })
+  made = best_plan(tune, Choir.numbered(2, 1s))
   expect made.uncovered().is_empty()
   expect made.homes.count((_, home) => home == :between(0)) == 1
 }
 
 test "nobody swaps more often than the piece needs" {
   tune = notation.read("tempo: 60\na: C5 r D5 r C5 r D5 r E5 r D5 r E5 r D5")
-  expect best_plan(tune, Choir { ringers: 1, swap: 1s }).holds.size == 3
+  expect best_plan(tune, Choir.numbered(1, 1s)).holds.size == 3
 }
 
 test "nobody swaps just to keep the bells in scale order" {
   // With C5 and D5 in a hand each, the only swap is for the last note.
   phrase = "C5 ".repeat(30) + "r:2 " + "D5 ".repeat(30) + "r:2 "
   tune = notation.read("tempo: 60\na: {phrase}{phrase}E5")
-  expect best_plan(tune, Choir { ringers: 1, swap: 1s }, work_per_note: 2_000).holds.size == 3
+  expect best_plan(tune, Choir.numbered(1, 1s), work_per_note: 2_000).holds.size == 3
 }
 
 type Repeats = Int where 1 <= it <= 40
@@ -138,7 +138,7 @@ test "however often a bell rings, the plan is as easy as any, and then as near t
     text.add("{pitch.word} ".repeat(repeats) + if is_hurried { "r " } else { "r:2 " })
   }
 
-  team = Choir { ringers: if is_alone { 1 } else { 2 }, swap: 1s }
+  team = Choir.numbered(if is_alone { 1 } else { 2 }, 1s)
   made = best_plan(notation.read(text), team)
   expect made.uncovered().is_empty()
 
@@ -152,6 +152,6 @@ test "however often a bell rings, the plan is as easy as any, and then as near t
 const ode_to_joy: Str = embed "../examples/ode-to-joy.txt"
 
 test "five ringers cover the example's twenty bells" {
-  made = best_plan(notation.read(ode_to_joy), Choir { ringers: 5, swap: 1s }, work_per_note: 2_000)
+  made = best_plan(notation.read(ode_to_joy), Choir.numbered(5, 1s), work_per_note: 2_000)
   expect made.uncovered().is_empty()
 }

@@ -20,7 +20,7 @@ pub fn shirt_color(ringer: Size) -> Text { shirts[ringer % shirts.size] }
 
 pub fn draw(made: Plan, places: Layout, timeline: Timeline) -> Html {
   moving = Motion.new(made, places)
-  var parts = List.filled_by(made.choir.ringers, ringer => body(places, ringer))
+  var parts = List.filled_by(made.choir.ringers.size, ringer => body(places, ringer))
   parts.push(table_and_mats(made, places))
   for hand, grips in moving.hands { parts.push(arm(places, timeline, hand, grips)) }
   for bell, poses in moving.bells { parts.push(moving_bell(made, places, timeline, bell, poses)) }
@@ -50,7 +50,7 @@ fn table_and_mats(made: Plan, places: Layout) -> Html {
 
       """,
   ]
-  for ringer in 0..made.choir.ringers {
+  for ringer in 0..made.choir.ringers.size {
     if bells_at(made, Home.between(ringer)).is_empty() { continue }
     x = places.ringer_x(ringer) + layout.ringer_width / 2.0
     parts.push("""

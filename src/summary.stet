@@ -5,7 +5,7 @@ import ./piece { Bell }
 import ./plan { Plan }
 
 pub fn summary(made: Plan) -> Text uses nothing {
-  tune = made.piece
+  (tune, team) = (made.piece, made.choir)
   var text = """
     {printf.replace_control_chars(tune.title)}
     {setting(made)}
@@ -14,13 +14,14 @@ pub fn summary(made: Plan) -> Text uses nothing {
     The table, from left to right as the ringers see it:
 
     """
-  for ringer in 0..made.choir.ringers {
+  for ringer in 0..team.ringers.size {
     own = bells_at(made, :in_front_of(ringer))
     names = if own.is_empty() { "no bells of their own" } else { tune.names(own) }
-    text.add("  Ringer {ringer + 1}: {names}\n")
+    text.add("  {team.name_of(ringer, "Ringer ")}: {names}\n")
     shared = bells_at(made, :between(ringer))
     if not shared.is_empty() {
-      text.add("    between {ringer + 1} and {ringer + 2}: {tune.names(shared)}\n")
+      pair = "{team.name_of(ringer)} and {team.name_of(ringer + 1)}"
+      text.add("    between {pair}: {tune.names(shared)}\n")
     }
   }
 
@@ -37,7 +38,7 @@ pub fn summary(made: Plan) -> Text uses nothing {
 
 pub fn setting(made: Plan) -> Text {
   bells = made.piece.bells().size.with_noun("bell", "bells")
-  ringers = Int(made.choir.ringers).with_noun("ringer", "ringers")
+  ringers = made.choir.ringers.size.with_noun("ringer", "ringers")
   "{bells}, {ringers}, {made.piece.tempo} beats a minute, {made.choir.swap} to swap"
 }
 

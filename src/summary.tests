@@ -1,10 +1,11 @@
 import ./choir { Choir }
+import ./helpers { choir_named }
 import ./notation
 import ./schedule
 
 test "shows the table and each uncovered note" {
   tune = notation.read("title: Duet\ntempo: 60\nbeats: 2\na: C5+D5 r C5:1/2 F5\nb: r:2 E5")
-  made = schedule.schedule(tune, Choir { ringers: 3, swap: 1s }, [1, 0, 2, none, none])
+  made = schedule.schedule(tune, Choir.numbered(3, 1s), [1, 0, 2, none, none])
     else panic("those hands can play it")
   expect summary(made) == """
     Duet
@@ -22,4 +23,12 @@ test "shows the table and each uncovered note" {
       bar 2 beat 1.5: F5 (melody)
 
     """
+}
+
+test "the table has the ringers' names" {
+  tune = notation.read("tempo: 60\na: C5+D5 r C5")
+  made = schedule.schedule(tune, choir_named(["Ann", "Ben"]), [1, 0, 2])
+    else panic("those hands can play it")
+  expect summary(made)
+    .ends_with("  Ann: D5\n    between Ann and Ben: C5\n  Ben: no bells of their own\n")
 }
