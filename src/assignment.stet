@@ -26,6 +26,13 @@ pub type Assignment {
   pub readonly score: Score,
   swap: Int,
 
+  // The notes that some hand may ring. Nothing can be done for the rest, so they aren't scored.
+  pub readonly ringable: List<Size>,
+
+  // The hands that may ring each bell, from left to right, and the same as a flag for every hand.
+  pub readonly permitted_hands: List<List<Size>>,
+  is_permitted: List<List<Bool>>,
+
   // Each change, as a note and the hand that it had before, so that it can be undone.
   history: List<(Size, Size?)> = [],
 
@@ -48,18 +55,27 @@ pub fn Assignment.new(tune: Piece, team: Choir) -> Assignment {
   bells = tune.bells()
   var natural_hands = List<Size>.filled(bell_count, 0)
   for rank, bell in bells { natural_hands[bell] = rank * team.hands() / bells.size }
-  var written = List.filled(bell_count, List<Size>())
-  for index, note in tune.notes { written[note.bell].push(index) }
+  hands = List.filled_by(team.hands(), hand => Size(hand))
+  is_permitted = List.filled_by(bell_count, bell => hands.map(hand => team.permits(hand, bell)))
+  permitted_hands = is_permitted.map(flags => hands.filter(hand => flags[hand]))
+  var written = List.filled(bell_count, List<Size>()), ringable = List<Size>()
+  for index, note in tune.notes {
+    written[note.bell].push(index)
+    if not permitted_hands[note.bell].is_empty() { ringable.push(index) }
+  }
 
   Assignment {
     notes: tune.notes,
     hands: team.hands(),
     hand_of: List<Size?>.filled(tune.notes.size, none),
-    score: Score { loss: tune.notes.sum(note => loss_of(note)), effort: 0, disorder: 0 },
+    score: Score { loss: ringable.sum(note => loss_of(tune.notes[note])), effort: 0, disorder: 0 },
     swap: team.pace(tune.tempo).swap(),
     by_hand: List.filled(team.hands(), List<Size>()),
     by_bell: List.filled(bell_count, List<Size>()),
     shares: List.filled(bell_count, List.filled(team.ringers.size, 0)),
+    ringable,
+    permitted_hands,
+    is_permitted,
     natural_hands,
     written,
   }
@@ -155,7 +171,7 @@ pub fn Assignment.fits(self, note: Size, hand: Size) -> Bool {
   @added_effort(note, hand) is not none
 }
 
-// Returns the notes that have to be uncovered before an uncovered note fits a hand.
+// Returns the notes that have to be uncovered before an uncovered note fits a permitted hand.
 pub fn Assignment.obstacles(self, note: Size, hand: Size) -> List<Size> {
   (bell, ringer) = (@notes[note].bell, ringer_of(hand))
   var found = @too_close(@by_hand[hand], note).filter(other => @notes[other].bell != bell)
@@ -203,7 +219,7 @@ fn Assignment.easiest_hand(self, note: Size) -> Size? {
 // the notes just before and after it can be in the way, since the rest are clear of those.
 fn Assignment.added_effort(self, note: Size, hand: Size) -> Int? {
   bell = @notes[note].bell
-  if not @can_reach(bell, ringer_of(hand)) { return none }
+  if not @is_permitted[bell][hand] or not @can_reach(bell, ringer_of(hand)) { return none }
 
   (last_in_hand, next_in_hand) = around(@by_hand[hand], note)
   var effort = try @swap_between(last_in_hand, note)

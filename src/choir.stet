@@ -1,11 +1,25 @@
-// The ringers, where they stand, and how long they take to change bells.
-import ./piece { Tempo, bell_count, ticks_per_beat }
+// The ringers, where they stand, what they may ring, and how long they take to change bells.
+import ./piece { Bell, Tempo, bell_count, ticks_per_beat }
 
 pub type RingerCount = Int where 1 <= it <= bell_count, "must be from 1 to 120"
 pub type SwapTime = Duration where 0s <= it <= 1h, "must be from 0s to 1h"
 
-// A ringer with no name is known by their number.
-pub data Ringer { name: Text? = none }
+pub type Side = left | right
+
+// The ends are included.
+pub data BellRange { low: Bell, high: Bell } where low <= high
+
+pub data Ringer {
+  name: Text? = none,  // someone with no name is known by their number
+  only_hand: Side? = none,
+  range: BellRange? = none,
+  keeps: List<Bell> = [],  // nobody else rings these
+}
+
+pub fn Ringer.has_in_range(self, bell: Bell) -> Bool {
+  range = @range else return true
+  range.low <= bell <= range.high
+}
 
 // The ringers are in order from left to right, as they see the table.
 pub data Choir { ringers: List<Ringer>, swap: SwapTime } where 1 <= ringers.size <= bell_count
@@ -25,6 +39,22 @@ pub fn ringer_of(hand: Size) -> Size { hand / 2 }
 pub fn is_left(hand: Size) -> Bool { hand % 2 == 0 }
 
 pub fn Choir.hands(self) -> Size { 2 * @ringers.size }
+
+pub fn Choir.can_use(self, hand: Size) -> Bool {
+  require hand < @hands()
+
+  side = @ringers[ringer_of(hand)].only_hand else return true
+  (side is :left) == is_left(hand)
+}
+
+// Whether everyone's limits let this hand ring this bell.
+pub fn Choir.permits(self, hand: Size, bell: Bell) -> Bool {
+  require hand < @hands()
+
+  @can_use(hand)
+    and @ringers[ringer_of(hand)].has_in_range(bell)
+    and every at, other in @ringers { at == ringer_of(hand) or not other.keeps.has(bell) }
+}
 
 // Where a bell lies while nobody is holding it.
 pub type Home =

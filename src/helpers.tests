@@ -1,19 +1,19 @@
 // Small pieces for generated tests, and a slow model of the spec's rules.
 import sim
-import ./choir { Choir, Ringer }
+import ./choir { BellRange, Choir, Ringer, Side }
 import ./notation
-import ./piece { BeatsPerBar, Piece, Tempo, ticks_per_beat }
+import ./piece { BeatsPerBar, Bell, Piece, Tempo, ticks_per_beat }
 
 pub type Few = Int where 0 <= it <= 3
 
-pub table Pitch | word: Str {
-  c             | "C5"
-  d             | "D5"
-  e             | "E5"
-  f             | "F5"
-  g             | "G5"
-  a             | "A5"
-  b             | "B5"
+pub table Pitch | word: Str | bell: Bell {
+  c             | "C5"      | 60
+  d             | "D5"      | 62
+  e             | "E5"      | 64
+  f             | "F5"      | 65
+  g             | "G5"      | 67
+  a             | "A5"      | 69
+  b             | "B5"      | 71
 }
 
 // Each of these is a voice of its own, so they overlap in every way. The times are in half beats.
@@ -38,15 +38,47 @@ pub fn piece_of(strokes: [Stroke], tempo: Tempo = 60, beats: BeatsPerBar = 4) ->
   notation.read(text)
 }
 
-pub fn choir_of(ringers: Few, swap: Few) -> Choir { Choir.numbered(ringers + 1, 400ms * swap) }
+pub type Limit = only(Side) | range(Pitch, Pitch) | keeps(Pitch)
+
+// Each limit comes with the place of the ringer who has it. Tests try each choir without them too.
+pub type Limits = List<(Few, Limit)> where it.size <= 5
+
+pub fn choir_of(ringers: Few, swap: Few, limits: [(Few, Limit)] = []) -> Choir {
+  var people = List.filled(ringers + 1, Ringer {})
+  for (place, limit) in limits {
+    edit person = people[place % (ringers + 1)]
+    match limit {
+      :only(side) => person.only_hand = side
+      :range(x, y) => person.range = BellRange {
+        low: min(x.bell, y.bell),
+        high: max(x.bell, y.bell),
+      }
+      :keeps(pitch) => person.keeps.push(pitch.bell)
+    }
+  }
+
+  Choir { ringers: people, swap: 400ms * swap }
+}
 
 pub fn choir_named(names: [Str]) -> Choir {
   Choir { ringers: names.map(name => Ringer { name: "{name}" }), swap: 1s }
 }
 
+fn is_ruled_out(team: Choir, hand: Size, bell: Bell) -> Bool {
+  person = team.ringers[hand / 2]
+  others = team.ringers[..hand / 2] + team.ringers[hand / 2 + 1..]
+  person.only_hand == [Side.right, Side.left][hand % 2]
+    or (person.range is some(range) and (bell < range.low or bell > range.high))
+    or others.any(other => other.keeps.has(bell))
+}
+
 // Whether people could ring the first `hand_of.size` notes with these hands.
 pub fn is_playable(tune: Piece, team: Choir, hand_of: [Size?]) -> Bool {
   for second, second_hand in hand_of {
+    if second_hand is some(hand) and is_ruled_out(team, hand, tune.notes[second].bell) {
+      return false
+    }
+
     for first, first_hand in hand_of[..second] {
       (some(x), some(y)) = (first_hand, second_hand) else continue
       (a, b) = (tune.notes[first], tune.notes[second])

@@ -6,6 +6,7 @@ import ./assignment { Assignment }
 const refill_distance = 12
 
 pub fn change_at_random(edit current: Assignment, edit rng: Rng) {
+  if current.ringable.is_empty() { return }
   note = pick_note(current, edit rng)
   hand = pick_hand(current, note, edit rng)
 
@@ -25,19 +26,22 @@ pub fn change_at_random(edit current: Assignment, edit rng: Rng) {
 
 // Favors notes that are uncovered.
 fn pick_note(current: Assignment, edit rng: Rng) -> Size {
+  notes = current.ringable
   for _ in 0..6 {
-    note = rng.below(current.notes.size)
+    note = notes[rng.below(notes.size)]
     if current.hand_of[note] is none { return note }
   }
 
-  rng.below(current.notes.size)
+  notes[rng.below(notes.size)]
 }
 
-// Favors hands that are near the note's own.
+// Picks a hand that may ring the note, and favors those that are near the note's own.
 fn pick_hand(current: Assignment, note: Size, edit rng: Rng) -> Size {
-  if rng.below(3) == 0 { return rng.below(current.hands) }
-  near = current.hand_of[note] else current.natural_hand(note)
-  rng.between(max(near - 3, 0), min(near + 3, current.hands - 1))
+  hands = current.permitted_hands[current.notes[note].bell]
+  if rng.below(3) == 0 { return hands[rng.below(hands.size)] }
+  own = current.hand_of[note] else current.natural_hand(note)
+  near = hands.partition_point(hand => hand < own)
+  hands[rng.between(max(near - 3, 0), min(near + 3, hands.size - 1))]
 }
 
 // Gives a hand all the notes in `first..end` that have the same bell as `note`. Returns each note

@@ -1,12 +1,13 @@
-import ./helpers { Few, Stroke, choir_of, is_playable, piece_of }
+import ./helpers { Few, Limits, Stroke, choir_of, is_playable, piece_of }
 
 test "every move leaves a playable assignment with the right score, and can be undone" (
   strokes: List<Stroke>,
   ringers: Few,
   swap: Few,
+  limits: Limits,
   seed: u8,
 ) {
-  (tune, team) = (piece_of(strokes), choir_of(ringers, swap))
+  (tune, team) = (piece_of(strokes), choir_of(ringers, swap, each(limits, [])))
   var current = Assignment.new(tune, team), rng = random.new(seed)
   for _ in 0..30 { change_at_random(edit current, edit rng) }
   expect is_playable(tune, team, current.hand_of)

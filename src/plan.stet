@@ -56,10 +56,12 @@ spec fn keeps_the_rules(draft: Draft, notes: [Note], team: Choir, pace: Pace) ->
     and are_rung_on_time(notes, draft.holds, draft.rung_in)
 }
 
-// The hand exists, it can reach the bell, and each move takes just its share of the swap time. A
-// cue only says when a move starts, so ringers would get ahead of a plan that had a slower one.
+// The hand exists, it may ring the bell and can reach it, and each move takes just its share of the
+// swap time. A cue only says when a move starts, so ringers would get ahead of a plan that had a
+// slower one.
 fn is_workable(hold: Hold, team: Choir, pace: Pace, homes: Map<Bell, Home>) -> Bool {
   hold.hand < team.hands()
+    and team.permits(hold.hand, hold.bell)
     and homes.get(hold.bell) is some(home)
     and home.is_in_reach(ringer_of(hold.hand))
     and i128(hold.lift.start) + pace.lift == hold.lift.end

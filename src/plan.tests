@@ -1,3 +1,4 @@
+import ./choir { BellRange, Ringer }
 import ./notation
 import ./piece { ticks_per_beat }
 
@@ -38,6 +39,24 @@ test "a swap and a handover may take exactly the time allowed, and not a microse
 test "a note that nobody rings is listed" {
   plan = check(Draft { ..tight_draft(), rung_in: [0, none, 1] })
   expect plan?.uncovered() == [1]
+}
+
+test "a draft is refused just when it breaks someone's limits" {
+  (first, third, is_allowed) = each(
+    (
+      Ringer { only_hand: :left, range: BellRange { low: c5, high: d5 }, keeps: [d5] },
+      Ringer {},
+      true,
+    ),
+    (Ringer { only_hand: :right }, Ringer {}, false),
+    (Ringer { range: BellRange { low: c5 + 1, high: d5 } }, Ringer {}, false),
+    (Ringer { range: BellRange { low: c5, high: d5 - 1 } }, Ringer {}, false),
+    (Ringer { keeps: [c5] }, Ringer {}, false),
+    (Ringer {}, Ringer { keeps: [d5] }, false),
+  )
+  team = Choir { ringers: [first, Ringer {}, third], swap: 1s }
+  plan = Plan.check(notation.read("tempo: 60\na: C5 r C5+D5"), team, tight_draft())
+  expect (plan is not none) == is_allowed
 }
 
 type Slip =

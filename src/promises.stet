@@ -73,3 +73,17 @@ pub proof fn only_neighbors_share(plan: Plan, a: Size, b: Size) {
   require plan.holds[a].bell == plan.holds[b].bell
   claim -1 <= plan.holds[a].hand / 2 - plan.holds[b].hand / 2 <= 1
 }
+
+// Nobody even picks up a bell with a hand that their line rules out, or a bell that's outside their
+// range or that someone else keeps.
+pub proof fn nobody_is_given_what_is_ruled_out(plan: Plan, hold: Hold) {
+  require plan.holds.has(hold)
+
+  spec holder = plan.choir.ringers[hold.hand / 2]
+  claim if holder.only_hand == :left { hold.hand % 2 == 0 }
+  claim if holder.only_hand == :right { hold.hand % 2 == 1 }
+  claim if holder.range is some(range) { range.low <= hold.bell <= range.high }
+  claim every at, keeper in plan.choir.ringers {
+    if keeper.keeps.has(hold.bell) { hold.hand / 2 == at }
+  }
+}

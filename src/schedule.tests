@@ -1,5 +1,5 @@
 import sim
-import ./helpers { Few, Stroke, any_playable_hands, choir_of, is_playable, piece_of }
+import ./helpers { Few, Limits, Stroke, any_playable_hands, choir_of, is_playable, piece_of }
 import ./notation
 
 // At this tempo, a beat is a second.
@@ -53,8 +53,9 @@ test "hands get a plan just when people could play with them" (
   strokes: List<Stroke>,
   ringers: Few,
   swap: Few,
+  limits: Limits,
 ) {
-  (tune, team) = (piece_of(strokes), choir_of(ringers, swap))
+  (tune, team) = (piece_of(strokes), choir_of(ringers, swap, each(limits, [])))
   var hand_of = any_playable_hands(tune, team)
   made = schedule(tune, team, hand_of) else panic("those hands can play it")
   expect List.filled_by(tune.notes.size, note => made.hand_for(note)) == hand_of

@@ -1,4 +1,4 @@
-import ./helpers { Few, Pitch, Stroke, choir_of, is_playable, piece_of }
+import ./helpers { Few, Limits, Pitch, Stroke, choir_of, is_playable, piece_of }
 import ./notation
 
 fn hands_in(made: Plan) -> List<Size?> {
@@ -9,8 +9,9 @@ test "a plan is playable, and no uncovered note could just be added" (
   strokes: List<Stroke>,
   ringers: Few,
   swap: Few,
+  limits: Limits,
 ) {
-  (tune, team) = (piece_of(strokes), choir_of(ringers, swap))
+  (tune, team) = (piece_of(strokes), choir_of(ringers, swap, each(limits, [])))
   made = best_plan(tune, team, work_per_note: 50)
   expect is_playable(tune, team, hands_in(made))
   for note in made.uncovered() {
@@ -30,6 +31,24 @@ test "with hands to spare, bells are dealt from low to high and nobody swaps" {
 test "the melody is kept when a chord is too big" {
   made = best_plan(notation.read("tempo: 60\na: G5\nb: C5+E5"), Choir.numbered(1, 1s))
   expect made.uncovered().map(note => made.piece.notes[note].is_melody) == [false]
+}
+
+test "limits outrank the melody, even if nothing is left to ring" {
+  team = choir_of(0, 1, [(0, :range(:c, :d))])
+  expect hands_in(best_plan(notation.read("tempo: 60\na: G5\nb: C5"), team)) == [0, none]
+  expect hands_in(best_plan(notation.read("tempo: 60\na: G5"), team)) == [none]
+}
+
+test "a kept bell that the piece doesn't use changes nothing" (
+  strokes: List<Stroke>,
+  ringers: Few,
+  swap: Few,
+) {
+  (tune, team) = (piece_of(strokes), choir_of(ringers, swap))
+  var keeping = copy team
+  keeping.ringers[0].keeps = [0, 61, 119]
+  expect best_plan(tune, keeping, work_per_note: 20).holds
+    == best_plan(tune, team, work_per_note: 20).holds
 }
 
 // Tries every hand for every note after those in `chosen`, and returns the least loss below
@@ -64,8 +83,10 @@ test "on a small piece, the search loses no more than trying everything does" (
   strokes: [Stroke; 7],
   is_alone: Bool,
   swap: Few,
+  limits: Limits,
 ) {
-  (tune, team) = (piece_of(strokes), choir_of(if is_alone { 0 } else { 1 }, swap))
+  tune = piece_of(strokes)
+  team = choir_of(if is_alone { 0 } else { 1 }, swap, each(limits, []))
   made = best_plan(tune, team, work_per_note: 500)
   expect loss_in(tune, hands_in(made)) == least_loss(tune, team, [], 99)
 }

@@ -25,6 +25,11 @@ pub fn summary(made: Plan) -> Text uses nothing {
     }
   }
 
+  too_far = tune.bells().filter(bell => not team.ringers.any(ringer => ringer.has_in_range(bell)))
+  if not too_far.is_empty() {
+    text.add("  Out of everyone's range: {tune.names(too_far)}\n")
+  }
+
   uncovered = made.uncovered()
   if not uncovered.is_empty() { text.add("\nUncovered notes:\n") }
   for index in uncovered {

@@ -1,5 +1,5 @@
 import ./choir { Choir }
-import ./helpers { choir_named }
+import ./helpers { choir_named, choir_of }
 import ./notation
 import ./schedule
 
@@ -31,4 +31,11 @@ test "the table has the ringers' names" {
     else panic("those hands can play it")
   expect summary(made)
     .ends_with("  Ann: D5\n    between Ann and Ben: C5\n  Ben: no bells of their own\n")
+}
+
+test "the table ends with the bells that are out of everyone's range" {
+  team = choir_of(1, 1, [(0, :range(:c, :d)), (1, :range(:f, :g))])
+  made = schedule.schedule(notation.read("tempo: 60\na: A5 G5 E5"), team, [none, none, none])
+    else panic("there's nothing to play")
+  expect summary(made).contains("own\n  Out of everyone's range: E5 A5\n\nUncovered notes:\n")
 }
