@@ -24,7 +24,9 @@ pub type Assignment {
   pub readonly hands: Size,
   pub readonly hand_of: List<Size?>,
   pub readonly score: Score,
-  swap: Int,
+
+  // The time that a change needs, for each hand that puts a bell down and each that lifts one.
+  change_times: List<List<Size>>,
 
   // The notes that some hand may ring. Nothing can be done for the rest, so they aren't scored.
   pub readonly ringable: List<Size>,
@@ -69,7 +71,9 @@ pub fn Assignment.new(tune: Piece, team: Choir) -> Assignment {
     hands: team.hands(),
     hand_of: List<Size?>.filled(tune.notes.size, none),
     score: Score { loss: ringable.sum(note => loss_of(tune.notes[note])), effort: 0, disorder: 0 },
-    swap: team.pace(tune.tempo).swap(),
+    change_times: hands.map(from => {
+      hands.map(to => team.change_time(ringer_of(from), ringer_of(to), tune.tempo))
+    }),
     by_hand: List.filled(team.hands(), List<Size>()),
     by_bell: List.filled(bell_count, List<Size>()),
     shares: List.filled(bell_count, List.filled(team.ringers.size, 0)),
@@ -174,8 +178,8 @@ pub fn Assignment.fits(self, note: Size, hand: Size) -> Bool {
 // Returns the notes that have to be uncovered before an uncovered note fits a permitted hand.
 pub fn Assignment.obstacles(self, note: Size, hand: Size) -> List<Size> {
   (bell, ringer) = (@notes[note].bell, ringer_of(hand))
-  var found = @too_close(@by_hand[hand], note).filter(other => @notes[other].bell != bell)
-  found.append(@too_close(@by_bell[bell], note).filter(other => @hand_of[other] != hand))
+  var found = @too_close(@by_hand[hand], note, hand).filter(other => @notes[other].bell != bell)
+  found.append(@too_close(@by_bell[bell], note, hand).filter(other => @hand_of[other] != hand))
   if @can_reach(bell, ringer) { return found }
 
   // A bell's ringers stand side by side, so this leaves it with one neighbor at most.
@@ -188,10 +192,17 @@ pub fn Assignment.obstacles(self, note: Size, hand: Size) -> List<Size> {
   found
 }
 
-// Returns those of `notes` that leave no time for a swap before or after `note`.
-fn Assignment.too_close(self, notes: [Size], note: Size) -> [Size] {
-  first = notes.partition_point(other => @notes[other].end + @swap <= @notes[note].start)
-  end = notes.partition_point(other => @notes[other].start < @notes[note].end + @swap)
+// Returns those of one hand's or one bell's `notes` that leave no time for a change before or after
+// `hand` rings `note`. They're all in a row, since a change is never quicker by way of a third
+// hand.
+fn Assignment.too_close(self, notes: [Size], note: Size, hand: Size) -> [Size] {
+  times = @change_times[hand]
+  first = notes.partition_point(
+    other => @notes[other].end + times[@hand_ringing(other)] <= @notes[note].start
+  )
+  end = notes.partition_point(
+    other => @notes[other].start < @notes[note].end + times[@hand_ringing(other)]
+  )
   notes[first..end]
 }
 
@@ -221,33 +232,38 @@ fn Assignment.added_effort(self, note: Size, hand: Size) -> Int? {
   bell = @notes[note].bell
   if not @is_permitted[bell][hand] or not @can_reach(bell, ringer_of(hand)) { return none }
 
+  swap_time = @change_times[hand][hand]
   (last_in_hand, next_in_hand) = around(@by_hand[hand], note)
-  var effort = try @swap_between(last_in_hand, note)
-  effort += try @swap_between(note, next_in_hand)
+  var effort = try @swap_between(last_in_hand, note, swap_time)
+  effort += try @swap_between(note, next_in_hand, swap_time)
 
   (last_of_bell, next_of_bell) = around(@by_bell[bell], note)
-  last_hand = last_of_bell.map(other => @hand_ringing(other))
-  next_hand = next_of_bell.map(other => @hand_ringing(other))
-  effort += try @change(last_of_bell, note, last_hand != hand, handover_effort)
-  effort += try @change(note, next_of_bell, next_hand != hand, handover_effort)
+  last = last_of_bell.map(other => (other, @hand_ringing(other)))
+  next = next_of_bell.map(other => (other, @hand_ringing(other)))
+  effort += try @handover_between(last, (note, hand))
+  effort += try @handover_between((note, hand), next)
 
   // The note comes between these pairs, so the changes between them no longer happen.
-  replaced_swap = @swap_between(last_in_hand, next_in_hand) else panic("it was playable")
-  replaced_handover = @change(last_of_bell, next_of_bell, last_hand != next_hand, handover_effort)
-    else panic("it was playable")
+  replaced_swap = @swap_between(last_in_hand, next_in_hand, swap_time) else panic("it was playable")
+  replaced_handover = @handover_between(last, next) else panic("it was playable")
   effort - replaced_swap - replaced_handover
 }
 
-fn Assignment.swap_between(self, first: Size?, second: Size?) -> Int? {
+fn Assignment.swap_between(self, first: Size?, second: Size?, time: Int) -> Int? {
   (some(a), some(b)) = (first, second) else return 0
-  @change(a, b, @notes[a].bell != @notes[b].bell, swap_effort)
+  if @notes[a].bell == @notes[b].bell { 0 } else { @change(a, b, time, swap_effort) }
 }
 
-// Returns the effort of a change between two notes, or none if there's no time for it.
-fn Assignment.change(self, first: Size?, second: Size?, is_needed: Bool, effort: Int) -> Int? {
-  (some(a), some(b), true) = (first, second, is_needed) else return 0
-  rest = @notes[b].start - @notes[a].end
-  if rest < @swap { none } else if rest < 2 * @swap { effort + hurry_effort } else { effort }
+// Takes two notes of one bell, each with its hand.
+fn Assignment.handover_between(self, first: (Size, Size)?, second: (Size, Size)?) -> Int? {
+  (some((a, giver)), some((b, taker))) = (first, second) else return 0
+  if giver == taker { 0 } else { @change(a, b, @change_times[giver][taker], handover_effort) }
+}
+
+// Returns the effort of a change between two notes, or none if it doesn't have the time it needs.
+fn Assignment.change(self, first: Size, second: Size, time: Int, effort: Int) -> Int? {
+  rest = @notes[second].start - @notes[first].end
+  if rest < time { none } else if rest < 2 * time { effort + hurry_effort } else { effort }
 }
 
 // Whether everyone else who rings the bell is one and the same neighbor of this ringer.

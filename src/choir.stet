@@ -10,7 +10,8 @@ pub type Side = left | right
 pub data BellRange { low: Bell, high: Bell } where low <= high
 
 pub data Ringer {
-  name: Text? = none,  // someone with no name is known by their number
+  name: Text? = none,      // someone with no name is known by their number
+  swap: SwapTime? = none,  // in place of the choir's
   only_hand: Side? = none,
   range: BellRange? = none,
   keeps: List<Bell> = [],  // nobody else rings these
@@ -68,26 +69,52 @@ pub fn Home.is_in_reach(self, ringer: Size) -> Bool {
   }
 }
 
-// The two halves of a swap, in ticks.
+// The two halves of one ringer's swap, in ticks.
 pub data Pace { put_down: Size, lift: Size }
 
 pub fn Pace.swap(self) -> Int { @put_down + @lift }
 
-// Whether this many ticks last at least as long as `time`.
-pub spec fn lasts(ticks: Int, tempo: Int, time: Duration) -> Bool {
-  ticks * 60_000_000 >= time.micros() * tempo * ticks_per_beat
+pub fn Choir.swap_of(self, ringer: Size) -> SwapTime { @ringers[ringer].swap else @swap }
+
+// Half of a swap time is always a whole number of these parts of a tick.
+pub const parts_per_tick = 120_000_000
+
+pub fn Choir.parts_per_move(self, ringer: Size, tempo: Tempo) -> Int {
+  @swap_of(ringer).micros() * tempo * ticks_per_beat
 }
 
-pub fn Choir.pace(self, tempo: Tempo) -> Pace {
-  // A swap is rounded up to a whole tick, and no further.
-  claim lasts(result.put_down + result.lift, tempo, @swap)
-  claim not lasts(result.put_down + result.lift - 1, tempo, @swap)
+// Whether this many ticks last at least half of one time and half of the other.
+pub spec fn lasts(ticks: Int, tempo: Int, first: Duration, second: Duration) -> Bool {
+  2 * ticks * 60_000_000 >= (first.micros() + second.micros()) * tempo * ticks_per_beat
+}
+
+// Returns the ticks that it takes for one ringer to put a bell down and then for another, or the
+// same one, to lift a bell.
+pub fn Choir.change_time(self, giver: Size, taker: Size, tempo: Tempo) -> Size {
+  require giver < @ringers.size and taker < @ringers.size
+
+  // It's rounded up to a whole tick, and no further.
+  claim lasts(result, tempo, @swap_of(giver), @swap_of(taker))
+  claim not lasts(result - 1, tempo, @swap_of(giver), @swap_of(taker))
+
+  (@parts_per_move(giver, tempo) + @parts_per_move(taker, tempo)).ceil_div(parts_per_tick)
+}
+
+pub fn Choir.pace(self, ringer: Size, tempo: Tempo) -> Pace {
+  require ringer < @ringers.size
+  claim result.put_down + result.lift == @change_time(ringer, ringer, tempo)
   claim 0 <= result.lift - result.put_down <= 1
 
-  ticks = (@swap.micros() * tempo * ticks_per_beat).ceil_div(60_000_000)
+  ticks = @change_time(ringer, ringer, tempo)
   Pace { put_down: ticks / 2, lift: ticks - ticks / 2 }
 }
 
-expect Choir.numbered(1, 500ms).pace(120).swap() == ticks_per_beat
-expect Choir.numbered(1, 1us).pace(1) == Pace { put_down: 0, lift: 1 }
-expect Choir.numbered(1, 1h).pace(10_000).swap() == 600_000 * ticks_per_beat
+expect Choir.numbered(1, 500ms).pace(0, 120).swap() == ticks_per_beat
+expect Choir.numbered(1, 1us).pace(0, 1) == Pace { put_down: 0, lift: 1 }
+expect Choir.numbered(1, 1h).pace(0, 10_000).swap() == 600_000 * ticks_per_beat
+
+test "a handover between a 3s ringer and a 1s ringer needs 2s, either way" {
+  team = Choir { ringers: [Ringer { swap: 3s }, Ringer {}], swap: 1s }
+  expect team.change_time(0, 1, 60) == 2 * ticks_per_beat
+  expect team.change_time(1, 0, 60) == 2 * ticks_per_beat
+}

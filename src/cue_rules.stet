@@ -122,7 +122,7 @@ spec fn times_put_down(cues: [Cue], hold: Int) -> Int {
 
 // When a ringer who follows a cue starts to lift. In a swap, the other bell goes down first.
 spec fn lift_time(cue: Cue, made: Plan) -> Int {
-  if put_down_by(cue) is none { cue.time } else { cue.time + made.pace.put_down }
+  if put_down_by(cue) is none { cue.time } else { cue.time + made.pace(cue.hand).put_down }
 }
 
 // The cue's moves are the plan's, with the same hand and at the same time.
@@ -161,8 +161,8 @@ pub proof fn nobody_is_cued_to_lift_too_soon(made: Plan, earlier: Size, later: S
         any cue in cues {
           put_down_by(cue) == earlier
             and cue.hand == first.hand
-            and lift_time(first, made) + made.pace.lift <= cue.time
-            and cue.time + made.pace.put_down <= lift_time(second, made)
+            and lift_time(first, made) + made.pace(first.hand).lift <= cue.time
+            and cue.time + made.pace(first.hand).put_down <= lift_time(second, made)
         }
       }
     }
@@ -172,13 +172,14 @@ pub proof fn nobody_is_cued_to_lift_too_soon(made: Plan, earlier: Size, later: S
   prove any cue in cues { put_down_by(cue) == earlier }
 }
 
-// A cue to swap comes at least the director's time before any note of the new bell.
+// A cue to swap comes at least its ringer's time before any note of the new bell.
 pub proof fn no_cued_swap_is_rushed(made: Plan, note: Size) {
   require note < made.piece.notes.size
   claim every cue in all_cues(made, link_holds(made)) {
     if cue.action is :swap(_, to) and made.rung_in[note] == to {
       (made.piece.notes[note].start - cue.time) * 60_000_000
-        >= made.choir.swap.micros() * made.piece.tempo * piece.ticks_per_beat
+        >= (made.choir.ringers[cue.hand / 2].swap else made.choir.swap).micros() * made.piece.tempo
+          * piece.ticks_per_beat
     }
   }
 }

@@ -146,6 +146,7 @@ fn move_cues(made: Plan, links: [Links]) -> List<Cue> {
 
 fn heading(made: Plan, ringer: Size) -> Text {
   var text = "Cues for {made.choir.name_of(ringer, "ringer ")}\n"
+  if made.choir.ringers[ringer].swap is some(time) { text.add("Your time to swap: {time}\n") }
   own = bells_at(made, :in_front_of(ringer))
   if not own.is_empty() { text.add("In front of you: {made.piece.names(own)}\n") }
   for (side, neighbor) in [("left", ringer - 1), ("right", ringer + 1)] {

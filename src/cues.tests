@@ -1,5 +1,5 @@
 import ./choir { Choir }
-import ./helpers { Few, Stroke, any_playable_hands, choir_named, choir_of, piece_of }
+import ./helpers { Few, Limits, Stroke, any_playable_hands, choir_named, choir_of, piece_of }
 import ./notation
 import ./piece { ticks_per_beat }
 import ./reading { Step, read_steps, time_of }
@@ -48,6 +48,14 @@ test "names take the place of numbers" {
   expect mary_jo.contains("LIFT C5 from Ann (")
 }
 
+test "only a ringer with a time of their own is told it" {
+  made = schedule.schedule(notation.read("tempo: 60\na: C5"), choir_of(1, 2, [(1, :swap(1))]), [0])
+  [first, second] = cue_lists(made else panic("that hand can play it")) else panic("two ringers")
+  expect not first.contains("Your time")
+  expect second
+    == "Cues for ringer 2\nYour time to swap: 800ms\nYou have nothing to ring in this piece.\n"
+}
+
 expect lists_for("C5 r C5", [0, 1])[0].contains("LIFT C5 from your other hand")
 
 test "a length that two decimal places can't show is cued as a fraction" {
@@ -73,8 +81,9 @@ test "ringers who follow their lists ring all but the uncovered notes" (
   strokes: List<Stroke>,
   ringers: Few,
   swap: Few,
+  limits: Limits,
 ) {
-  (tune, team) = (piece_of(strokes), choir_of(ringers, swap))
+  (tune, team) = (piece_of(strokes), choir_of(ringers, swap, each(limits, [])))
   made = search.best_plan(tune, team, work_per_note: 20)
   var rung = List<Text>()
   for list in cue_lists(made) {
@@ -110,16 +119,23 @@ test "ringers who follow their lists ring all but the uncovered notes" (
 
 // At these tempos, every move of `choir_of` is a whole number of hundredths of a beat. So nothing
 // that's printed is cut short, and the times below are compared exactly.
-data Rehearsal { strokes: List<Stroke>, speed: Few, beats: Few, ringers: Few, swap: Few }
+data Rehearsal {
+  strokes: List<Stroke>,
+  speed: Few,
+  beats: Few,
+  ringers: Few,
+  swap: Few,
+  limits: Limits,
+}
 
 // Returns a plan with any playable hands, and the steps on its printed lists.
 fn Rehearsal.print(self) -> (Plan, List<Step>) {
   tune = piece_of(@strokes, tempo: 30 * (@speed + 1), beats: @beats + 1)
-  team = choir_of(@ringers, @swap)
+  team = choir_of(@ringers, @swap, each(@limits, []))
   made = schedule.schedule(tune, team, any_playable_hands(tune, team))
     else panic("those hands can play it")
-  move_time = team.swap.ms() * tune.tempo / 1200
-  (made, read_steps(cue_lists(made), tune.beats_per_bar, move_time))
+  move_times = team.ringers.map(ringer => (ringer.swap else team.swap).ms() * tune.tempo / 1200)
+  (made, read_steps(cue_lists(made), tune.beats_per_bar, move_times))
 }
 
 // Returns each bell's steps from all the lists, in order of time.

@@ -38,7 +38,7 @@ pub fn piece_of(strokes: [Stroke], tempo: Tempo = 60, beats: BeatsPerBar = 4) ->
   notation.read(text)
 }
 
-pub type Limit = only(Side) | range(Pitch, Pitch) | keeps(Pitch)
+pub type Limit = swap(Few) | only(Side) | range(Pitch, Pitch) | keeps(Pitch)
 
 // Each limit comes with the place of the ringer who has it. Tests try each choir without them too.
 pub type Limits = List<(Few, Limit)> where it.size <= 5
@@ -48,6 +48,7 @@ pub fn choir_of(ringers: Few, swap: Few, limits: [(Few, Limit)] = []) -> Choir {
   for (place, limit) in limits {
     edit person = people[place % (ringers + 1)]
     match limit {
+      :swap(own) => person.swap = 800ms * own
       :only(side) => person.only_hand = side
       :range(x, y) => person.range = BellRange {
         low: min(x.bell, y.bell),
@@ -84,7 +85,8 @@ pub fn is_playable(tune: Piece, team: Choir, hand_of: [Size?]) -> Bool {
       (a, b) = (tune.notes[first], tune.notes[second])
       if a.bell == b.bell and (x / 2 - y / 2).abs() > 1 { return false }
 
-      has_time = (b.start - a.end) * 60_000_000 >= team.swap.micros() * tune.tempo * ticks_per_beat
+      both = (team.ringers[x / 2].swap else team.swap) + (team.ringers[y / 2].swap else team.swap)
+      has_time = (b.start - a.end) * 120_000_000 >= both.micros() * tune.tempo * ticks_per_beat
       if (a.bell == b.bell) != (x == y) and not has_time { return false }
     }
   }

@@ -1,7 +1,7 @@
 // What a plan is, and the rules that it has to keep. Everything that's printed or drawn comes from
 // a Plan, and the only way to get one is through the check here, so the search needs no proof.
-import ./choir { Choir, Home, Pace, lasts, ringer_of }
-import ./piece { Bell, Note, Piece, bell_count }
+import ./choir { Choir, Home, Pace, lasts, parts_per_tick, ringer_of }
+import ./piece { Bell, Note, Piece, Tempo, bell_count }
 
 pub data Span { start: Int, end: Int }
 
@@ -22,14 +22,13 @@ pub data Draft {
 pub type Plan {
   pub readonly piece: Piece,
   pub readonly choir: Choir,
-  pub readonly pace: Pace,
   pub readonly homes: Map<Bell, Home>,
   pub readonly holds: List<Hold>,
   pub readonly rung_in: List<Size?>,
 }
-  claim lasts(@pace.put_down + @pace.lift, @piece.tempo, @choir.swap)
-  claim every hold in @holds { is_workable(hold, @choir, @pace, @homes) }
+  claim every hold in @holds { is_workable(hold, @choir, @piece.tempo, @homes) }
   claim take_turns(@holds)
+  claim have_time_to_change(@holds, @choir, @piece.tempo)
   claim are_rung_on_time(@piece.notes, @holds, @rung_in)
 
 // Returns none if the draft breaks a rule.
@@ -38,35 +37,51 @@ pub fn Plan.check(take tune: Piece, team: Choir, take draft: Draft) -> Plan? {
     identical(plan.piece, old tune) and plan.choir == team and plan.rung_in == (old draft).rung_in
   }
 
-  claim (result is not none)
-    == keeps_the_rules(old draft, (old tune).notes, team, team.pace((old tune).tempo))
+  claim (result is not none) == keeps_the_rules(old draft, (old tune).notes, team, (old tune).tempo)
 
-  pace = team.pace(tune.tempo)
-  if not draft.holds.all(hold => is_workable(hold, team, pace, draft.homes)) { return none }
+  if not draft.holds.all(hold => is_workable(hold, team, tune.tempo, draft.homes)) { return none }
   if not check_turns(draft.holds, team.hands()) { return none }
+  if not check_changes(draft.holds, team, tune.tempo) { return none }
   if not are_rung_on_time(tune.notes, draft.holds, draft.rung_in) { return none }
 
   Draft { homes, holds, rung_in } = take draft
-  Plan { piece: tune, choir: team, pace, homes, holds, rung_in }
+  Plan { piece: tune, choir: team, homes, holds, rung_in }
 }
 
-spec fn keeps_the_rules(draft: Draft, notes: [Note], team: Choir, pace: Pace) -> Bool {
-  draft.holds.all(hold => is_workable(hold, team, pace, draft.homes))
+spec fn keeps_the_rules(draft: Draft, notes: [Note], team: Choir, tempo: Tempo) -> Bool {
+  draft.holds.all(hold => is_workable(hold, team, tempo, draft.homes))
     and take_turns(draft.holds)
+    and have_time_to_change(draft.holds, team, tempo)
     and are_rung_on_time(notes, draft.holds, draft.rung_in)
 }
 
-// The hand exists, it may ring the bell and can reach it, and each move takes just its share of the
-// swap time. A cue only says when a move starts, so ringers would get ahead of a plan that had a
-// slower one.
-fn is_workable(hold: Hold, team: Choir, pace: Pace, homes: Map<Bell, Home>) -> Bool {
-  hold.hand < team.hands()
-    and team.permits(hold.hand, hold.bell)
-    and homes.get(hold.bell) is some(home)
+// The hand exists, it may ring the bell and can reach it, and each move takes just its share of its
+// ringer's time. A cue only says when a move starts, so ringers would get ahead of a plan that had
+// a slower one.
+fn is_workable(hold: Hold, team: Choir, tempo: Tempo, homes: Map<Bell, Home>) -> Bool {
+  if hold.hand >= team.hands() { return false }
+  home = homes.get(hold.bell) else return false
+  pace = team.pace(ringer_of(hold.hand), tempo)
+  usual_lift_end = i128(hold.lift.start) + pace.lift
+  leeway = lift_leeway(team, home)
+  team.permits(hold.hand, hold.bell)
     and home.is_in_reach(ringer_of(hold.hand))
-    and i128(hold.lift.start) + pace.lift == hold.lift.end
-    and hold.lift.end <= hold.put_down.start
+    and usual_lift_end - leeway <= hold.lift.end <= usual_lift_end + leeway
+    and hold.lift.start <= hold.lift.end <= hold.put_down.start
+    and usual_lift_end <= hold.put_down.start
     and i128(hold.put_down.start) + pace.put_down == hold.put_down.end
+}
+
+// Each ringer's moves are rounded to ticks. So if two who share a bell have different times, one's
+// put-down and the other's lift can add up to a tick more or less than the handover needs. The lift
+// makes up the difference.
+fn lift_leeway(team: Choir, home: Home) -> Int {
+  :between(first) = home else return 0
+  if first + 1 < team.ringers.size and team.swap_of(first) != team.swap_of(first + 1) {
+    1
+  } else {
+    0
+  }
 }
 
 // Of two holds with the same hand or the same bell, the first is over before the second begins.
@@ -80,34 +95,84 @@ spec fn take_turns(holds: [Hold]) -> Bool {
   }
 }
 
+// Between two holds with the same hand or the same bell, there's half of the first ringer's time to
+// put a bell down, and half of the second's to lift one.
+spec fn have_time_to_change(holds: [Hold], team: Choir, tempo: Tempo) -> Bool {
+  every second in 0..holds.size {
+    every first in 0..second {
+      if holds[first].hand == holds[second].hand or holds[first].bell == holds[second].bell {
+        lasts(
+          holds[second].lift.end - holds[first].put_down.start,
+          tempo,
+          team.swap_of(ringer_of(holds[first].hand)),
+          team.swap_of(ringer_of(holds[second].hand)),
+        )
+      }
+    }
+  }
+}
+
 fn check_turns(holds: [Hold], hands: Size) -> Bool {
   require every hold in holds { hold.hand < hands }
   proved require every hold in holds { hold.lift.start <= hold.put_down.end }
   claim result == take_turns(holds)
 
-  var hand_free_at = List.filled(hands, Int.min_value())
-  var bell_free_at = List.filled(bell_count, Int.min_value())
+  are_apart(holds, hands, hold => hold.lift.start, hold => hold.put_down.end)
+}
+
+// This is the same check with nothing rounded, as if each move took exactly half its ringer's time.
+fn check_changes(holds: [Hold], team: Choir, tempo: Tempo) -> Bool {
+  require every hold in holds { hold.hand < team.hands() }
+  proved require every hold in holds { hold.lift.end <= hold.put_down.start }
+  claim result == have_time_to_change(holds, team, tempo)
+
+  are_apart(
+    holds,
+    team.hands(),
+    hold => i128(hold.lift.end) * parts_per_tick - team.parts_per_move(ringer_of(hold.hand), tempo),
+    hold => i128(hold.put_down.start) * parts_per_tick
+      + team.parts_per_move(ringer_of(hold.hand), tempo),
+  )
+}
+
+// Whether each hold ends by the start of every later one with the same hand or the same bell.
+fn are_apart(
+  holds: [Hold],
+  hands: Size,
+  start: pure fn(Hold) -> i128,
+  end: pure fn(Hold) -> i128,
+) -> Bool {
+  require every hold in holds { hold.hand < hands }
+  proved require every hold in holds { start(hold) <= end(hold) }
+  claim result == every second in 0..holds.size {
+    every first in 0..second {
+      if holds[first].hand == holds[second].hand or holds[first].bell == holds[second].bell {
+        end(holds[first]) <= start(holds[second])
+      }
+    }
+  }
+
+  var hand_free_at = List.filled(hands, i128.min_value())
+  var bell_free_at = List.filled(bell_count, i128.min_value())
   for at, hold in holds {
     invariant every done in 0..at {
-      holds[done].put_down.end <= hand_free_at[holds[done].hand]
-        and holds[done].put_down.end <= bell_free_at[holds[done].bell]
+      end(holds[done]) <= hand_free_at[holds[done].hand]
+        and end(holds[done]) <= bell_free_at[holds[done].bell]
     }
 
     invariant every hand, time in hand_free_at {
-      time == Int.min_value() or any done in 0..at {
-        holds[done].hand == hand and holds[done].put_down.end == time
-      }
+      time == i128.min_value()
+        or any done in 0..at { holds[done].hand == hand and end(holds[done]) == time }
     }
 
     invariant every bell, time in bell_free_at {
-      time == Int.min_value() or any done in 0..at {
-        holds[done].bell == bell and holds[done].put_down.end == time
-      }
+      time == i128.min_value()
+        or any done in 0..at { holds[done].bell == bell and end(holds[done]) == time }
     }
 
-    if hold.lift.start < max(hand_free_at[hold.hand], bell_free_at[hold.bell]) { return false }
-    hand_free_at[hold.hand] = hold.put_down.end
-    bell_free_at[hold.bell] = hold.put_down.end
+    if start(hold) < max(hand_free_at[hold.hand], bell_free_at[hold.bell]) { return false }
+    hand_free_at[hold.hand] = end(hold)
+    bell_free_at[hold.bell] = end(hold)
   }
 
   true
@@ -122,6 +187,12 @@ fn is_uncovered_or_on_time(note: Note, holds: [Hold], rung_in: Size?) -> Bool {
   index = rung_in else return true
   hold = holds.get(index) else return false
   hold.bell == note.bell and hold.lift.end <= note.start and note.end <= hold.put_down.start
+}
+
+pub fn Plan.pace(self, hand: Size) -> Pace {
+  require hand < @choir.hands()
+
+  @choir.pace(ringer_of(hand), @piece.tempo)
 }
 
 // Returns the hand that rings the piece's note at this index.

@@ -36,6 +36,15 @@ test "a swap and a handover may take exactly the time allowed, and not a microse
   expect check(tight_draft(), swap: 1s + 1us) is none
 }
 
+test "a handover can't be a microsecond short, even if each move is right to the tick" {
+  tune = notation.read("tempo: 60\na: C5 r C5+D5")
+  (swap, is_enough) = each((1s - 1us, true), (1s + 1us, false))
+  team = Choir { ringers: [Ringer {}, Ringer { swap }], swap: 1s }
+  var draft = tight_draft()
+  draft.holds[2].put_down.end = draft.holds[2].put_down.start + team.pace(1, 60).put_down
+  expect (Plan.check(tune, team, draft) is not none) == is_enough
+}
+
 test "a note that nobody rings is listed" {
   plan = check(Draft { ..tight_draft(), rung_in: [0, none, 1] })
   expect plan?.uncovered() == [1]

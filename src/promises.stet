@@ -54,17 +54,23 @@ pub proof fn a_hand_rings_one_note_at_a_time(plan: Plan, time: Int, a: Size, b: 
   claim plan.hand_for(a) is none or plan.hand_for(a) != plan.hand_for(b)
 }
 
+// The time on the line of this hand's ringer, or else the director's.
+spec fn micros_to_swap(plan: Plan, hand: Size) -> Int {
+  (plan.choir.ringers[hand / 2].swap else plan.choir.swap).micros()
+}
+
 // If a hand rings two different bells, or a bell is rung by two different hands, then the silence
-// between the two notes lasts at least the director's time. Both sides are in microseconds, times
-// the ticks in a minute.
+// between the two notes lasts at least half of the first ringer's time and half of the second's.
+// Both sides are in half microseconds, times the ticks in a minute.
 pub proof fn no_swap_is_rushed(plan: Plan, a: Size, b: Size) {
   require a < plan.piece.notes.size and b < plan.piece.notes.size
   require plan.piece.notes[a].start <= plan.piece.notes[b].start
   claim if plan.hand_for(a) is some(first_hand)
       and plan.hand_for(b) is some(second_hand)
       and (first_hand == second_hand) != (plan.piece.notes[a].bell == plan.piece.notes[b].bell) {
-    (plan.piece.notes[b].start - plan.piece.notes[a].end) * 60_000_000
-      >= plan.choir.swap.micros() * plan.piece.tempo * ticks_per_beat
+    (plan.piece.notes[b].start - plan.piece.notes[a].end) * 120_000_000
+      >= (micros_to_swap(plan, first_hand) + micros_to_swap(plan, second_hand)) * plan.piece.tempo
+        * ticks_per_beat
   }
 }
 

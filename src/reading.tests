@@ -17,8 +17,8 @@ pub data Step {
 pub type Verb = put_down | lift | ring
 
 // Returns everyone's steps, in the order that they're printed. A row that has two moves gives a
-// step for each, and a move takes `move_time`.
-pub fn read_steps(lists: [Text], beats_per_bar: Int, move_time: Int) -> List<Step> {
+// step for each, and `move_times` says how long each ringer takes for one.
+pub fn read_steps(lists: [Text], beats_per_bar: Int, move_times: [Int]) -> List<Step> {
   var steps = List<Step>()
   for index, list in lists {
     (heading, rows) = list.cut_text(" cue\n")
@@ -30,7 +30,7 @@ pub fn read_steps(lists: [Text], beats_per_bar: Int, move_time: Int) -> List<Ste
       for instruction in words[3..].join(" ").split_text(", ") {
         blank = Step {
           start,
-          end: start + move_time,
+          end: start + move_times[index],
           row_time,
           ringer: index + 1,
           side: words[2],
@@ -39,7 +39,7 @@ pub fn read_steps(lists: [Text], beats_per_bar: Int, move_time: Int) -> List<Ste
         }
 
         steps.push(read_instruction(instruction.words().list(), blank))
-        start += move_time
+        start += move_times[index]
       }
     }
   }

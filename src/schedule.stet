@@ -8,8 +8,9 @@ pub fn schedule(tune: Piece, team: Choir, hand_of: [Size?]) -> Plan? {
   require hand_of.size == tune.notes.size
   claim if result is some(made) { identical(made.piece, tune) and made.choir == team }
 
-  pace = team.pace(tune.tempo)
-  count_in = (pace.lift + ticks_per_beat).round_up(tune.ticks_per_bar())
+  paces = List.filled_by(team.ringers.size, ringer => team.pace(ringer, tune.tempo))
+  slowest_lift = paces.map(pace => pace.lift).max() else panic("there's a ringer")
+  count_in = (slowest_lift + ticks_per_beat).round_up(tune.ticks_per_bar())
   var holds = List<Hold>(), rung_in = List<Size?>()
   var latest_of_hand = List<Size?>.filled(team.hands(), none)
   var latest_of_bell = List<Size?>.filled(bell_count, none)
@@ -20,6 +21,8 @@ pub fn schedule(tune: Piece, team: Choir, hand_of: [Size?]) -> Plan? {
       continue
     }
 
+    pace = paces[ringer_of(hand)]
+
     // A bell goes down as soon as its last note ends, which leaves the most time for what follows.
     put_down = Span { start: note.end, end: note.end + pace.put_down }
     if latest_of_hand[hand] is some(index) and latest_of_bell[note.bell] == index {
@@ -29,9 +32,16 @@ pub fn schedule(tune: Piece, team: Choir, hand_of: [Size?]) -> Plan? {
       bell_free_at =
         latest_of_bell[note.bell].map(index => holds[index].put_down.end) else -count_in
       start = lift_start(hand_free_at, bell_free_at, latest: note.start - pace.lift)
+      var lift = Span { start, end: start + pace.lift }
+
+      // Between ringers with different times, rounding can make a lift a tick shorter or longer.
+      if latest_of_bell[note.bell] is some(index) {
+        needed = team.change_time(ringer_of(holds[index].hand), ringer_of(hand), tune.tempo)
+        lift.end = min(max(lift.end, holds[index].put_down.start + needed), note.start)
+      }
+
       latest_of_hand[hand] = holds.size
       latest_of_bell[note.bell] = holds.size
-      lift = Span { start, end: start + pace.lift }
       holds.push(Hold { bell: note.bell, hand, lift, put_down })
     }
 
@@ -39,9 +49,10 @@ pub fn schedule(tune: Piece, team: Choir, hand_of: [Size?]) -> Plan? {
   }
 
   // Those who have nothing more to swap or hand over keep their bells up until the piece ends.
-  for latest in latest_of_hand {
+  for hand, latest in latest_of_hand {
     if latest is some(index) and latest_of_bell[holds[index].bell] == index {
-      holds[index].put_down = Span { start: tune.end, end: tune.end + pace.put_down }
+      end = tune.end + paces[ringer_of(hand)].put_down
+      holds[index].put_down = Span { start: tune.end, end }
     }
   }
 

@@ -1,4 +1,5 @@
 import sim
+import ./choir { Ringer }
 import ./helpers { Few, Limits, Stroke, any_playable_hands, choir_of, is_playable, piece_of }
 import ./notation
 
@@ -30,6 +31,35 @@ test "a handover is picked up on a beat if there's time" {
   expect moves(plan_for("C5 r:2 C5", [1, 2])) == ["hand 1: C5 -4 to 1", "hand 2: C5 2 to 4"]
   expect moves(plan_for("C5 r C5", [1, 2], swap: 500ms))[1] == "hand 2: C5 1.5 to 3"
   expect moves(plan_for("C5 r:1/2 C5", [1, 2], swap: 500ms))[1] == "hand 2: C5 1.25 to 2.5"
+}
+
+test "everyone shares the count-in of the slowest ringer, who may have nothing to ring" {
+  tune = notation.read("tempo: 60\na: C5")
+  slower = Choir { ringers: [Ringer {}, Ringer { swap: 10s }], swap: 1s }
+  expect moves(schedule(tune, slower, [0])) == ["hand 0: C5 -8 to 1"]
+  faster = Choir { ringers: [Ringer { swap: 1s }], swap: 10s }
+  expect moves(schedule(tune, faster, [0])) == ["hand 0: C5 -4 to 1"]
+}
+
+// A tick is about 99 microseconds here, so these times are rounded in every way.
+test "a change is planned just when it has the time, however its two moves are rounded" {
+  changes: List<List<Size?>> = [
+    [1, none, 2, none],
+    [2, none, 1, none],
+    [1, 2, 2, 1],
+    [1, none, 2, 1],
+  ]
+  for rest in 1..=4 {
+    tune = notation.read("tempo: 60\na: C5+D5 r:{rest}/{ticks_per_beat} C5+D5")
+    for first in 0..450 by 25 {
+      for second in 0..450 by 25 {
+        team = Choir { ringers: [Ringer { swap: 1us * first }, Ringer {}], swap: 1us * second }
+        for hand_of in changes {
+          expect (schedule(tune, team, hand_of) is not none) == is_playable(tune, team, hand_of)
+        }
+      }
+    }
+  }
 }
 
 test "a bell that's lent is put down and lifted again" {

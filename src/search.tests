@@ -1,3 +1,4 @@
+import ./choir { Ringer }
 import ./helpers { Few, Limits, Pitch, Stroke, choir_of, is_playable, piece_of }
 import ./notation
 
@@ -112,6 +113,13 @@ test "nobody swaps just to keep the bells in scale order" {
   phrase = "C5 ".repeat(30) + "r:2 " + "D5 ".repeat(30) + "r:2 "
   tune = notation.read("tempo: 60\na: {phrase}{phrase}E5")
   expect best_plan(tune, Choir.numbered(1, 1s), work_per_note: 2_000).holds.size == 3
+}
+
+test "a swap goes to the ringer who wouldn't have to hurry it" {
+  tune = notation.read("tempo: 60\na: C5+D5 r:2 E5")
+  (first, second, hand) = each((1s, 1.5s, 0), (1.5s, 1s, 2))
+  ringers = [first, second].map(swap => Ringer { swap, only_hand: :left })
+  expect best_plan(tune, Choir { ringers, swap: 0s }).hand_for(2) == hand
 }
 
 type Repeats = Int where 1 <= it <= 40
