@@ -152,7 +152,7 @@ fn Reader.read_voice(edit self, key: Str, label: Str, words: Str) {
   @voices[key].end = time
 }
 
-fn read_bell(name: Str) -> Bell? {
+pub fn read_bell(name: Str) -> Bell? {
   (letter, accidental, digit) = match name.bytes {
     [letter, digit] => (letter, 0, digit)
     [letter, '#', digit] => (letter, 1, digit)

@@ -1,0 +1,128 @@
+// Reads the ringers and their limits from the text that README.md describes.
+import cli
+import printf
+import unicode
+import ./choir { BellRange, Choir, Ringer, Side, SwapTime }
+import ./notation
+import ./piece { Bell, bell_count }
+
+const max_name_length = 20
+
+pub table Problem   | message: Str {
+  bad_name          | "a name must have 1 to 20 characters, with a colon before any limits"
+  repeated_name     | "another ringer has this name"
+  too_many          | "a choir can't have more than 120 ringers"
+  bad_limit         | "expected 'swap TIME', 'left hand only', 'right hand only', 'range LOW to HIGH' or 'keeps BELL ...'"
+  repeated_limit    | "this ringer already has a limit of this kind"
+  bad_time          | "expected a time from 0s to 1h, such as 2s or 500ms"
+  no_hands          | "a ringer can't be both 'left hand only' and 'right hand only'"
+  bad_bell          | "expected a bell from C0 to B9, such as C5, F#5 or Bb4"
+  downward_range    | "a range must run from low to high"
+  kept_out_of_range | "this bell is outside its keeper's range"
+  kept_twice        | "another ringer keeps this bell"
+}
+
+pub type ReadError = at(line: Int, words: Text, problem: Problem) | no_ringers
+
+pub fn ReadError.message(self) -> Text {
+  match self {
+    :at(line, words, problem) => "line {line}, at '{words}': {problem.message}"
+    :no_ringers => "the choir has no ringers"
+  }
+}
+
+type Mistake { words: Text, problem: Problem }
+
+type Reader { ringers: List<Ringer> = [], name_keys: Set<Text> = Set() }
+
+// `swap` is the time for those who have none of their own.
+pub fn read(text: Str, swap: SwapTime) -> Choir uses nothing {
+  var reader = Reader {}
+  for index, line in text.trim_prefix("\u{feff}").lines() {
+    reader.read_line(unicode.trim(line.cut_text("//").0)) catch mistake {
+      fail ReadError.at(index + 1, mistake.words, mistake.problem)
+    }
+  }
+
+  if reader.ringers.is_empty() { fail ReadError.no_ringers }
+  Choir { ringers: reader.ringers, swap }
+}
+
+fn Reader.read_line(edit self, line: Str) {
+  if line.is_empty() { return }
+
+  (before, after) = line.cut(':')
+  name = unicode.trim(before)
+  if name.is_empty() { fail Mistake { words: line, problem: :bad_name } }
+  if unicode.grapheme_count(name) > max_name_length {
+    fail Mistake { words: name, problem: :bad_name }
+  }
+
+  if not @name_keys.add(unicode.name_key(name)) {
+    fail Mistake { words: name, problem: :repeated_name }
+  }
+
+  if @ringers.size == bell_count { fail Mistake { words: name, problem: :too_many } }
+
+  var ringer = Ringer { name: printf.replace_control_chars(name) }, kept_names = List<Text>()
+  if after is some(limits) and not limits.is_empty() {
+    for limit in limits.split(',') {
+      read_limit(unicode.trim(limit), edit ringer, edit kept_names)
+    }
+  }
+
+  // These wait for the whole line, since the range may come after them.
+  for words in kept_names {
+    bell = read_bell(words)
+    if not ringer.has_in_range(bell) { fail Mistake { words, problem: :kept_out_of_range } }
+    if @ringers.any(other => other.keeps.has(bell)) { fail Mistake { words, problem: :kept_twice } }
+    ringer.keeps.push_unique(bell)
+  }
+
+  @ringers.push(ringer)
+}
+
+fn read_limit(limit: Str, edit ringer: Ringer, edit kept_names: List<Text>) {
+  repeated = Mistake { words: limit, problem: :repeated_limit }
+  words = unicode.words(limit)
+  match words {
+    ["swap", _, ..] => {
+      if ringer.swap is not none { fail repeated }
+      ringer.swap = read_time(words[1..].join(" "))
+    }
+    ["left" | "right", "hand", "only"] => {
+      side = if words[0] == "left" { Side.left } else { Side.right }
+      if ringer.only_hand == side { fail repeated }
+      if ringer.only_hand is not none { fail Mistake { words: limit, problem: :no_hands } }
+      ringer.only_hand = side
+    }
+    ["range", first, "to", last] => {
+      if ringer.range is not none { fail repeated }
+      (low, high) = (read_bell(first), read_bell(last))
+      if low > high { fail Mistake { words: limit, problem: :downward_range } }
+      ringer.range = BellRange { low, high }
+    }
+    ["keeps", _, ..] => {
+      if not kept_names.is_empty() { fail repeated }
+      for name in words[1..] { kept_names.push(name) }
+    }
+    else => fail Mistake { words: limit, problem: :bad_limit }
+  }
+}
+
+fn read_bell(name: Str) -> Bell {
+  notation.read_bell(name) else fail Mistake { words: name, problem: :bad_bell }
+}
+
+data SwapOption { swap: SwapTime }
+
+SwapOption is cli.Cli
+
+// A time is read as the option is, so that the two accept just the same spellings.
+fn read_time(text: Str) -> SwapTime {
+  option = cli.parse<SwapOption>("handbells", ["--swap={text}"]) catch _ {
+    fail Mistake { words: text, problem: :bad_time }
+  }
+
+  option.swap
+}
