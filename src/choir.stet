@@ -41,11 +41,15 @@ pub fn is_left(hand: Size) -> Bool { hand % 2 == 0 }
 
 pub fn Choir.hands(self) -> Size { 2 * @ringers.size }
 
-pub fn Choir.can_use(self, hand: Size) -> Bool {
+fn Choir.can_use(self, hand: Size) -> Bool {
   require hand < @hands()
 
   side = @ringers[ringer_of(hand)].only_hand else return true
   (side is :left) == is_left(hand)
+}
+
+pub fn Choir.usable_hands(self) -> List<Size> {
+  List.filled_by(@hands(), hand => Size(hand)).filter(hand => @can_use(hand))
 }
 
 // Whether everyone's limits let this hand ring this bell.

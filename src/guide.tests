@@ -1,5 +1,5 @@
 import ./choir { Choir }
-import ./helpers { Few, Stroke, choir_of, piece_of }
+import ./helpers { Few, Limits, Stroke, choir_of, piece_of }
 import ./notation
 import ./search
 
@@ -7,8 +7,10 @@ test "any plan can be drawn, with each hand and each bell that's rung" (
   strokes: List<Stroke>,
   ringers: Few,
   swap: Few,
+  limits: Limits,
 ) {
-  made = search.best_plan(piece_of(strokes), choir_of(ringers, swap), work_per_note: 20)
+  team = choir_of(ringers, swap, each(limits, []))
+  made = search.best_plan(piece_of(strokes), team, work_per_note: 20)
   picture = svg(made)
   expect picture.count(`class="bell"`) == made.homes.size
   expect picture.count(`class="hand"`) == made.choir.hands()
@@ -31,6 +33,21 @@ test "uncovered notes are shown in the score" {
   short = svg(search.best_plan(tune, Choir.numbered(1, 1s)))
   expect short.contains(">uncovered<") and short.count(">F#5<") == 1
   expect not svg(search.best_plan(tune, Choir.numbered(2, 1s))).contains("uncovered")
+}
+
+test "a hand that's ruled out has no lane" {
+  team = choir_of(2, 1, [(0, :only(:right)), (2, :only(:left))])
+  picture = svg(search.best_plan(notation.read("tempo: 60\na: C5"), team))
+  lanes = ["1 left", "1 right", "2 left", "2 right", "3 left", "3 right"]
+  expect lanes.filter(lane => picture.contains(">{lane}<")) == lanes[1..5]
+}
+
+test "a plan with nothing rung can be drawn" {
+  team = choir_of(0, 1, [(0, :range(:c, :d))])
+  picture = svg(search.best_plan(notation.read("tempo: 60\na: G5"), team))
+  expect picture.contains(">uncovered<")
+    and picture.contains(">G5<")
+    and picture.contains(">bar 1<")
 }
 
 type Sixtieths = Int where 1 <= it <= 60

@@ -1,5 +1,5 @@
-// Draws the score that scrolls below the table. It has a lane for each hand, so that ringers can
-// see what's coming, and lanes for the notes that nobody rings.
+// Draws the score that scrolls below the table. It has a lane for each hand that may be used, so
+// that ringers can see what's coming, and lanes for the notes that nobody rings.
 import markup
 import ./animation { Key, Timeline }
 import ./choir { is_left, ringer_of }
@@ -26,21 +26,22 @@ const shortest_named = ticks_per_beat / 4
 pub data Drawing { shapes: Html, height: F64 }
 
 pub fn draw(made: Plan, timeline: Timeline, width: F64) -> Drawing {
-  (tune, hands) = (made.piece, made.choir.hands())
+  (tune, hands) = (made.piece, made.choir.usable_hands())
   missed = stack(made.uncovered().map(index => tune.notes[index]))
-  bottom = top_of(hands + missed.size)
+  bottom = top_of(hands.size + missed.size)
   beat_width = beat_width_of(tune)
 
-  var score = made.holds.map(hold => hold_shape(hold, beat_width))
+  var score = made.holds.map(hold => hold_shape(hold, beat_width, lane_of(hands, hold.hand)))
   for index, note in tune.notes {
     if made.hand_for(index) is some(hand) {
-      score.push(note_shape(tune, note, beat_width, hand, color_of(note.bell), "#14141f"))
+      lane = lane_of(hands, hand)
+      score.push(note_shape(tune, note, beat_width, lane, color_of(note.bell), "#14141f"))
     }
   }
 
   for row, notes in missed {
     for note in notes {
-      score.push(note_shape(tune, note, beat_width, hands + row, "#b3202f", "#fff"))
+      score.push(note_shape(tune, note, beat_width, hands.size + row, "#b3202f", "#fff"))
     }
   }
 
@@ -50,7 +51,8 @@ pub fn draw(made: Plan, timeline: Timeline, width: F64) -> Drawing {
     numbers: [now_x - time * pixels_per_second, 0.0],
   })
 
-  first_lift = made.holds.map(hold => hold.lift.start).min() else panic("one note always fits")
+  // If the ringers' limits rule out every note, there's no count-in.
+  first_lift = made.holds.map(hold => hold.lift.start).min() else 0
   shapes: Html = """
     <clipPath id="window"><rect x="{label_width}" width="{width - label_width - 20.0}" height="{bottom}"/></clipPath>
     <g clip-path="url(#window)">{stripes(hands, width)}
@@ -84,6 +86,10 @@ fn x_of(ticks: Int, beat_width: F64) -> F64 {
   (F64(ticks) / F64(ticks_per_beat) * beat_width * 10.0).round() / 10.0
 }
 
+fn lane_of(hands: [Size], hand: Size) -> Size {
+  hands.find(hand) else panic("a plan uses no hand that's ruled out")
+}
+
 fn top_of(lane: Int) -> F64 { ruler_height + F64(lane) * lane_height }
 
 // Deals notes into rows in which none overlap.
@@ -99,21 +105,22 @@ fn stack(notes: [Note]) -> List<List<Note>> {
   rows
 }
 
-fn stripes(hands: Size, width: F64) -> List<Html> {
-  List.filled_by(hands / 2, ringer => {
+fn stripes(hands: [Size], width: F64) -> List<Html> {
+  hands.chunks_by(hand => ringer_of(hand)).map(own => {
+    (top, color) = (top_of(lane_of(hands, own[0])), stage.shirt_color(ringer_of(own[0])))
     stripe: Html = """
-      <rect y="{top_of(2 * ringer)}" width="{width}" height="{2.0 * lane_height - 1.0}" fill="{stage.shirt_color(ringer)}" opacity="0.2"/>
+      <rect y="{top}" width="{width}" height="{F64(own.size) * lane_height - 1.0}" fill="{color}" opacity="0.2"/>
 
       """
     stripe
   })
 }
 
-fn labels(hands: Size, missed_rows: Size) -> List<Html> {
-  List.filled_by(hands + min(missed_rows, 1), lane => {
-    (words, color) = if lane < hands {
-      side = if is_left(lane) { "left" } else { "right" }
-      ("{ringer_of(lane) + 1} {side}", stage.shirt_color(ringer_of(lane)))
+fn labels(hands: [Size], missed_rows: Size) -> List<Html> {
+  List.filled_by(hands.size + min(missed_rows, 1), lane => {
+    (words, color) = if hands.get(lane) is some(hand) {
+      side = if is_left(hand) { "left" } else { "right" }
+      ("{ringer_of(hand) + 1} {side}", stage.shirt_color(ringer_of(hand)))
     } else {
       ("uncovered", "#b3202f")
     }
@@ -158,8 +165,8 @@ fn ruler(tune: Piece, beat_width: F64, start: Int, bottom: F64) -> List<Html> {
 }
 
 // A band shows the time that a bell is in the hand, and slopes while it's lifted and put down.
-fn hold_shape(hold: Hold, beat_width: F64) -> Html {
-  (top, bottom) = (top_of(hold.hand) + 5.0, top_of(hold.hand + 1) - 6.0)
+fn hold_shape(hold: Hold, beat_width: F64, lane: Int) -> Html {
+  (top, bottom) = (top_of(lane) + 5.0, top_of(lane + 1) - 6.0)
   (start, up) = (x_of(hold.lift.start, beat_width), x_of(hold.lift.end, beat_width))
   (down, end) = (x_of(hold.put_down.start, beat_width), x_of(hold.put_down.end, beat_width))
   """

@@ -1,12 +1,14 @@
-import ./helpers { Few, Stroke, choir_of, piece_of }
+import ./helpers { Few, Limits, Stroke, choir_of, piece_of }
 import ./search
 
 test "each bell starts and ends at its own spot, and goes only where a hand takes it" (
   strokes: List<Stroke>,
   ringers: Few,
   swap: Few,
+  limits: Limits,
 ) {
-  made = search.best_plan(piece_of(strokes), choir_of(ringers, swap), work_per_note: 20)
+  team = choir_of(ringers, swap, each(limits, []))
+  made = search.best_plan(piece_of(strokes), team, work_per_note: 20)
   places = Layout.new(made)
   moving = Motion.new(made, places)
   for bell, poses in moving.bells {
