@@ -29,6 +29,8 @@ pub fn Choir.numbered(count: RingerCount, swap: SwapTime) -> Choir {
   Choir { ringers: List.filled(count, Ringer {}), swap }
 }
 
+pub fn Choir.has_names(self) -> Bool { @ringers.any(ringer => ringer.name is not none) }
+
 // Returns a ringer's name, or else their number, which counts from 1 and follows `prefix`.
 pub fn Choir.name_of(self, ringer: Size, prefix: Str = "") -> Text {
   @ringers[ringer].name else "{prefix}{ringer + 1}"

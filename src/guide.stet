@@ -1,9 +1,9 @@
 // The animated practice guide, as an SVG file.
 import markup
-import unicode
 import ./animation { Timeline }
 import ./lanes
 import ./layout { Layout }
+import ./lettering { Extent }
 import ./plan { Plan }
 import ./stage
 import ./summary
@@ -21,6 +21,7 @@ pub fn svg(made: Plan) -> Text uses markup.any_html {
   score = lanes.draw(made, timeline, places.width)
   score_top = places.table_bottom + 34.0
   (width, height) = (places.width, score_top + score.height)
+  mark = if made.choir.has_names() { "name" } else { "number" }
   picture: Html = """
     <svg xmlns="http://www.w3.org/2000/svg" viewBox="0 0 {width} {height}" style="background:#191b2b"
       font-family="Helvetica, Arial, sans-serif" text-anchor="middle" stroke-linecap="round">
@@ -28,7 +29,7 @@ pub fn svg(made: Plan) -> Text uses markup.any_html {
     <rect width="{width}" height="{height}" fill="#191b2b"/>
     {heading(made.piece.title, width)}
     <text x="{width / 2.0}" y="74" font-size="15" fill="#c5c8de">{summary.setting(made)}. {summary.coverage(made)}.</text>
-    <text x="{width / 2.0}" y="95" font-size="12" fill="#8d91b0">Follow your number as you would in a mirror.</text>
+    <text x="{width / 2.0}" y="95" font-size="12" fill="#8d91b0">Follow your {mark} as you would in a mirror.</text>
     {stage.draw(made, places, timeline)}
     <g transform="translate(0 {score_top})">{score.shapes}</g>
     </svg>
@@ -37,30 +38,15 @@ pub fn svg(made: Plan) -> Text uses markup.any_html {
   picture.xml()
 }
 
-// A long title is set smaller. Its width in the viewer's font can only be guessed, so it's drawn at
-// just the width that was guessed, and a wrong guess only makes its letters narrower or wider.
+// A long title is set smaller.
 fn heading(title: Str, picture_width: F64) -> Html {
-  var width = 0.0, height = 1.0
-  for letter in unicode.graphemes(title.words().list().join(" ")) {
-    (width, height) = (width + width_of(letter), max(height, height_of(letter)))
-  }
-
+  Extent { width, height } = lettering.measure(title)
   largest = min((picture_width - 2.0 * title_margin) / max(width, 1.0), title_baseline / height)
   size = min(usual_title_size, largest)
   """
     <text x="{picture_width / 2.0}" y="{title_baseline}" font-size="{size}" textLength="{(width * size).to_fixed(1)}" lengthAdjust="spacingAndGlyphs" font-family="Georgia, serif" fill="#f0c75a">{title}</text>
     """
 }
-
-// About how wide a letter is, as a share of its font's size.
-fn width_of(letter: Str) -> F64 {
-  if "MWmw".contains(letter) or unicode.display_width(letter) > 1 { return 1.0 }
-  if " Ifijlrt.,:;!'()-".contains(letter) { return 0.32 }
-  if unicode.lower(letter) != letter { 0.72 } else { 0.52 }
-}
-
-// About how tall it is. Accents stack, and each is a character of its own.
-fn height_of(letter: Str) -> F64 { 0.75 + 0.25 * F64(letter.char_count()) }
 
 fn timeline_of(made: Plan) -> Timeline {
   var start = 0, end = copy made.piece.end

@@ -1,6 +1,7 @@
 import ./choir { Choir }
-import ./helpers { Few, Limits, Stroke, choir_of, piece_of }
+import ./helpers { Few, Limits, Stroke, choir_named, choir_of, piece_of }
 import ./notation
+import ./schedule
 import ./search
 
 test "any plan can be drawn, with each hand and each bell that's rung" (
@@ -33,6 +34,18 @@ test "uncovered notes are shown in the score" {
   short = svg(search.best_plan(tune, Choir.numbered(1, 1s)))
   expect short.contains(">uncovered<") and short.count(">F#5<") == 1
   expect not svg(search.best_plan(tune, Choir.numbered(2, 1s))).contains("uncovered")
+}
+
+test "names take the place of numbers, and can't add markup" {
+  team = choir_named(["Ann", "<b>&"])
+  made = schedule.schedule(notation.read("tempo: 60\na: C5 r C5"), team, [1, 2])
+  picture = svg(made else panic("those hands can play it"))
+  other = "&lt;b&gt;&amp;"
+  for words in ["Ann", "{other}", "Ann and {other} share", "Ann left", "{other} right"] {
+    expect picture.count(">{words}<") == 1
+  }
+
+  expect picture.contains("Follow your name") and not picture.contains(">1<")
 }
 
 test "a hand that's ruled out has no lane" {

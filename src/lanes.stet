@@ -2,8 +2,9 @@
 // that ringers can see what's coming, and lanes for the notes that nobody rings.
 import markup
 import ./animation { Key, Timeline }
-import ./choir { is_left, ringer_of }
+import ./choir { Choir, is_left, ringer_of }
 import ./layout { color_of }
+import ./lettering
 import ./piece { Note, Piece, ticks_per_beat }
 import ./plan { Hold, Plan }
 import ./stage
@@ -12,8 +13,12 @@ const usual_beat_width = 56
 const lane_height = 22.0
 const ruler_height = 26.0
 const legend_height = 36.0
-const label_width = 104.0
-const now_x = 250.0
+const usual_label_width = 104.0
+const label_x = 28.0
+const label_size = 13.0
+
+// How much of the score shows between the labels and the white line.
+const past_width = 146.0
 
 // A bell's name is drawn this wide for each of its characters, whatever font the viewer has, and
 // keeps this far from both ends of its note.
@@ -30,6 +35,8 @@ pub fn draw(made: Plan, timeline: Timeline, width: F64) -> Drawing {
   missed = stack(made.uncovered().map(index => tune.notes[index]))
   bottom = top_of(hands.size + missed.size)
   beat_width = beat_width_of(tune)
+  label_width = label_width_of(made.choir, hands)
+  now_x = label_width + past_width
 
   var score = made.holds.map(hold => hold_shape(hold, beat_width, lane_of(hands, hold.hand)))
   for index, note in tune.notes {
@@ -58,7 +65,7 @@ pub fn draw(made: Plan, timeline: Timeline, width: F64) -> Drawing {
     <g clip-path="url(#window)">{stripes(hands, width)}
     <g transform="translate({now_x} 0)">{timeline.animate(:translate, scroll)}
     {ruler(tune, beat_width, first_lift, bottom)}{score}</g></g>
-    {labels(hands, missed.size)}
+    {labels(made.choir, hands, missed.size, label_width)}
     <path d="M{now_x} {ruler_height - 6.0}V{bottom}" stroke="#fff" stroke-width="2"/>
     <text x="{width / 2.0}" y="{bottom + 23.0}" font-size="12" fill="#8d91b0">Ring as a note reaches the white line. A rising wedge lifts a bell, and a falling wedge puts it down.</text>
 
@@ -116,18 +123,42 @@ fn stripes(hands: [Size], width: F64) -> List<Html> {
   })
 }
 
-fn labels(hands: [Size], missed_rows: Size) -> List<Html> {
+fn label_for(team: Choir, hand: Size) -> Text {
+  "{team.name_of(ringer_of(hand))} {if is_left(hand) { "left" } else { "right" }}"
+}
+
+// Returns where the labels end and the score begins, which is further along if names need the room.
+fn label_width_of(team: Choir, hands: [Size]) -> F64 {
+  var width = usual_label_width
+  for hand in hands {
+    words_width = lettering.measure(label_for(team, hand)).width * label_size
+    width = max(width, (label_x + words_width + 8.0).ceil())
+  }
+
+  width
+}
+
+fn labels(team: Choir, hands: [Size], missed_rows: Size, label_width: F64) -> List<Html> {
   List.filled_by(hands.size + min(missed_rows, 1), lane => {
     (words, color) = if hands.get(lane) is some(hand) {
-      side = if is_left(hand) { "left" } else { "right" }
-      ("{ringer_of(hand) + 1} {side}", stage.shirt_color(ringer_of(hand)))
+      (label_for(team, hand), stage.shirt_color(ringer_of(hand)))
     } else {
       ("uncovered", "#b3202f")
     }
 
+    y = top_of(lane) + 15.0
+    text: Html = if team.has_names() {
+      middle = label_x + lettering.measure(words).width * label_size / 2.0
+      lettering.draw(words, middle, y, label_size, "#fff")
+    } else {
+      """
+        <text x="{label_x}" y="{y}" text-anchor="start" font-size="{label_size}" fill="#fff">{words}</text>
+        """
+    }
+
     label: Html = """
       <rect x="20" y="{top_of(lane)}" width="{label_width - 20.0}" height="{lane_height - 1.0}" fill="{color}"/>
-      <text x="28" y="{top_of(lane) + 15.0}" text-anchor="start" font-size="13" fill="#fff">{words}</text>
+      {text}
 
       """
     label

@@ -1,8 +1,9 @@
 // Draws the ringers, the table and the bells.
 import markup
 import ./animation { Effect, Key, Timeline }
-import ./choir { Home, is_left, ringer_of }
+import ./choir { Choir, Home, is_left, ringer_of }
 import ./layout { Layout, Point, color_of, outward, table_top }
+import ./lettering
 import ./motion { Grip, Motion, Pose }
 import ./piece { Bell }
 import ./plan { Plan }
@@ -16,11 +17,14 @@ const hairs: List<Text> = ["#5b3a22", "#45343a", "#c9c5c0", "#9c5227"]
 // A bell, mouth up, around the middle of its casting.
 const casting = "M-17-16Q-11-10-11 3Q-11 15 0 15Q11 15 11 3Q11-10 17-16Z"
 
+// Words that belong to one ringer, or to one mat, keep clear of those of the next.
+const room_for_names = layout.ringer_width - 16.0
+
 pub fn shirt_color(ringer: Size) -> Text { shirts[ringer % shirts.size] }
 
 pub fn draw(made: Plan, places: Layout, timeline: Timeline) -> Html {
   moving = Motion.new(made, places)
-  var parts = List.filled_by(made.choir.ringers.size, ringer => body(places, ringer))
+  var parts = List.filled_by(made.choir.ringers.size, ringer => body(made.choir, places, ringer))
   parts.push(table_and_mats(made, places))
   for hand, grips in moving.hands { parts.push(arm(places, timeline, hand, grips)) }
   for bell, poses in moving.bells { parts.push(moving_bell(made, places, timeline, bell, poses)) }
@@ -28,17 +32,46 @@ pub fn draw(made: Plan, places: Layout, timeline: Timeline) -> Html {
   "{parts}"
 }
 
-fn body(places: Layout, ringer: Size) -> Html {
+fn body(team: Choir, places: Layout, ringer: Size) -> Html {
   """
     <g transform="translate({places.ringer_x(ringer)} 0)">
     <path d="M-38 292L-35 205Q-34 184-12 182H12Q34 184 35 205L38 292Z" fill="{shirt_color(ringer)}"/>
     <circle cy="148" r="28" fill="{hairs[ringer % hairs.size]}"/>
     <ellipse cy="158" rx="23" ry="24" fill="{skins[ringer % skins.size]}"/>
     <path d="M-8 153v3M8 153v3M-8 167Q0 174 8 167" fill="none" stroke="#33221c" stroke-width="2.5"/>
-    <text y="250" font-size="30" font-weight="bold" fill="#fff">{ringer + 1}</text>
+    {name_tag(team, ringer)}
     </g>
 
     """
+}
+
+// A number fits on a shirt. A name goes above the head, where no arm or bell passes in front of it.
+fn name_tag(team: Choir, ringer: Size) -> Html {
+  if team.ringers[ringer].name is some(name) {
+    size = min(16.0, room_for_names / lettering.measure(name).width)
+    return lettering.draw(name, 0.0, 115.0, size, "#fff")
+  }
+
+  """
+    <text y="250" font-size="30" font-weight="bold" fill="#fff">{ringer + 1}</text>
+    """
+}
+
+// Says who shares the mat on this ringer's right. Long names take a line each.
+fn mat_label(team: Choir, ringer: Size, x: F64, y: F64) -> Html {
+  (first, second) = ("{team.name_of(ringer)} and", "{team.name_of(ringer + 1)} share")
+  (words, color) = ("{first} {second}", "#e9d5d9")
+  if not team.has_names() {
+    return """
+      <text x="{x}" y="{y}" font-size="12" fill="{color}">{words}</text>
+      """
+  }
+
+  if lettering.measure(words).width * 12.0 <= room_for_names {
+    return lettering.draw(words, x, y, 12.0, color)
+  }
+
+  "{lettering.draw(first, x, y - 7.5, 11.0, color)}{lettering.draw(second, x, y + 5.0, 11.0, color)}"
 }
 
 fn table_and_mats(made: Plan, places: Layout) -> Html {
@@ -55,7 +88,7 @@ fn table_and_mats(made: Plan, places: Layout) -> Html {
     x = places.ringer_x(ringer) + layout.ringer_width / 2.0
     parts.push("""
       <rect x="{x - 44.0}" y="{table_top + 6.0}" width="88" height="{depth - 16.0}" rx="8" fill="#25506b"/>
-      <text x="{x}" y="{places.table_bottom + 12.0}" font-size="12" fill="#e9d5d9">{ringer + 1} and {ringer + 2} share</text>
+      {mat_label(made.choir, ringer, x, places.table_bottom + 12.0)}
 
       """)
   }
