@@ -18,7 +18,8 @@ like these for each ringer:
 Bar 0 is the count-in. Four ringers miss one of this piece's 123 notes, and five miss none.
 
 It exits with 0 if it made a plan, even one with uncovered notes. It exits with 1 for a mistake in
-the piece, 2 for a wrong option or a file that can't be read, and 3 if output can't be written.
+the piece or the choir's file, 2 for a wrong option or a file that can't be read, and 3 if output
+can't be written.
 
 Don't send the cue lists to the animation's own file, as in `> guide.svg`. That's refused with 2,
 but the shell has emptied the file by then. On a system with no /dev/stdout, such as Windows, it
@@ -47,6 +48,33 @@ All the voices must end in the same bar, on any of its beats, so fill out with r
 out earlier. Otherwise the piece is refused, with each voice's label and its count of bars, which is
 its whole length rounded up. That catches most misspelled labels, since each starts a new voice at
 bar 1. A slip that leaves the counts equal isn't caught.
+
+## Naming the ringers
+
+Give `--choir FILE` in place of `--ringers` to plan for named people, each with their own limits.
+
+    tmp/main examples/ode-to-joy.txt --choir examples/choir.txt --swap 1s > cues.txt
+
+The file has a line for each of 1 to 120 ringers, from left to right as they see the table. Blank
+lines and `//` comments are skipped.
+
+    Ann: swap 2s, keeps G4 A4
+    Ben
+    Mary Jo: right hand only, range C6 to G6
+
+A name has 1 to 20 characters, and no two are the same. After a colon, any of these limits may
+follow, in any order, separated by commas, each once at most:
+
+- `swap TIME` is this ringer's own time, slower or faster than `--swap`, which the others have. A
+  handover needs half of each ringer's time, so 2s between a 3s ringer and a 1s ringer.
+- `left hand only` or `right hand only`: the other hand is never used.
+- `range LOW to HIGH`: this ringer rings only these bells, ends included.
+- `keeps BELL BELL ...`: nobody else rings these bells, though the keeper may ring others too. They
+  must be in the keeper's range, and a bell has one keeper at most. One that the piece doesn't use
+  changes nothing, so one file serves every piece.
+
+Limits outrank covering notes, even the melody. Bells that are outside everyone's range are listed
+at the end of the table, and their notes are uncovered. The cues and the animation use the names.
 
 ## How sure it is
 

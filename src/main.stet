@@ -3,6 +3,7 @@ import cli
 import io
 import system
 import ./choir { Choir, RingerCount, SwapTime }
+import ./choir_file
 import ./cues
 import ./guide
 import ./notation
@@ -12,22 +13,42 @@ import ./summary
 
 // Shares out a piece's handbells among the ringers at a table.
 data Options {
-  piece: cli.File,       // the piece, as text
-  ringers: RingerCount,  // how many people stand along the table
-  swap: SwapTime,        // the time to put one bell down and lift another, such as 1.5s
-  out: cli.File?,        // where to save the animation, in place of guide.svg
-}
+  piece: cli.File,        // the piece, as text
+  ringers: RingerCount?,  // how many people stand along the table
+  choir: cli.File?,       // each ringer's name and limits, in place of --ringers
+  swap: SwapTime,         // the time to put one bell down and lift another, such as 1.5s
+  out: cli.File?,         // where to save the animation, in place of guide.svg
+} where (ringers is none) != (choir is none), "give either --ringers or --choir, but not both"
 
 Options is cli.Cli {
-  piece as "PIECE", ringers as "-r --ringers N", swap as "-s --swap TIME", out as "-o --out FILE"
+  piece as "PIECE",
+  ringers as "-r --ringers N",
+  choir as "--choir FILE",
+  swap as "-s --swap TIME",
+  out as "-o --out FILE"
 }
 
 // The ways that a run can fail. Each one holds the message for the user.
-type Failure = bad_piece(Text) | bad_option(Text) | read_failed(Text) | write_failed(Text)
+type Failure = bad_input(Text) | bad_option(Text) | read_failed(Text) | write_failed(Text)
 
 fn read_piece(file: cli.File) -> Piece {
   text = io.read_text(file.path()) catch e { fail Failure.read_failed("{e}") }
-  notation.read(text) catch e { fail Failure.bad_piece("{file}: {e.message()}") }
+  notation.read(text) catch e { fail Failure.bad_input("{file}: {e.message()}") }
+}
+
+fn read_choir(options: Options) -> Choir {
+  if options.ringers is some(count) { return Choir.numbered(count, options.swap) }
+  file = options.choir else panic("one of the two options is given")
+  text = io.read_text(file.path()) catch e { fail Failure.read_failed("{e}") }
+  choir_file.read(text, options.swap) catch e { fail Failure.bad_input("{file}: {e.message()}") }
+}
+
+// Fails if saving the animation to `out` would replace this input.
+fn protect_input(input: cli.File, what: Str, out: Path) {
+  is_replaced = io.is_same_file(input.path(), out) catch e { fail Failure.write_failed("{e}") }
+  if is_replaced {
+    fail Failure.bad_option("the animation would replace {what}: choose another --out")
+  }
 }
 
 // Whether saving to this path would replace the file that the cue lists are printed to. A pipe or a
@@ -38,21 +59,17 @@ fn is_stdout_file(path: Path) -> Bool {
 
 fn run(options: Options) {
   tune = read_piece(options.piece)
+  team = read_choir(options)
   out: Path = if options.out is some(file) { file.path() } else { "guide.svg" }
-  is_the_piece = io.is_same_file(options.piece.path(), out) catch e {
-    fail Failure.write_failed("{e}")
-  }
-
-  if is_the_piece {
-    fail Failure.bad_option("the animation would replace the piece: choose another --out")
-  }
+  protect_input(options.piece, "the piece", out)
+  if options.choir is some(file) { protect_input(file, "the choir's file", out) }
 
   is_printed_to = is_stdout_file(out) catch e { fail Failure.write_failed("{e}") }
   if is_printed_to {
     fail Failure.bad_option("standard output goes to the animation's own file: choose another file")
   }
 
-  plan = search.best_plan(tune, Choir.numbered(options.ringers, options.swap))
+  plan = search.best_plan(tune, team)
   io.save(out, guide.svg(plan)) catch e { fail Failure.write_failed("{e}") }
 
   pages = [summary.summary(plan)] + cues.cue_lists(plan)
@@ -70,7 +87,7 @@ fn main() -> u8 {
   options = cli.read<Options>("handbells") catch e { return cli.report(e) }
   run(options) catch failure {
     return match failure {
-      :bad_piece(message) => report_error(1, message)
+      :bad_input(message) => report_error(1, message)
       :bad_option(message) | :read_failed(message) => report_error(2, message)
       :write_failed(message) => report_error(3, message)
     }

@@ -18,6 +18,11 @@ cp "$piece" elsewhere/renamed
 cmp cues.txt elsewhere/cues.txt
 cmp guide.svg elsewhere/other.svg
 
+# With one slow ringer and a bad wrist, five still cover it.
+"$PROGRAM" "$piece" --choir "$(dirname "$0")/../examples/choir.txt" --swap 1s > cues.txt
+grep -x '123 of 123 notes rung' cues.txt
+grep -x 'Cues for Mary Jo' cues.txt
+
 sed -n '/^    title:/,/^[^ ]/s/^    //p' "$(dirname "$0")/../README.md" > waltz.txt
 "$PROGRAM" waltz.txt --ringers 4 --swap 1s > cues.txt
 grep -x '13 of 13 notes rung' cues.txt
