@@ -69,7 +69,7 @@ fn give_bell(
 
 // Has two hands ring each other's notes in `first..end`, where they can. Returns as `give_bell`
 // does.
-fn trade_parts(
+pub fn trade_parts(
   edit current: Assignment,
   a: Size,
   b: Size,

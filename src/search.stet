@@ -5,7 +5,7 @@ import random { Rng }
 import ./assignment { Assignment, Score }
 import ./choir { Choir }
 import ./moves
-import ./piece { Piece }
+import ./piece { Bell, Piece }
 import ./plan { Plan }
 import ./schedule
 
@@ -43,6 +43,10 @@ pub fn best_plan(tune: Piece, team: Choir, work_per_note: Size = usual_work_per_
     cover_what_fits(edit current)
   }
 
+  if tune.bells().any(bell => current.permitted_hands[bell].size < current.hands) {
+    while uncross(edit current) { cover_what_fits(edit current) }
+  }
+
   schedule.schedule(tune, team, current.hand_of) else panic("the search broke a rule")
 }
 
@@ -53,6 +57,35 @@ fn cover_what_fits(edit current: Assignment) {
       if current.notes[note].is_melody == is_melody { current.cover_if_it_fits(note) }
     }
   }
+}
+
+// Limits can push a bell away from its place in the scale, and the score then doesn't mind if it
+// passes a higher one. So where all of a hand's bells are above those of a hand on its right, the
+// two trade parts, unless that loses a note or adds effort. Returns whether any did.
+fn uncross(edit current: Assignment) -> Bool {
+  var bells = List.filled(current.hands, List<Bell>()), has_traded = false
+  for note, hand in current.hand_of {
+    if hand is some(found) { bells[found].push_unique(current.notes[note].bell) }
+  }
+
+  for right in 0..current.hands {
+    for left in 0..right {
+      (some(lowest), some(highest)) = (bells[left].min(), bells[right].max()) else continue
+      if lowest <= highest { continue }
+
+      current.keep()
+      before = current.score
+      _ = moves.trade_parts(edit current, left, right, 0, current.notes.size)
+      if (current.score.loss, current.score.effort) > (before.loss, before.effort) {
+        current.undo()
+      } else {
+        bells.swap(left, right)
+        has_traded = true
+      }
+    }
+  }
+
+  has_traded
 }
 
 // Leaves `current` as the best assignment that it came across.

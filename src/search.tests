@@ -29,6 +29,18 @@ test "with hands to spare, bells are dealt from low to high and nobody swaps" {
   expect hands_in(made) == [2, 0, 3, 1, 0]
 }
 
+test "bells are still dealt from low to high around a hand that's ruled out" {
+  tune = notation.read("tempo: 60\na: C5+D5+E5 D5+E5 D5+E5")
+  made = best_plan(tune, choir_of(1, 2, [(0, :only(:right))]))
+  expect hands_in(made)[..3] == [1, 2, 3]
+}
+
+test "ringers whose ranges are out of order each have their lower bell on the left" {
+  tune = notation.read("tempo: 60\na: C5+D5+A5+B5 {each("D5+B5", "C5+A5")}")
+  made = best_plan(tune, choir_of(1, 2, [(0, :range(:a, :b)), (1, :range(:c, :d))]))
+  expect hands_in(made)[..4] == [2, 3, 0, 1]
+}
+
 test "the melody is kept when a chord is too big" {
   made = best_plan(notation.read("tempo: 60\na: G5\nb: C5+E5"), Choir.numbered(1, 1s))
   expect made.uncovered().map(note => made.piece.notes[note].is_melody) == [false]
