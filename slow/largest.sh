@@ -1,5 +1,6 @@
 #!/bin/sh
-# Checks an hour-long piece, which takes about a minute. Run it as: slow/largest.sh tmp/main
+# Checks an hour-long piece, for numbered ringers and for the largest choir. It takes a few minutes.
+# Run it as: slow/largest.sh tmp/main
 set -eu
 
 PROGRAM=$(realpath "$1")

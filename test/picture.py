@@ -60,7 +60,7 @@ class Picture:
         self.root, self.setting = xml.parse(file).getroot(), setting
         groups = self.root.findall(SVG + "g")
         bodies = [group for group in groups if group.find(SVG + "ellipse") is not None]
-        assert [int(label(body)) - 1 for body in bodies] == list(range(setting.ringers))
+        assert [label(body) for body in bodies] == setting.names
         self.ringer_xs = [position(body)[0] for body in bodies]
         assert self.ringer_xs == sorted(set(self.ringer_xs))
 
@@ -210,9 +210,9 @@ def check_table(picture, table):
 
     mats = []
     for mat, text in itertools.pairwise(picture.root):
-        names = re.fullmatch(r"(\d+) and (\d+) share", text.text or "")
+        names = re.fullmatch(r"(.+) and (.+) share", text.text or "")
         if mat.tag == SVG + "rect" and names:
-            first, second = (int(name) - 1 for name in names.groups())
+            first, second = (picture.setting.names.index(name) for name in names.groups())
             assert picture.ringer_xs[first] < float(mat.get("x")) < picture.ringer_xs[second]
             mats.append((mat, {first, second}))
 
@@ -244,7 +244,14 @@ def check_lanes(picture, steps, uncovered):
         return max(lane for lane in lanes if lane[0] < y)[1]
 
     def lane_of(hand):
-        return f"{hand // 2 + 1} {['left', 'right'][hand % 2]}"
+        return f"{picture.setting.names[hand // 2]} {['left', 'right'][hand % 2]}"
+
+    assert [name for _, name in lanes if name != "uncovered"] == [
+        f"{ringer.name} {side}"
+        for ringer in picture.setting.choir
+        for side in ["left", "right"]
+        if ringer.hand in (None, side)
+    ]
 
     # Each of these is a lane, some times, and what's shown at them.
     bands, blocks = [], []

@@ -9,26 +9,41 @@ from fractions import Fraction
 # A lift, a stroke or a put-down. `other` is who the bell is from or for.
 Step = collections.namedtuple("Step", "start end bell hand verb row_time other rings_in")
 
+# A line of a choir's file. `hand` is "left" or "right", and `range` and `keeps` are lists of bells.
+Ringer = collections.namedtuple("Ringer", "name swap hand range keeps", defaults=[None] * 4)
+
 INSTRUCTION = re.compile(
     r"(?P<verb>PUT DOWN|LIFT|ring) (?P<bell>\S+)"
-    r"(?: for (?P<length>\S+) beats?| (?:for|from) (?P<other>your other hand|ringer \d+))?"
+    r"(?: for (?P<length>\S+) beats?| (?:for|from) (?P<other>[^(]+?))?"
     r"(?: \(rings in (?P<rings_in>\S+)s\))?"
 )
 
 
 class Setting:
-    """What the director asked for. Each note lasts a multiple of `1 / parts` beats."""
+    """What the director asked for. Each note lasts a multiple of `1 / parts` beats.
+
+    `ringers` is a count, or a list of named ringers.
+    """
 
     def __init__(self, ringers, swap, tempo=120, beats_per_bar=4, parts=2):
-        self.ringers, self.swap, self.tempo = ringers, swap, tempo
+        self.is_named = isinstance(ringers, list)
+        self.choir = ringers if self.is_named else [Ringer(str(at + 1)) for at in range(ringers)]
+        self.names = [ringer.name for ringer in self.choir]
+        self.ringers, self.swap, self.tempo = len(self.choir), swap, tempo
         self.beats_per_bar, self.parts = beats_per_bar, parts
         self.beat_seconds = Fraction(60, tempo)
-        self.move = Fraction(str(swap)) / self.beat_seconds / 2
+        swaps = [swap if ringer.swap is None else ringer.swap for ringer in self.choir]
+        self.moves = [Fraction(str(own)) / self.beat_seconds / 2 for own in swaps]
 
         # A row's beat is cut to two places, and a move is rounded to a tick, which is 1/10080 of a
         # beat. If there's nothing to cut, the printed times have to be exact.
-        is_exact = 100 % parts == 0 and 20 % self.move.denominator == 0
+        is_exact = 100 % parts == 0 and all(20 % move.denominator == 0 for move in self.moves)
         self.cut = 0 if is_exact else Fraction(1, 100) + Fraction(1, 10080)
+
+    def called(self, ringer):
+        """What the cues call a ringer, or None for a place beyond the table's end."""
+        if 0 <= ringer < self.ringers:
+            return self.names[ringer] if self.is_named else f"ringer {ringer + 1}"
 
     def time_of(self, bar, beat):
         return (int(bar) - 1) * self.beats_per_bar + Fraction(beat) - 1
@@ -44,15 +59,16 @@ def read_steps(printed, setting):
             start = row_time = setting.time_of(bar, beat)
             for instruction in instructions.split(", "):
                 verb, bell, length, other, rings_in = INSTRUCTION.fullmatch(instruction).groups()
-                end = start + (Fraction(length) if verb == "ring" else setting.move)
+                end = start + (Fraction(length) if verb == "ring" else setting.moves[ringer])
                 steps.append(Step(start, end, bell, hand, verb, row_time, other, rings_in))
                 start = end
     return steps
 
 
 def pages_of(printed, setting):
-    pages = printed.split("Cues for ringer ")[1:]
-    assert [int(page.split()[0]) - 1 for page in pages] == list(range(setting.ringers))
+    pages = printed.split("Cues for ")[1:]
+    headings = [page.partition("\n")[0] for page in pages]
+    assert headings == [setting.called(ringer) for ringer in range(setting.ringers)]
     return pages
 
 
@@ -61,13 +77,16 @@ def read_uncovered(printed, setting):
     return [(setting.time_of(bar, beat), bell) for bar, beat, bell in listed]
 
 
-def read_table(printed):
+def read_table(printed, setting):
     """Returns the ringers who can reach each bell, as the director's page lays them out."""
-    table = {}
-    for place, bells in re.findall(r"(?m)^ +(Ringer \d+|between \d+ and \d+): ([A-G].*)", printed):
+    names, table = setting.names, {}
+    places = {name if setting.is_named else f"Ringer {name}": {at} for at, name in enumerate(names)}
+    for at in range(1, len(names)):
+        places[f"  between {names[at - 1]} and {names[at]}"] = {at - 1, at}
+    for place, bells in re.findall(r"(?m)^  (?!bar |Out of )(.*): ([A-G].*)", printed):
         for bell in bells.split():
             assert bell not in table, bell
-            table[bell] = {int(number) - 1 for number in re.findall(r"\d+", place)}
+            table[bell] = places[place]
     return table
 
 
@@ -107,8 +126,19 @@ def check_strokes(steps, setting):
         for key in (step.bell, step.hand):
             last = last_of.get(key)
             if last and (last.bell, last.hand) != (step.bell, step.hand):
-                assert step.start - last.end + setting.cut >= 2 * setting.move, step
+                needed = setting.moves[last.hand // 2] + setting.moves[step.hand // 2]
+                assert step.start - last.end + setting.cut >= needed, step
             last_of[key] = step
+
+
+def check_limits(steps, setting):
+    """Nobody touches a bell with the wrong hand, outside their range, or that another keeps."""
+    keepers = {bell: ringer for ringer in setting.choir for bell in ringer.keeps or []}
+    for step in steps:
+        ringer = setting.choir[step.hand // 2]
+        assert ringer.hand in (None, ["left", "right"][step.hand % 2]), step
+        assert ringer.range is None or step.bell in ringer.range, step
+        assert keepers.get(step.bell, ringer) == ringer, step
 
 
 def check_moves(steps, setting):
@@ -123,8 +153,8 @@ def check_moves(steps, setting):
         lifts, put_downs = [trip[0] for trip in trips], [trip[2] for trip in trips]
         assert lifts[0].other is None and put_downs[-1].other is None
         for put_down, lift in zip(put_downs, lifts[1:]):
-            assert put_down.other == name_of(lift.hand, to=put_down.hand), put_down
-            assert lift.other == name_of(put_down.hand, to=lift.hand), lift
+            assert put_down.other == name_of(lift.hand, put_down.hand, setting), put_down
+            assert lift.other == name_of(put_down.hand, lift.hand, setting), lift
 
         # "Rings in" is rounded to the nearest hundredth of a second.
         for lift, strokes, _ in trips:
@@ -133,15 +163,15 @@ def check_moves(steps, setting):
             assert abs(Fraction(lift.rings_in) - wait) <= allowed, lift
 
 
-def name_of(hand, to):
+def name_of(hand, to, setting):
     if hand // 2 != to // 2:
-        return f"ringer {hand // 2 + 1}"
+        return setting.called(hand // 2)
     return None if hand == to else "your other hand"
 
 
 def check_table(printed, steps, setting):
     """Each bell lies with just those who lift it, and their own pages say so too."""
-    table = read_table(printed)
+    table = read_table(printed, setting)
     by_bell = group(steps, lambda step: step.bell)
     assert table == {bell: {step.hand // 2 for step in own} for bell, own in by_bell.items()}
     assert all(max(ringers) - min(ringers) <= 1 for ringers in table.values())
@@ -149,9 +179,9 @@ def check_table(printed, steps, setting):
     for ringer, page in enumerate(pages_of(printed, setting)):
         places = {
             "In front of you": {ringer},
-            f"Shared with ringer {ringer}, on your left": {ringer - 1, ringer},
-            f"Shared with ringer {ringer + 2}, on your right": {ringer, ringer + 1},
+            f"Shared with {setting.called(ringer - 1)}, on your left": {ringer - 1, ringer},
+            f"Shared with {setting.called(ringer + 1)}, on your right": {ringer, ringer + 1},
         }
-        lines = re.findall(r"(?m)^(\w.*): (.*)", page)
+        lines = re.findall(r"(?m)^(?!Your time to swap)(\w.*): (.*)", page)
         own = {bell: places[place] for place, bells in lines for bell in bells.split()}
         assert own == {bell: ringers for bell, ringers in table.items() if ringer in ringers}

@@ -13,9 +13,10 @@ from fractions import Fraction
 sys.dont_write_bytecode = True
 import picture
 import printed
-from printed import Setting
+from printed import Ringer, Setting
 
 NAMES = "C C# D Eb E F F# G Ab A Bb B".split()
+BELLS = [f"{name}{octave}" for octave in range(10) for name in NAMES]
 
 
 def compose(bells, voices, beats, setting, rng):
@@ -27,7 +28,7 @@ def compose(bells, voices, beats, setting, rng):
         while at < beats:
             length = Fraction(rng.choice([1, 1, 2, 4]), setting.parts)
             pitch = rng.randrange(voice, bells, voices)
-            name = "r" if rng.random() < 0.4 else f"{NAMES[pitch % 12]}{pitch // 12}"
+            name = "r" if rng.random() < 0.4 else BELLS[pitch]
             words.append(f"{name}:{length}")
             if name != "r":
                 notes.append((as_printed(at), name, length))
@@ -44,12 +45,42 @@ def as_printed(beats):
     return Fraction(math.floor(beats * 100), 100)
 
 
+def choir_options(setting):
+    """Writes the choir's file, if its ringers have names."""
+    if not setting.is_named:
+        return ["-r", str(setting.ringers)]
+    with open("choir.txt", "w") as file:
+        for ringer in setting.choir:
+            limits = [
+                ringer.swap is not None and f"swap {ringer.swap}s",
+                ringer.hand and f"{ringer.hand} hand only",
+                ringer.range and f"range {ringer.range[0]} to {ringer.range[-1]}",
+                ringer.keeps and f"keeps {' '.join(ringer.keeps)}",
+            ]
+            print(f"{ringer.name}: {', '.join(filter(None, limits))}", file=file)
+    return ["--choir", "choir.txt"]
+
+
+def large_choir(count):
+    """Returns ringers who have every kind of limit between them."""
+    return [
+        Ringer(
+            f"No. {at + 1}",
+            swap=[None, 0.5, 2, None, 0.777][at % 5],
+            hand=[None, "left", None, None, "right", None, None][at % 7],
+            range=BELLS[max(at * 120 // count - 20, 0):][:40] if at % 2 else None,
+            keeps=[BELLS[at * 120 // count]] if at % 3 == 0 else None,
+        )
+        for at in range(count)
+    ]
+
+
 def rehearse(setting, bells, voices, beats):
     """Returns the steps that were cued."""
     text, notes = compose(bells, voices, beats, setting, random.Random(bells))
     with open("piece.txt", "w") as file:
         file.write(text)
-    options = ["-r", str(setting.ringers), "-s", f"{setting.swap}s"]
+    options = [*choir_options(setting), "-s", f"{setting.swap}s"]
     command = [os.environ["PROGRAM"], "piece.txt", *options]
     output = subprocess.run(command, check=True, stdout=subprocess.PIPE, text=True).stdout
 
@@ -61,15 +92,17 @@ def rehearse(setting, bells, voices, beats):
     assert len(strokes) > len(uncovered)
 
     printed.check_strokes(steps, setting)
+    printed.check_limits(steps, setting)
     printed.check_moves(steps, setting)
     printed.check_table(output, steps, setting)
-    picture.check("guide.svg", setting, steps, uncovered, printed.read_table(output))
+    picture.check("guide.svg", setting, steps, uncovered, printed.read_table(output, setting))
     return steps
 
 
 if sys.argv[1:] == ["largest"]:
     # Every bell there is, for an hour, which is about 50,000 notes.
     rehearse(Setting(ringers=20, swap=1), bells=120, voices=12, beats=7200)
+    rehearse(Setting(large_choir(120), swap=1), bells=120, voices=12, beats=7200)
 else:
     cued = rehearse(Setting(ringers=2, swap=0.75), bells=12, voices=3, beats=64)
     cued += rehearse(Setting(ringers=5, swap=1.3), bells=25, voices=5, beats=48)
@@ -84,5 +117,17 @@ else:
     ]:
         cued += rehearse(unusual, bells=13, voices=3, beats=20)
 
+    choir = [
+        Ringer("Ann", swap=2, keeps=["C0", "D0"]),
+        Ringer("Ben"),
+        Ringer("Cy", swap=0.25),
+        Ringer("Mary Jo", swap=1.5, hand="right", range=BELLS[8:17]),
+        Ringer("Idle", hand="left", range=BELLS[100:]),
+    ]
+    cued += rehearse(Setting(choir, swap=0.75), bells=17, voices=4, beats=64)
+    cued += rehearse(Setting(choir, swap=0.777, tempo=97, parts=3), bells=18, voices=4, beats=30)
+    cued += rehearse(Setting(large_choir(120), swap=1), bells=120, voices=12, beats=100)
+
     # The search avoids handovers, so make sure that these pieces needed both kinds.
-    assert {"your other hand", "ringer 1", "ringer 2"} <= {step.other for step in cued}
+    others = {step.other for step in cued}
+    assert {"your other hand", "ringer 1", "ringer 2", "Ben", "Cy"} <= others
