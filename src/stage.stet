@@ -71,7 +71,7 @@ fn mat_label(team: Choir, ringer: Size, x: F64, y: F64) -> Html {
     return lettering.draw(words, x, y, 12.0, color)
   }
 
-  "{lettering.draw(first, x, y - 7.5, 11.0, color)}{lettering.draw(second, x, y + 5.0, 11.0, color)}"
+  "{lettering.draw(first, x, y - 8.0, 11.0, color)}{lettering.draw(second, x, y + 6.0, 11.0, color)}"
 }
 
 fn table_and_mats(made: Plan, places: Layout) -> Html {

@@ -32,6 +32,22 @@ document.body.textContent = JSON.stringify([...document.querySelectorAll("svg")]
 ]))
 </script>"""
 
+# The same for all the words that aren't on a bell or in the score, each with the box behind it.
+MEASURE_NAMES = """<script>
+const box = shape => { const b = shape.getBoundingClientRect(); return [b.left, b.top, b.right, b.bottom] }
+const measure = svg => {
+  svg.setAttribute("width", svg.viewBox.baseVal.width)
+  const texts = [...svg.querySelectorAll("text")].filter(text => !text.closest(".bell, .hand, [clip-path], [opacity]"))
+  const shown = texts.map(text => [text.textContent, box(text), Number(text.getAttribute("font-size"))])
+  return [box(svg), texts.map((text, at) => {
+    const width = text.getBBox().width
+    text.removeAttribute("textLength")
+    return [[...shown[at], width / text.getBBox().width], box(text.previousElementSibling)]
+  })]
+}
+document.body.textContent = JSON.stringify([...document.querySelectorAll("svg")].map(measure))
+</script>"""
+
 # `stretch` is how much wider the words are drawn than their font would have them.
 Words = collections.namedtuple("Words", "text box size stretch")
 
@@ -47,9 +63,19 @@ def draw(piece):
     return Path("guide.svg").read_text("utf-8")
 
 
-def measure(pictures):
+def draw_choir(names):
+    """Each chord needs four hands and leaves out another bell, so the two ringers share one."""
+    chords = ["+".join(f"{other}5" for other in "CDEFG" if other != bell) for bell in "CDEFG"]
+    Path("piece.txt").write_text(f"tempo: 60\nmelody: {' r '.join(chords)}\n")
+    Path("choir.txt").write_text("\n".join(names), "utf-8")
+    command = [os.environ["PROGRAM"], "piece.txt", "--choir", "choir.txt", "-s", "1s"]
+    subprocess.run(command, check=True, stdout=subprocess.DEVNULL)
+    return Path("guide.svg").read_text("utf-8")
+
+
+def measure(pictures, script=MEASURE):
     page = Path("page.html").resolve()
-    page.write_text(f"<meta charset=utf-8><body>{''.join(pictures)}{MEASURE}", "utf-8")
+    page.write_text(f"<meta charset=utf-8><body>{''.join(pictures)}{script}", "utf-8")
     flags = ["--headless", "--no-sandbox", "--disable-gpu", "--user-data-dir=profile", "--dump-dom"]
     command = [BROWSER, *flags, page.as_uri()]
     shown = subprocess.run(command, check=True, capture_output=True, timeout=120).stdout.decode()
@@ -86,6 +112,25 @@ def faults_in(piece, frame, headings, blocks):
             yield f"{name}:{beats} can't be read: {words}"
 
 
+def faults_in_names(names, frame, measured):
+    texts = [(Words(*words), behind) for words, behind in measured]
+    lanes = [f"{name} {side}" for name in names for side in ["left", "right"]]
+    mat = [f"{names[0]} and {names[1]} share"]
+    if mat[0] not in [words.text for words, _ in texts]:
+        mat = [f"{names[0]} and", f"{names[1]} share"]
+
+    for wanted in [*names, *lanes, *mat]:
+        [(words, behind)] = [text for text in texts if text[0].text == wanted]
+        if not is_within(words.box, behind if wanted in lanes else frame):
+            yield f"runs off its place: {words}"
+        elif [other for other, _ in texts if overlap(words.box, other.box)] != [words]:
+            yield f"runs into other words: {words}"
+        elif wanted in mat and words.box[2] - words.box[0] > 270:
+            yield f"would run into the next mat's words: {words}"
+        elif words.size < 11 or words.stretch < 0.7:
+            yield f"can't be read: {words}"
+
+
 if not BROWSER:
     Path(os.environ["SKIP_FILE"]).write_text("it needs Chromium")
     sys.exit()
@@ -118,4 +163,15 @@ faults = [
     for piece, measured in zip(pieces, measures, strict=True)
     for fault in faults_in(piece, *measured)
 ]
+
+# Ringers' names of any length, in letters of any width.
+choirs = [["Ann", "Mary Jo"], ["<b>&amp;", "Maximiliana Woodward"]]
+for letters in [*plain_letters, "ЖШЩЮ", "鐘の歌", "🔔🎄", "אבגד", ["e\u0301", "Å"]]:
+    for length in [1, 8, 12, 19]:
+        choirs.append([digit + "".join(rng.choices(letters, k=length)).strip() for digit in "12"])
+
+measures = measure([draw_choir(names) for names in choirs], MEASURE_NAMES)
+for names, measured in zip(choirs, measures, strict=True):
+    faults += faults_in_names(names, *measured)
+
 assert not faults, "\n".join([f"{len(faults)} faults, such as:", *faults[:10]])
