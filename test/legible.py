@@ -34,11 +34,12 @@ document.body.textContent = JSON.stringify([...document.querySelectorAll("svg")]
 
 # The same for all the words that aren't on a bell or in the score, each with the box behind it.
 MEASURE_NAMES = """<script>
-const box = shape => { const b = shape.getBoundingClientRect(); return [b.left, b.top, b.right, b.bottom] }
+const box = shape => ["left", "top", "right", "bottom"].map(at => shape.getBoundingClientRect()[at])
 const measure = svg => {
   svg.setAttribute("width", svg.viewBox.baseVal.width)
-  const texts = [...svg.querySelectorAll("text")].filter(text => !text.closest(".bell, .hand, [clip-path], [opacity]"))
-  const shown = texts.map(text => [text.textContent, box(text), Number(text.getAttribute("font-size"))])
+  const texts = [...svg.querySelectorAll("text")]
+    .filter(text => !text.closest(".bell, .hand, [clip-path], [opacity]"))
+  const shown = texts.map(text => [text.textContent, box(text), +text.getAttribute("font-size")])
   return [box(svg), texts.map((text, at) => {
     const width = text.getBBox().width
     text.removeAttribute("textLength")
