@@ -181,5 +181,19 @@ pub proof fn no_cued_swap_is_rushed(made: Plan, note: Size) {
         >= (made.choir.ringers[cue.hand / 2].swap else made.choir.swap).micros() * made.piece.tempo
           * piece.ticks_per_beat
     }
+  } by {
+    if cue.action is :swap(from, to) and made.rung_in[note] == to {
+      prove moves_on_time(cue, made)
+      prove from < to
+      a_swap_has_its_time(made, from, to, note)
+    }
   }
+}
+
+proof fn a_swap_has_its_time(made: Plan, from: Size, to: Size, note: Size) {
+  require from < to < made.holds.size and made.holds[from].hand == made.holds[to].hand
+  require note < made.piece.notes.size and made.rung_in[note] == to
+  claim (made.piece.notes[note].start - made.holds[from].put_down.start) * 60_000_000
+    >= made.choir.swap_of(made.holds[to].hand / 2).micros() * made.piece.tempo
+      * piece.ticks_per_beat
 }
