@@ -183,8 +183,6 @@ pub proof fn no_cued_swap_is_rushed(made: Plan, note: Size) {
     }
   } by {
     if cue.action is :swap(from, to) and made.rung_in[note] == to {
-      prove moves_on_time(cue, made)
-      prove from < to
       a_swap_has_its_time(made, from, to, note)
     }
   }
