@@ -1,0 +1,22 @@
+import ./choir { Ringer }
+import ./notation
+
+// The first ringer takes 3s and the second 1s, and a beat is a second.
+fn effort_of(notes: Str, first_hand: Size, second_hand: Size) -> Int {
+  team = Choir { ringers: [Ringer { swap: 3s }, Ringer {}], swap: 1s }
+  var current = Assignment.new(notation.read("tempo: 60\na: {notes}"), team)
+  current.restore([first_hand, second_hand])
+  current.score.effort
+}
+
+// A handover counts 30 and a swap 20, with 10 more for less than twice what its own ringers need.
+test effort_of {
+  "C5 r:4 C5", 1, 2     => 30
+  "C5 r:4 C5", 2, 1     => 30
+  "C5 r:39/10 C5", 1, 2 => 40
+  "C5 r:39/10 C5", 2, 1 => 40
+  "C5 r:59/10 C5", 0, 1 => 40
+  "C5 r:6 D5", 0, 0     => 20
+  "C5 r:59/10 D5", 0, 0 => 30
+  "C5 r:2 D5", 2, 2     => 20
+}
