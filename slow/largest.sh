@@ -1,5 +1,5 @@
 #!/bin/sh
-# Checks an hour-long piece, for numbered ringers and for the largest choir. It takes a few minutes.
+# Checks an hour-long piece, for numbered ringers and for the largest choir. It takes a minute.
 # Run it as: slow/largest.sh tmp/main
 set -eu
 

@@ -23,6 +23,11 @@ cmp guide.svg elsewhere/other.svg
 grep -x '123 of 123 notes rung' cues.txt
 grep -x 'Cues for Mary Jo' cues.txt
 
+# Names alone don't change the plan.
+printf 'ringer %s\n' 1 2 3 4 > four.txt
+"$PROGRAM" "$piece" --choir four.txt --swap 1s | sed -n '/^Uncovered/,$p' > named.txt
+sed -n '/^Uncovered/,$p' elsewhere/cues.txt | cmp - named.txt
+
 sed -n '/^    title:/,/^[^ ]/s/^    //p' "$(dirname "$0")/../README.md" > waltz.txt
 "$PROGRAM" waltz.txt --ringers 4 --swap 1s > cues.txt
 grep -x '13 of 13 notes rung' cues.txt
