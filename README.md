@@ -95,43 +95,48 @@ passes a check. It's proved (src/promises.stet) that in any plan that passes:
 - At each moment of a melody note as it's written, its bell is being rung, or the stroke that would
   be sounding is uncovered and counts as melody. Printing "(melody)" beside it is only tested.
 - Between one hand's notes on different bells, or one bell's notes in different hands, there's at
-  least the director's swap time.
+  least half of the first ringer's swap time plus half of the second's, with nothing rounded.
+- Nobody holds a bell in a hand that's ruled out, or one that's outside their range, or one that
+  someone else keeps.
 - Any two people who hold the same bell stand next to each other.
 
 That the search's plan passes the check, and covers what it can, is only tested. If one didn't pass,
 the program would stop with no output. The check would accept a plan that left every note uncovered.
-That it's given the ringers and the swap time from the command line is only tested too.
+Reading the choir's file, and giving the check the ringers, limits and times that were asked for,
+are only tested too.
 
 **Proved of the cues** (src/cue_rules.stet):
 - Each of the plan's strokes, lifts and put-downs is cued exactly once, at its time and for its
   hand. Nothing else is cued, and the cues are in order of time.
 - Before a hand is cued to lift again, or a bell to be lifted again, there's a cue to put the last
-  one down, and the time to do it. A cue to swap comes at least the swap time before the new bell
-  rings.
+  one down, and the time to do it, which is half that ringer's swap time to within 1/10,080 of
+  a beat. A cue to swap comes at least that ringer's swap time before the new bell rings.
 - For each lift, the lookups find who has the bell just before and just after, and the first note
   that's then rung.
 
 These proofs stop short of the text. Dealing the cues out to the ringers, ordering those that fall
 at one moment, using the right lookup for "from", "for" and "rings in", and printing times, lengths,
-hands and bells are only tested. So are the director's page and the headings. A row's beat is cut to
-two places, so a row can be up to a hundredth of a beat earlier than its cue.
+names, hands and bells are only tested. So are the director's page and the headings. A row's beat is
+cut to two places, so a row can be up to a hundredth of a beat earlier than its cue.
 
 **Only tested:** all of the animation, and so that it agrees with the cues.
 - src/cues.tests reads the printed rows of generated plans as a ringer would, and checks their
   times, "rings in", "for" and "from" against each other and the rules.
-- test/rehearse.py (which needs Python 3.10) does the same for the built program. Then it compares
-  those rows with the SVG: each lift, stroke and put-down, the hand that makes it, each bell's place
-  on the table, and the lanes' wedges, notes and bar lines. It reads the SVG's numbers, and doesn't
-  play it in a browser.
-- test/legible.py has Chromium measure the SVG's words: that the title fits, and that each name in
-  the lanes is whole and on its own note. It's skipped where there's no Chromium.
+- test/rehearse.py (which needs Python 3.10) does the same for the built program, with numbered
+  ringers and with named ones who have limits. Then it compares those rows with the SVG: each lift,
+  stroke and put-down, the hand that makes it, each bell's place on the table, and the lanes'
+  wedges, notes and bar lines. It reads the SVG's numbers, and doesn't play it in a browser.
+- test/legible.py has Chromium measure the SVG's words: that the title fits, that each bell's name
+  in the lanes is whole and on its own note, and that ringers' names are whole and clear of other
+  words. It's skipped where there's no Chromium.
 
 **The same piece and options give the same plan.** The compiler checks that reading, planning and
 drawing use no clock, no random source and no other input, and test/example.sh compares two runs.
 Nothing compares one kind of machine with another.
 
 **The plan may not be the best possible.** On small pieces, tests compare its uncovered notes, its
-swaps and its scale order with trying everything. On dense made-up pieces that could be fully
-covered, it missed nothing at 280 notes, up to 1.3% at 1,100 to 2,900 notes, and 7% at 55,000. Those
-took about 2, 13 and 25 seconds. Tens of thousands of notes for one hand take minutes.
-`slow/largest.sh tmp/main` checks a piece of the largest size.
+swaps and its scale order with trying everything, though for a choir with limits they compare only
+the uncovered notes. On dense made-up pieces that could be fully covered, it missed nothing at 280
+notes, up to 1.3% at 1,100 to 2,900 notes, and 7% at 55,000. Those took about 2, 13 and 25 seconds.
+Tens of thousands of notes for one hand take minutes. `slow/largest.sh tmp/main` checks a piece and
+a choir of the largest size.
