@@ -15,6 +15,7 @@ None.
 7. No plan is made for a piece with an empty bar, or whose voices end in different bars.
 8. If any part of a melody note goes unsounded, the uncovered notes list that bell as melody.
 9. I'm never given a hand or a bell that my line rules out, or a bell that someone else keeps.
+10. Whatever tempo a guide is made for, I ring the same notes in it, with the same hands.
 
 ## Other rules that a user would notice
 - A note is held for its written length, and is never cut short to start a swap. To damp early,
@@ -34,6 +35,9 @@ None.
 - A choir with no limits gets the plan of `--ringers`. A kept bell that the piece doesn't use
   changes nothing in the plan, though it's still checked for mistakes.
 - The same piece and options always give the same plan.
+- A `--tempo` at which any swap or handover would be short of its time is refused, since rules 4 and
+  10 can't both be kept. The message gives the fastest tempo that the parts allow, and the change
+  that sets it, or the earliest if several do. Mistakes in the files are reported before this.
 - Two labels, or two ringers' names, are the same if they differ only in case, or in how an accented
   letter was typed.
 - A name's characters are counted as a reader sees them, so an accented letter is one however it was
@@ -69,7 +73,8 @@ None.
 - In the lanes, a note of a quarter beat or more shows its whole name, and a shorter one shows it
   only if it fits. If quick notes need the room, the whole score is spread out, to at most about
   twice its usual width, so it scrolls faster and shows less of what's coming.
-- The title is on one line, and is set as small as it has to be to fit the picture.
+- The title is on one line, and is set as small as it has to be to fit the picture. So is the line
+  under it, when that gives two tempos.
 - A ringer's name is shown whole above their head and on their lanes. Long names widen the lanes'
   labels, so the score shows less of what's coming. A hand that's ruled out has no lane, and rests
   at the table.
