@@ -16,9 +16,12 @@ pub data Note { bell: Bell, start: Int, end: Int, is_melody: Bool = false } wher
 
 pub type Piece {
   pub readonly title: Text,
-  pub readonly tempo: Tempo,
   pub readonly beats_per_bar: BeatsPerBar,
   pub readonly notes: List<Note>,
+
+  // The tempo that it's rung at, and the one on its tempo line, which the parts are chosen for.
+  pub readonly tempo: Tempo,
+  pub readonly written_tempo: Tempo,
 
   // Each bell is named as the piece first spells it, so a B flat isn't shown as an A sharp.
   pub readonly bell_names: Map<Bell, Text>,
@@ -91,8 +94,11 @@ pub fn Piece.new(
   claim carries_the_melody(result.notes, written)
   claim result.tempo == tempo
 
-  Piece { title, tempo, beats_per_bar, notes: merge_voices(written), bell_names, end }
+  notes = merge_voices(written)
+  Piece { title, beats_per_bar, notes, tempo, written_tempo: tempo, bell_names, end }
 }
+
+pub fn Piece.at_tempo(self, tempo: Tempo) -> Piece { Piece { ..self, tempo } }
 
 // There's only one of each bell. So voices that strike it together share a stroke, and a voice that
 // strikes it while it's sounding takes it over. Either way, it sounds until both have finished.

@@ -44,7 +44,9 @@ pub fn summary(made: Plan) -> Text uses nothing {
 pub fn setting(made: Plan) -> Text {
   bells = made.piece.bells().size.with_noun("bell", "bells")
   ringers = made.choir.ringers.size.with_noun("ringer", "ringers")
-  "{bells}, {ringers}, {made.piece.tempo} beats a minute, {made.choir.swap} to swap"
+  (tempo, written) = (made.piece.tempo, made.piece.written_tempo)
+  planned = if tempo == written { "" } else { " (planned for {written})" }
+  "{bells}, {ringers}, {tempo} beats a minute{planned}, {made.choir.swap} to swap"
 }
 
 pub fn coverage(made: Plan) -> Text {

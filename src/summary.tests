@@ -39,3 +39,14 @@ test "the table ends with the bells that are out of everyone's range" {
     else panic("there's nothing to play")
   expect summary(made).contains("own\n  Out of everyone's range: E5 A5\n\nUncovered notes:\n")
 }
+
+test "the written tempo is given too, if the piece is rung at another" {
+  (tempo, words) = each(
+    (60, "60 beats a minute (planned for 100)"),
+    (100, "100 beats a minute"),
+    (101, "101 beats a minute (planned for 100)"),
+  )
+  tune = notation.read("tempo: 100\na: C5").at_tempo(tempo)
+  made = schedule.schedule(tune, Choir.numbered(1, 1s), [0]) else panic("that hand can play it")
+  expect summary(made).lines()[1] == "1 bell, 1 ringer, {words}, 1s to swap"
+}
