@@ -1,0 +1,71 @@
+// Rings a plan's parts at another tempo. Every note keeps its hand, and the moves are timed afresh.
+import ./choir { parts_per_tick, ringer_of }
+import ./piece { Tempo, bell_count }
+import ./plan { Plan }
+import ./schedule
+
+// The swap or handover between these two notes is short of time at any tempo above `fastest`.
+pub data TooFast { first: Size, second: Size, fastest: Int }
+
+// Fails if someone would be rushed, since the only other way out is to change their part.
+pub fn at_tempo(made: Plan, tempo: Tempo) -> Plan uses nothing {
+  if tightest_change(made, tempo) is some(change) { fail change }
+
+  hand_of = List.filled_by(made.piece.notes.size, note => made.hand_for(note))
+  schedule.schedule(made.piece.at_tempo(tempo), made.choir, hand_of)
+    else panic("every change has its time")
+}
+
+// Returns the first of the changes that allow the least tempo, if it's short of time at this one.
+fn tightest_change(made: Plan, tempo: Tempo) -> TooFast? {
+  var latest_of_hand = List<Size?>.filled(made.choir.hands(), none)
+  var latest_of_bell = List<Size?>.filled(bell_count, none)
+  var tightest: TooFast? = none
+  for at, note in made.piece.notes {
+    hand = made.hand_for(at) else continue
+    for latest in [latest_of_hand[hand], latest_of_bell[note.bell]] {
+      before = latest else continue
+      change = rushed_change(made, before, at, tempo) else continue
+      if change.fastest < (tightest?.fastest else tempo) { tightest = change }
+    }
+
+    latest_of_hand[hand] = at
+    latest_of_bell[note.bell] = at
+  }
+
+  tightest
+}
+
+// Returns none if there's no swap or handover between two notes, or if it has its time.
+fn rushed_change(made: Plan, first: Size, second: Size, tempo: Tempo) -> TooFast? {
+  (a, b) = (made.piece.notes[first], made.piece.notes[second])
+  (first_hand, second_hand) = (try made.hand_for(first), try made.hand_for(second))
+  if (first_hand == second_hand) == (a.bell == b.bell) { return none }
+
+  (team, giver, taker) = (made.choir, ringer_of(first_hand), ringer_of(second_hand))
+  rest = b.start - a.end
+  if rest >= team.change_time(giver, taker, tempo) { return none }
+
+  // What a change needs is in proportion to the tempo.
+  parts_at_slowest = team.parts_per_move(giver, 1) + team.parts_per_move(taker, 1)
+  TooFast { first, second, fastest: rest * parts_per_tick / parts_at_slowest }
+}
+
+// `made` is the plan that couldn't be rung so fast.
+pub fn TooFast.message(self, made: Plan) -> Text {
+  (some(first_hand), some(second_hand)) = (made.hand_for(@first), made.hand_for(@second))
+    else panic("a change is between notes that are rung")
+  tune = made.piece
+  (before, next) = (tune.name(tune.notes[@first].bell), tune.name(tune.notes[@second].bell))
+  change = if first_hand == second_hand {
+    "swap {before} for {next}"
+  } else if ringer_of(first_hand) == ringer_of(second_hand) {
+    "move {next} to the other hand"
+  } else {
+    "pass {next} to {made.choir.name_of(ringer_of(second_hand), "ringer ")}"
+  }
+
+  giver = made.choir.name_of(ringer_of(first_hand), "ringer ")
+  "{giver} can't {change} in time for {tune.place(tune.notes[@second].start)}. "
+    + "The fastest tempo for these parts is {@fastest}."
+}
