@@ -76,6 +76,25 @@ follow, in any order, separated by commas, each once at most:
 Limits outrank covering notes, even the melody. Bells that are outside everyone's range are listed
 at the end of the table, and their notes are uncovered. The cues and the animation use the names.
 
+## Ringing at another tempo
+
+Add `--tempo N` to get a guide for the same parts at N beats a minute, from 1 to 10,000. It goes
+with either `--ringers` or `--choir`.
+
+    tmp/main examples/ode-to-joy.txt --ringers 4 --swap 1s --tempo 60 > cues.txt
+
+The plan is still chosen for the piece's own tempo line. So the table, the hand that rings each note
+and the uncovered notes stay the same, even if there would now be time for more. Swap times stay as
+given, and the count-in, the lifts and "rings in" are worked out for N. The cues and the animation
+give both tempos:
+
+    20 bells, 4 ringers, 60 beats a minute (planned for 100), 1s to swap
+
+Any slower tempo works. A faster one is refused with 2 if it would leave a swap or a handover short
+of its time, and then nothing is printed or saved. The message names the tightest change, and the
+fastest tempo for these parts, which is 120 here. To go faster than that, write the faster tempo in
+the piece, which deals the bells out afresh, and use `--tempo` to learn those parts slowly.
+
 ## How sure it is
 
 **Proved of the piece** (src/piece.stet). Its notes are in order, and no two notes of one bell

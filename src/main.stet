@@ -7,7 +7,9 @@ import ./choir_file
 import ./cues
 import ./guide
 import ./notation
-import ./piece { Piece }
+import ./piece { Piece, Tempo }
+import ./plan { Plan }
+import ./retime
 import ./search
 import ./summary
 
@@ -17,6 +19,7 @@ data Options {
   ringers: RingerCount?,  // how many people stand along the table
   choir: cli.File?,       // each ringer's name and limits, in place of --ringers
   swap: SwapTime,         // the time to put one bell down and lift another, such as 1.5s
+  tempo: Tempo?,          // ring the same parts at N beats a minute, from 1 to 10000
   out: cli.File?,         // where to save the animation, in place of guide.svg
 } where (ringers is none) != (choir is none), "give either --ringers or --choir, but not both"
 
@@ -25,6 +28,7 @@ Options is cli.Cli {
   ringers as "-r --ringers N",
   choir as "--choir FILE",
   swap as "-s --swap TIME",
+  tempo as "--tempo N",
   out as "-o --out FILE"
 }
 
@@ -41,6 +45,15 @@ fn read_choir(options: Options) -> Choir {
   file = options.choir else panic("one of the two options is given")
   text = io.read_text(file.path()) catch e { fail Failure.read_failed("{e}") }
   choir_file.read(text, options.swap) catch e { fail Failure.bad_input("{file}: {e.message()}") }
+}
+
+// The parts are always chosen for the piece's own tempo, so that they're the same in every guide.
+fn make_plan(tune: Piece, team: Choir, tempo: Tempo?) -> Plan {
+  made = search.best_plan(tune, team)
+  wanted = tempo else return made
+  retime.at_tempo(made, wanted) catch e {
+    fail Failure.bad_option("--tempo {wanted} is too fast: {e.message(made)}")
+  }
 }
 
 // Fails if saving the animation to `out` would replace this input.
@@ -69,10 +82,10 @@ fn run(options: Options) {
     fail Failure.bad_option("standard output goes to the animation's own file: choose another file")
   }
 
-  plan = search.best_plan(tune, team)
-  io.save(out, guide.svg(plan)) catch e { fail Failure.write_failed("{e}") }
+  made = make_plan(tune, team, options.tempo)
+  io.save(out, guide.svg(made)) catch e { fail Failure.write_failed("{e}") }
 
-  pages = [summary.summary(plan)] + cues.cue_lists(plan)
+  pages = [summary.summary(made)] + cues.cue_lists(made)
   io.with_stdout(add => add(pages.join("\n"))) catch e {
     fail Failure.write_failed("the output is incomplete: {e.text()}")
   }

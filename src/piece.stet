@@ -8,7 +8,7 @@ pub const ticks_per_beat = 10_080
 pub const bell_count = 120
 
 pub type Bell = Int where 0 <= it < bell_count
-pub type Tempo = Int where 1 <= it <= 10_000  // in beats a minute
+pub type Tempo = Int where 1 <= it <= 10_000, "must be from 1 to 10000"  // in beats a minute
 pub type BeatsPerBar = Int where 1 <= it <= 100
 
 // A stroke of a bell, which sounds from `start` until it's damped at `end`.

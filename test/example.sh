@@ -18,6 +18,16 @@ cp "$piece" elsewhere/renamed
 cmp cues.txt elsewhere/cues.txt
 cmp guide.svg elsewhere/other.svg
 
+# At another tempo, the table, the uncovered notes and each ringer's strokes are the same.
+parts() { sed -e 2d -e '/LIFT/d' -e '/PUT DOWN/d' "$1" | tr -s ' '; }
+parts cues.txt > parts.txt
+for tempo in 1 60 120; do
+  "$PROGRAM" "$piece" --ringers 4 --swap 1s --tempo $tempo > retimed.txt
+  grep -x "20 bells, 4 ringers, $tempo beats a minute (planned for 100), 1s to swap" retimed.txt
+  parts retimed.txt | cmp - parts.txt
+done
+"$PROGRAM" "$piece" --ringers 4 --swap 1s --tempo 121 2>&1 | grep 'for these parts is 120\.$'
+
 # With one slow ringer and a bad wrist, five still cover it.
 "$PROGRAM" "$piece" --choir "$(dirname "$0")/../examples/choir.txt" --swap 1s > cues.txt
 grep -x '123 of 123 notes rung' cues.txt
