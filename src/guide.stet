@@ -28,7 +28,7 @@ pub fn svg(made: Plan) -> Text uses markup.any_html {
     <title>{made.piece.title}</title>
     <rect width="{width}" height="{height}" fill="#191b2b"/>
     {heading(made.piece.title, width)}
-    <text x="{width / 2.0}" y="74" font-size="15" fill="#c5c8de">{summary.setting(made)}. {summary.coverage(made)}.</text>
+    {subheading(made, width)}
     <text x="{width / 2.0}" y="95" font-size="12" fill="#8d91b0">Follow your {mark} as you would in a mirror.</text>
     {stage.draw(made, places, timeline)}
     <g transform="translate(0 {score_top})">{score.shapes}</g>
@@ -46,6 +46,20 @@ fn heading(title: Str, picture_width: F64) -> Html {
   """
     <text x="{picture_width / 2.0}" y="{title_baseline}" font-size="{size}" textLength="{(width * size).to_fixed(1)}" lengthAdjust="spacingAndGlyphs" font-family="Georgia, serif" fill="#f0c75a">{title}</text>
     """
+}
+
+// A second tempo can make this line too long for a narrow picture, and then it's set smaller.
+fn subheading(made: Plan, picture_width: F64) -> Html {
+  words = "{summary.setting(made)}. {summary.coverage(made)}."
+  (x, y, usual_size, color) = (picture_width / 2.0, 74.0, 15.0, "#c5c8de")
+  if made.piece.tempo == made.piece.written_tempo {
+    return """
+      <text x="{x}" y="{y}" font-size="{usual_size}" fill="{color}">{words}</text>
+      """
+  }
+
+  largest = (picture_width - 2.0 * title_margin) / lettering.measure(words).width
+  lettering.draw(words, x, y, min(usual_size, largest), color)
 }
 
 fn timeline_of(made: Plan) -> Timeline {

@@ -23,6 +23,13 @@ test "the extremes of tempo and swap time can be drawn" {
   expect svg(search.best_plan(tune, team, work_per_note: 20)).ends_with("</svg>\n")
 }
 
+test "the line under the title gives both tempos" {
+  tune = notation.read("tempo: 100\na: C5").at_tempo(60)
+  made = schedule.schedule(tune, Choir.numbered(1, 1s), [0]) else panic("that hand can play it")
+  line = "1 bell, 1 ringer, 60 beats a minute (planned for 100), 1s to swap. 1 of 1 notes rung."
+  expect svg(made).contains(">{line}<")
+}
+
 test "a title can't add markup" {
   tune = notation.read("title: <script>&\ntempo: 60\na: C5")
   picture = svg(search.best_plan(tune, Choir.numbered(1, 1s)))

@@ -52,14 +52,20 @@ document.body.textContent = JSON.stringify([...document.querySelectorAll("svg")]
 # `stretch` is how much wider the words are drawn than their font would have them.
 Words = collections.namedtuple("Words", "text box size stretch")
 
-# `notes` has a (name, beats) for each note of the melody.
-Piece = collections.namedtuple("Piece", "title notes ringers swap", defaults=[2, "0s"])
+# `notes` has a (name, beats) for each note of the melody. It's written at `written` beats a minute,
+# and `tempo` is any other that it's rung at.
+Piece = collections.namedtuple(
+    "Piece", "title notes ringers swap written tempo", defaults=[2, "0s", 60, None]
+)
 
 
 def draw(piece):
     melody = " ".join(f"{name}:{beats}" for name, beats in piece.notes)
-    Path("piece.txt").write_text(f"title: {piece.title}\ntempo: 60\nmelody: {melody}\n", "utf-8")
+    text = f"title: {piece.title}\ntempo: {piece.written}\nmelody: {melody}\n"
+    Path("piece.txt").write_text(text, "utf-8")
     command = [os.environ["PROGRAM"], "piece.txt", "-r", str(piece.ringers), "-s", piece.swap]
+    if piece.tempo:
+        command += ["--tempo", str(piece.tempo)]
     subprocess.run(command, check=True, stdout=subprocess.DEVNULL)
     return Path("guide.svg").read_text("utf-8")
 
@@ -96,6 +102,12 @@ def faults_in(piece, frame, headings, blocks):
     for words in map(Words._make, headings):
         if words.text and not is_within(words.box, frame):
             yield f"doesn't fit the picture: {words}"
+
+    if piece.tempo:
+        words = Words(*headings[1])
+        assert f"{piece.tempo} beats a minute (planned for {piece.written})" in words.text
+        if words.size < 11 or not 0.8 < words.stretch < 1.2:
+            yield f"can't be read: {words}"
 
     # A melody's notes come one after another, whichever lanes they're in.
     for (name, beats), (block, label) in zip(piece.notes, sorted(blocks), strict=True):
@@ -157,6 +169,12 @@ for letters in [*plain_letters, "ЖШЩЮ", "鐘の歌", "🔔🎄", "‰—", "
     for length in [0, 1, 12, 25, 40, 100, 1000]:
         title = "".join(rng.choices(letters, k=length)).strip()
         pieces.append(Piece(title, [("C5", 1)], rng.choice([1, 2, 3, 8]), "3599.999999s"))
+
+# Both tempos under the title, on a short line and on a very long one.
+scale = [(f"{letter}{octave}", 1) for letter in "ABCDEFG" for octave in range(10)]
+for ringers in [1, 2, 3, 8]:
+    pieces.append(Piece("Slower", [("C5", 1)], ringers, "1s", written=100, tempo=60))
+    pieces.append(Piece("Slower", scale * 2, ringers, "59.999999s", written=10_000, tempo=9_999))
 
 measures = measure([draw(piece) for piece in pieces])
 faults = [
