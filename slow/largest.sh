@@ -1,5 +1,6 @@
 #!/bin/sh
-# Checks an hour-long piece, for numbered ringers and for the largest choir. It takes a minute.
+# Checks an hour-long piece, for numbered ringers and for the largest choir, at its own tempo and at
+# another. It takes two or three minutes.
 # Run it as: slow/largest.sh tmp/main
 set -eu
 

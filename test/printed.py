@@ -22,15 +22,16 @@ INSTRUCTION = re.compile(
 class Setting:
     """What the director asked for. Each note lasts a multiple of `1 / parts` beats.
 
-    `ringers` is a count, or a list of named ringers.
+    `ringers` is a count, or a list of named ringers. If `written` is given, it's the piece's own
+    tempo, and `tempo` is asked for with --tempo.
     """
 
-    def __init__(self, ringers, swap, tempo=120, beats_per_bar=4, parts=2):
+    def __init__(self, ringers, swap, tempo=120, beats_per_bar=4, parts=2, written=None):
         self.is_named = isinstance(ringers, list)
         self.choir = ringers if self.is_named else [Ringer(str(at + 1)) for at in range(ringers)]
         self.names = [ringer.name for ringer in self.choir]
         self.ringers, self.swap, self.tempo = len(self.choir), swap, tempo
-        self.beats_per_bar, self.parts = beats_per_bar, parts
+        self.beats_per_bar, self.parts, self.written = beats_per_bar, parts, written
         self.beat_seconds = Fraction(60, tempo)
         swaps = [swap if ringer.swap is None else ringer.swap for ringer in self.choir]
         self.moves = [Fraction(str(own)) / self.beat_seconds / 2 for own in swaps]

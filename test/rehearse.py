@@ -21,7 +21,8 @@ BELLS = [f"{name}{octave}" for octave in range(10) for name in NAMES]
 
 def compose(bells, voices, beats, setting, rng):
     """Returns the text and the notes of a piece. No two voices have a bell in common."""
-    text, notes = f"tempo: {setting.tempo}\nbeats: {setting.beats_per_bar}\n", []
+    tempo = setting.written or setting.tempo
+    text, notes = f"tempo: {tempo}\nbeats: {setting.beats_per_bar}\n", []
     ends = []
     for voice in range(voices):
         words, at = [], 0
@@ -81,6 +82,8 @@ def rehearse(setting, bells, voices, beats):
     with open("piece.txt", "w") as file:
         file.write(text)
     options = [*choir_options(setting), "-s", f"{setting.swap}s"]
+    if setting.written:
+        options += ["--tempo", str(setting.tempo)]
     command = [os.environ["PROGRAM"], "piece.txt", *options]
     output = subprocess.run(command, check=True, stdout=subprocess.PIPE, text=True).stdout
 
@@ -99,10 +102,20 @@ def rehearse(setting, bells, voices, beats):
     return steps
 
 
+def rehearse_at_tempos(ringers, swap, tempos, **size):
+    """The piece is written at 120. At each other tempo, every hand has to ring the same notes."""
+    def strokes(setting):
+        return [step for step in rehearse(setting, **size) if step.verb == "ring"]
+
+    usual = strokes(Setting(ringers, swap))
+    for tempo in tempos:
+        assert strokes(Setting(ringers, swap, tempo, written=120)) == usual, tempo
+
+
 if sys.argv[1:] == ["largest"]:
     # Every bell there is, for an hour, which is about 50,000 notes.
-    rehearse(Setting(ringers=20, swap=1), bells=120, voices=12, beats=7200)
-    rehearse(Setting(large_choir(120), swap=1), bells=120, voices=12, beats=7200)
+    rehearse_at_tempos(20, 1, [60], bells=120, voices=12, beats=7200)
+    rehearse_at_tempos(large_choir(120), 1, [97], bells=120, voices=12, beats=7200)
 else:
     cued = rehearse(Setting(ringers=2, swap=0.75), bells=12, voices=3, beats=64)
     cued += rehearse(Setting(ringers=5, swap=1.3), bells=25, voices=5, beats=48)
@@ -127,6 +140,10 @@ else:
     cued += rehearse(Setting(choir, swap=0.75), bells=17, voices=4, beats=64)
     cued += rehearse(Setting(choir, swap=0.777, tempo=97, parts=3), bells=18, voices=4, beats=30)
     cued += rehearse(Setting(large_choir(120), swap=1), bells=120, voices=12, beats=100)
+
+    # A swap of 0.6s is given at least a beat and a half, which is just enough at 150.
+    rehearse_at_tempos(3, 0.6, [7, 60, 150], bells=13, voices=3, beats=20)
+    rehearse_at_tempos(choir, 0.75, [50, 97], bells=17, voices=4, beats=30)
 
     # The search avoids handovers, so make sure that these pieces needed both kinds.
     others = {step.other for step in cued}
