@@ -49,6 +49,9 @@ fn read_choir(options: Options) -> Choir {
 
 // The parts are always chosen for the piece's own tempo, so that they're the same in every guide.
 fn make_plan(tune: Piece, team: Choir, tempo: Tempo?) -> Plan {
+  claim if succeeds { retime.have_same_parts(result, search.best_plan(tune, team)) }
+  claim if succeeds { result.piece.tempo == (tempo else tune.tempo) }
+
   made = search.best_plan(tune, team)
   wanted = tempo else return made
   retime.at_tempo(made, wanted) catch e {

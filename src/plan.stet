@@ -34,7 +34,10 @@ pub type Plan {
 // Returns none if the draft breaks a rule.
 pub fn Plan.check(take tune: Piece, team: Choir, take draft: Draft) -> Plan? {
   claim if result is some(plan) {
-    identical(plan.piece, old tune) and plan.choir == team and plan.rung_in == (old draft).rung_in
+    identical(plan.piece, old tune)
+      and plan.choir == team
+      and plan.holds == (old draft).holds
+      and plan.rung_in == (old draft).rung_in
   }
 
   claim (result is not none) == keeps_the_rules(old draft, (old tune).notes, team, (old tune).tempo)

@@ -7,8 +7,19 @@ import ./schedule
 // The swap or handover between these two notes is short of time at any tempo above `fastest`.
 pub data TooFast { first: Size, second: Size, fastest: Int }
 
+// The same people ring the same notes with the same hands, and the same notes are uncovered.
+pub spec fn have_same_parts(a: Plan, b: Plan) -> Bool {
+  a.choir == b.choir
+    and a.piece.notes == b.piece.notes
+    and every note in 0..a.piece.notes.size { a.hand_for(note) == b.hand_for(note) }
+}
+
 // Fails if someone would be rushed, since the only other way out is to change their part.
 pub fn at_tempo(made: Plan, tempo: Tempo) -> Plan uses nothing {
+  claim if succeeds {
+    result.piece.tempo == tempo and have_same_parts(result, made)
+  }
+
   if tightest_change(made, tempo) is some(change) { fail change }
 
   hand_of = List.filled_by(made.piece.notes.size, note => made.hand_for(note))

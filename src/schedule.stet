@@ -7,6 +7,9 @@ import ./plan { Draft, Hold, Plan, Span }
 pub fn schedule(tune: Piece, team: Choir, hand_of: [Size?]) -> Plan? {
   require hand_of.size == tune.notes.size
   claim if result is some(made) { identical(made.piece, tune) and made.choir == team }
+  claim if result is some(made) {
+    every note, hand in hand_of { made.hand_for(note) == hand }
+  }
 
   paces = List.filled_by(team.ringers.size, ringer => team.pace(ringer, tune.tempo))
   slowest_lift = paces.map(pace => pace.lift).max() else panic("there's a ringer")
@@ -16,6 +19,17 @@ pub fn schedule(tune: Piece, team: Choir, hand_of: [Size?]) -> Plan? {
   var latest_of_bell = List<Size?>.filled(bell_count, none)
 
   for at, note in tune.notes {
+    invariant rung_in.size == at and every done in 0..at {
+      (rung_in[done] is none) == (hand_of[done] is none)
+        and if rung_in[done] is some(index) {
+          index < holds.size and holds[index].hand == hand_of[done]
+        }
+    }
+
+    invariant every hand, latest in latest_of_hand {
+      if latest is some(index) { index < holds.size and holds[index].hand == hand }
+    }
+
     hand = hand_of[at] else {
       rung_in.push(none)
       continue
@@ -49,7 +63,11 @@ pub fn schedule(tune: Piece, team: Choir, hand_of: [Size?]) -> Plan? {
   }
 
   // Those who have nothing more to swap or hand over keep their bells up until the piece ends.
+  spec scheduled = holds
   for hand, latest in latest_of_hand {
+    invariant holds.size == scheduled.size
+      and every index, hold in holds { hold.hand == scheduled[index].hand }
+
     if latest is some(index) and latest_of_bell[holds[index].bell] == index {
       end = tune.end + paces[ringer_of(hand)].put_down
       holds[index].put_down = Span { start: tune.end, end }
