@@ -1,5 +1,5 @@
 // Rings a plan's parts at another tempo. Every note keeps its hand, and the moves are timed afresh.
-import ./choir { parts_per_tick, ringer_of }
+import ./choir { lasts, parts_per_tick, ringer_of }
 import ./piece { Tempo, bell_count }
 import ./plan { Plan }
 import ./schedule
@@ -12,6 +12,20 @@ pub spec fn have_same_parts(a: Plan, b: Plan) -> Bool {
   a.choir == b.choir
     and a.piece.notes == b.piece.notes
     and every note in 0..a.piece.notes.size { a.hand_for(note) == b.hand_for(note) }
+}
+
+// There's a swap or a handover between two notes, and at this tempo it has less than its time.
+spec fn is_rushed(made: Plan, first: Int, second: Int, tempo: Tempo) -> Bool {
+  (a, b) = (made.piece.notes[first], made.piece.notes[second])
+  made.hand_for(first) is some(giver)
+    and made.hand_for(second) is some(taker)
+    and (giver == taker) != (a.bell == b.bell)
+    and not lasts(
+      b.start - a.end,
+      tempo,
+      made.choir.swap_of(giver / 2),
+      made.choir.swap_of(taker / 2),
+    )
 }
 
 // Fails if someone would be rushed, since the only other way out is to change their part.
@@ -29,6 +43,11 @@ pub fn at_tempo(made: Plan, tempo: Tempo) -> Plan uses nothing {
 
 // Returns the first of the changes that allow the least tempo, if it's short of time at this one.
 fn tightest_change(made: Plan, tempo: Tempo) -> TooFast? {
+  claim if result is some(change) {
+    change.first < change.second < made.piece.notes.size
+      and is_rushed(made, change.first, change.second, tempo)
+  }
+
   var latest_of_hand = List<Size?>.filled(made.choir.hands(), none)
   var latest_of_bell = List<Size?>.filled(bell_count, none)
   var tightest: TooFast? = none
@@ -49,6 +68,9 @@ fn tightest_change(made: Plan, tempo: Tempo) -> TooFast? {
 
 // Returns none if there's no swap or handover between two notes, or if it has its time.
 fn rushed_change(made: Plan, first: Size, second: Size, tempo: Tempo) -> TooFast? {
+  require first < second < made.piece.notes.size
+  claim (result is not none) == is_rushed(made, first, second, tempo)
+
   (a, b) = (made.piece.notes[first], made.piece.notes[second])
   (first_hand, second_hand) = (try made.hand_for(first), try made.hand_for(second))
   if (first_hand == second_hand) == (a.bell == b.bell) { return none }
