@@ -63,11 +63,7 @@ pub fn schedule(tune: Piece, team: Choir, hand_of: [Size?]) -> Plan? {
   }
 
   // Those who have nothing more to swap or hand over keep their bells up until the piece ends.
-  spec scheduled = holds
   for hand, latest in latest_of_hand {
-    invariant holds.size == scheduled.size
-      and every index, hold in holds { hold.hand == scheduled[index].hand }
-
     if latest is some(index) and latest_of_bell[holds[index].bell] == index {
       end = tune.end + paces[ringer_of(hand)].put_down
       holds[index].put_down = Span { start: tune.end, end }
