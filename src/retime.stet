@@ -34,6 +34,13 @@ pub fn at_tempo(made: Plan, tempo: Tempo) -> Plan uses nothing {
     result.piece.tempo == tempo and have_same_parts(result, made)
   }
 
+  claim if tempo <= made.piece.tempo { succeeds }
+  claim if fails {
+    any second in 0..made.piece.notes.size {
+      any first in 0..second { is_rushed(made, first, second, tempo) }
+    }
+  }
+
   if tightest_change(made, tempo) is some(change) { fail change }
 
   hand_of = List.filled_by(made.piece.notes.size, note => made.hand_for(note))
