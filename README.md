@@ -124,6 +124,16 @@ the program would stop with no output. The check would accept a plan that left e
 Reading the choir's file, and giving the check the ringers, limits and times that were asked for,
 are only tested too.
 
+**Proved of `--tempo`** (src/retime.stet, and `make_plan` in src/main.stet):
+- A plan for another tempo has the same notes in the same hands, and the same ones uncovered, as the
+  plan without the option. It goes through the check above, at the tempo that was asked for.
+- A tempo is only called too fast if some swap or handover would be short of its time, so the
+  written tempo and slower ones never are.
+
+It's only tested that the table stays the same, that a refusal names the right change and the right
+fastest tempo, and that every tempo that's too fast is refused with a message. If one were missed,
+the check would stop the program with no output.
+
 **Proved of the cues** (src/cue_rules.stet):
 - Each of the plan's strokes, lifts and put-downs is cued exactly once, at its time and for its
   hand. Nothing else is cued, and the cues are in order of time.
@@ -142,12 +152,13 @@ cut to two places, so a row can be up to a hundredth of a beat earlier than its 
 - src/cues.tests reads the printed rows of generated plans as a ringer would, and checks their
   times, "rings in", "for" and "from" against each other and the rules.
 - test/rehearse.py (which needs Python 3.10) does the same for the built program, with numbered
-  ringers and with named ones who have limits. Then it compares those rows with the SVG: each lift,
-  stroke and put-down, the hand that makes it, each bell's place on the table, and the lanes'
-  wedges, notes and bar lines. It reads the SVG's numbers, and doesn't play it in a browser.
-- test/legible.py has Chromium measure the SVG's words: that the title fits, that each bell's name
-  in the lanes is whole and on its own note, and that ringers' names are whole and clear of other
-  words. It's skipped where there's no Chromium.
+  ringers and with named ones who have limits, at the written tempo and at others. Then it compares
+  those rows with the SVG: each lift, stroke and put-down, the hand that makes it, each bell's place
+  on the table, and the lanes' wedges, notes and bar lines. It reads the SVG's numbers, and doesn't
+  play it in a browser.
+- test/legible.py has Chromium measure the SVG's words: that the title and the line under it fit,
+  that each bell's name in the lanes is whole and on its own note, and that ringers' names are whole
+  and clear of other words. It's skipped where there's no Chromium.
 
 **The same piece and options give the same plan.** The compiler checks that reading, planning and
 drawing use no clock, no random source and no other input, and test/example.sh compares two runs.
