@@ -97,56 +97,54 @@ the piece, which deals the bells out afresh, and use `--tempo` to learn those pa
 
 ## How sure it is
 
-**Proved of the piece** (src/piece.stet). Its notes are in order, and no two notes of one bell
-overlap. Merging the voices loses and adds no stroke, and a bell sounds just when some voice has it
-sounding. A stroke counts as melody just when the melody strikes that bell then, or is still holding
-it. This starts from the notes that were read. Reading them from the text is only tested.
+The proofs cover the work between reading and printing. Reading the piece, the choir's file and the
+options is only tested. So is all that's printed or drawn, including the table, the list of
+uncovered notes and the words and numbers in each cue.
 
-It's also proved (src/notation.stet) that the check on the voices' lengths passes just when they all
-end in the same bar. Adding up those lengths, making that check on each piece, wording its message
-and refusing an empty bar are only tested.
+**Proved of the piece** (src/piece.stet, src/notation.stet):
+- Its notes are in order, and no two notes of one bell overlap.
+- Putting the voices together loses no stroke and adds none, and a bell sounds just when some voice
+  has it sounding.
+- A stroke counts as melody just when the melody strikes that bell then, or is still holding it.
+- Given the voices' lengths, they're accepted just when they all end in the same bar. Adding up
+  those lengths, making this check on every piece and refusing an empty bar are only tested.
 
-**Checked on every run.** A search proposes a plan, and nothing is printed or drawn unless the plan
-passes a check. It's proved (src/promises.stet) that in any plan that passes:
+**Checked on every run.** Nothing is printed or drawn unless the plan passes a check, at the tempo
+that it will be rung at. It's proved (src/promises.stet) that in any plan that passes:
 - No hand holds two bells at once or rings two notes at once, and no bell is in two hands at once.
-- Each note is either among the uncovered ones, or its bell is up in one of the ringers' hands from
-  the note's start to its end.
-- At each moment of a melody note as it's written, its bell is being rung, or the stroke that would
-  be sounding is uncovered and counts as melody. Printing "(melody)" beside it is only tested.
-- Between one hand's notes on different bells, or one bell's notes in different hands, there's at
-  least half of the first ringer's swap time plus half of the second's, with nothing rounded.
+- Each note is either uncovered, or its bell is up in a hand from the note's start to its end.
+- If any part of a melody note goes unsounded, the stroke that's missing is uncovered and counts as
+  melody.
+- No swap or handover is rushed. A swap has its ringer's whole time, and a handover has half of each
+  ringer's, with nothing rounded.
 - Nobody holds a bell in a hand that's ruled out, or one that's outside their range, or one that
   someone else keeps.
 - Any two people who hold the same bell stand next to each other.
 
-That the search's plan passes the check, and covers what it can, is only tested. If one didn't pass,
-the program would stop with no output. The check would accept a plan that left every note uncovered.
-Reading the choir's file, and giving the check the ringers, limits and times that were asked for,
-are only tested too.
+It's only tested that the program's plans do pass, at the written tempo or any other. If one didn't,
+the program would stop with no output. That a plan covers what it can is only tested too: the check
+would accept one that left every note uncovered.
 
-**Proved of `--tempo`** (src/retime.stet, and `make_plan` in src/main.stet):
+**Proved of `--tempo`** (src/retime.stet, src/main.stet):
 - A plan for another tempo has the same notes in the same hands, and the same ones uncovered, as the
-  plan without the option. It goes through the check above, at the tempo that was asked for.
+  plan without the option.
 - A tempo is only called too fast if some swap or handover would be short of its time, so the
   written tempo and slower ones never are.
 
-It's only tested that the table stays the same, that a refusal names the right change and the right
-fastest tempo, and that every tempo that's too fast is refused with a message. If one were missed,
-the check would stop the program with no output.
+It's only tested that the table stays the same, that every tempo that's too fast gets the message,
+and that the message names the right change and the right fastest tempo.
 
-**Proved of the cues** (src/cue_rules.stet):
+**Proved of the cues** (src/cue_rules.stet), before they're dealt into each ringer's list:
 - Each of the plan's strokes, lifts and put-downs is cued exactly once, at its time and for its
   hand. Nothing else is cued, and the cues are in order of time.
-- Before a hand is cued to lift again, or a bell to be lifted again, there's a cue to put the last
-  one down, and the time to do it, which is half that ringer's swap time to within 1/10,080 of
-  a beat. A cue to swap comes at least that ringer's swap time before the new bell rings.
-- For each lift, the lookups find who has the bell just before and just after, and the first note
-  that's then rung.
+- Before a hand lifts another bell, or a bell is lifted again, there's a cue to put the last one
+  down. That gets half of its ringer's swap time, to within 1/10,080 of a beat.
+- A cue to swap comes at least that ringer's swap time before the new bell rings.
+- For each lift, the program works out who has the bell just before and just after, and which note
+  it rings first. Turning those into "from", "for" and "rings in" is only tested.
 
-These proofs stop short of the text. Dealing the cues out to the ringers, ordering those that fall
-at one moment, using the right lookup for "from", "for" and "rings in", and printing times, lengths,
-names, hands and bells are only tested. So are the director's page and the headings. A row's beat is
-cut to two places, so a row can be up to a hundredth of a beat earlier than its cue.
+The order of cues that fall at the same moment is only tested. A printed beat is cut to two places,
+so it can be up to a hundredth of a beat early.
 
 **Only tested:** all of the animation, and so that it agrees with the cues.
 - src/cues.tests reads the printed rows of generated plans as a ringer would, and checks their
@@ -168,5 +166,6 @@ Nothing compares one kind of machine with another.
 swaps and its scale order with trying everything, though for a choir with limits they compare only
 the uncovered notes. On dense made-up pieces that could be fully covered, it missed nothing at 280
 notes, up to 1.3% at 1,100 to 2,900 notes, and 7% at 55,000. Those took about 2, 13 and 25 seconds.
-Tens of thousands of notes for one hand take minutes. `slow/largest.sh tmp/main` checks a piece and
-a choir of the largest size.
+It can miss a note in a short piece too: two ringers get 71 notes of Ode to Joy with 1.5s to swap,
+though 72 can be rung. Tens of thousands of notes for one hand take minutes.
+`slow/largest.sh tmp/main` checks a piece and a choir of the largest size.
