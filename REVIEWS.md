@@ -53,3 +53,66 @@ still hurt someone. The worst is first.
    543 to 13 of 1,131.
 6. **`| tee guide.svg` loses the saved cue lists, with exit 0.** The animation replaces the file
    that tee is writing. Only `> guide.svg` is refused, since the program can't see past a pipe.
+
+## 2027-01-09, a second look, at fbeca4f
+I looked where the review above didn't, and I too found no plan, cue or picture that breaks the
+spec's rules. There's one more small bug, and six more gaps. The code hasn't changed since that
+review, so its findings still stand.
+
+### What I tried
+- Eight guides in Chromium, at about 2,100 moments just after a note starts or just before it ends.
+  The bells that glowed, the hands that held them and the notes under the white line always matched
+  the printed cues. That included a 0s swap, `--tempo 1`, the sixth time round the loop and the end
+  of an 80-minute guide. Three guides played in real time at about 60 frames a second, and kept
+  time over the ten seconds that I measured.
+- Tunes of 48 to 1,000 notes for one ringer or one hand, against the exact best. All ten plans
+  missed as few notes as can be. 1,000 notes took about 30 seconds, and 50,000 just over 3 minutes.
+- Four-part hymns that change key, for 6 to 20 ringers, and for choirs whose limits allow a plan
+  with no swaps, which was always found. An extra ringer never lost a note, there or in Ode to Joy.
+- Small edits to a piece or a choir after planning, files joined with `cat`, invisible characters,
+  odd lengths, and odd times in the choir's file.
+- A run that's interrupted, four runs saving one guide at once, a piece replaced during a run, and
+  inputs from pipes. None left a broken guide or a wrong plan.
+- I tried no other browser or machine either.
+
+### Bugs
+1. **Small: joining two choir files can add an invisible ringer, who is dealt bells.** It happens
+   when the second file was saved with a byte order mark, as some Windows editors do, and begins
+   with a comment or a blank line. examples/choir.txt begins with a comment.
+
+       printf '\357\273\277Ann\nBen\n' > low.txt
+       printf '\357\273\277// high bells\nCy\nDee\n' > high.txt
+       cat low.txt high.txt > all.txt
+       tmp/main examples/ode-to-joy.txt --choir all.txt --swap 1s
+
+   The file shows four names and a comment, and README.md says that comments are skipped. So the
+   answer should be a plan for four, with 122 of 123 notes rung, or else a refusal. The program
+   exits with 0, and says "5 ringers" and "123 of 123 notes rung". It gives F4, D5, G5, G#5 and B5
+   to someone between Ben and Cy whose name shows as nothing. A line with only a zero-width space
+   adds a ringer too. In a piece, either character in a label starts a new voice at bar 1, as in gap
+   2 above, though there's no misspelling to be seen.
+
+### For the owner to decide
+These follow the rules as they're written. The worst is first.
+
+1. **A small correction can deal everyone new parts.** In bar 12 of Ode to Joy, change `G4+B4:2` to
+   `G4:2`. With four ringers and 1s to swap, 84 notes move to someone else, though the old parts
+   would still do. Changing Dee's `800ms` to `600ms` in examples/choir.txt moves 70. That's the harm
+   that `--tempo` was added to prevent, and nothing warns of it. Should a plan be kept across edits?
+2. **A chord that doubles the melody can cost a melody note.** At `tempo: 60`, with `--ringers 1
+   --swap 1s`, `melody: C5 D5 E5 F5 |` is rung whole. Add `chords: C4:4 |`, and C4 is dropped to
+   keep the melody. Add `chords: C5:4 |` instead, and the melody's E5 is dropped, since the shared
+   C5 has to be held for all four beats. Should it be damped when the melody's note ends?
+3. **A voice labeled `melody` isn't the melody unless it comes first.** With the same options,
+   `bass: C4:4` and then `melody: C5 D5 E5 F5` keeps the bass and drops D5 and E5, and neither is
+   marked "(melody)". README.md gives the rule, but the output never says which voice it took.
+4. **A full-sized choir's animation is too small to read on a laptop.** With 12 ringers, in a window
+   1,366 pixels wide, the bells' names are about 4 pixels high. Zooming in works, but the white line
+   and the lanes' labels are at the far left, so most ringers can't then see them and their own
+   figure at once.
+5. **A ringer's cue list names neither the piece nor the tempo.** Only the first page does. Once the
+   lists are handed out, the one for `--tempo 60` looks like the one for the day, but it says "rings
+   in 2.00s" where there will be 1.20s.
+6. **A bar that's too long by whole bars is accepted.** Leave `beats: 12` out of a piece in 12/8, as
+   in `melody: C5:3 D5:3 E5:3 F5:3 | G5:3 A5:3 B5:6 |`. Every bar line passes, and the cues put the
+   second bar's G5 in bar 4. Ties need long bars, so should the first page give the bar's length?
