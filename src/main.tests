@@ -479,6 +479,25 @@ test "a mistake in the choir exits with 1, and leaves the last animation" with s
   })
 }
 
+test "a limit with no colon, or a # comment, isn't taken for a name" with scenarios {
+  (text, place) = each(
+    ("Ben\nAnn, left hand only\n", "line 2, at 'Ann, left hand only'"),
+    ("Ann Hand\nBen\nSwap 5s\n", "line 3, at 'Swap 5s'"),
+    ("# this term\nAnn\n", "line 1, at '# this term'"),
+    ("Ann swap 5s\n", "line 1, at 'Ann swap 5s'"),
+    ("Ann\nleft hand only\n", "line 2, at 'left hand only'"),
+    ("Ann (left hand only)\n", "line 1, at 'Ann (left hand only)'"),
+    ("Mary Jo, right hand only\n", "line 1, at 'Mary Jo, right hand only'"),  // It's too long, too.
+  )
+  with_tool(() => {
+    write_file("piece", "tempo: 60\nmelody: C5+E5:4 |\n")
+    write_file("choir", text)
+    stderr = "handbells: choir: {place}: a name can't have a comma, a #, or the word swap, only, "
+      + "range or keeps. Limits follow a colon, and comments begin with //\n"
+    expect run_command("piece --choir choir --swap 1s") == CommandResult { exit_code: 1, stderr }
+  })
+}
+
 test "the piece's mistakes come before the choir's" with scenarios {
   with_tool(() => {
     write_file("choir", "Ann: slow")
