@@ -1,4 +1,4 @@
-import ./helpers { Few, Limits, Pitch, choir_of }
+import ./helpers { Few, Limit, Limits, Pitch, choir_of }
 
 fn ringers_in(text: Str) -> List<Ringer> { read(text, 1s).ringers }
 
@@ -109,4 +109,15 @@ test "a choir reads back as it was written, unless a keeper couldn't ring their 
 
   expect mistake_in(text)?.0 == faulty_lines.first()
   if faulty_lines.is_empty() { expect read(text, team.swap) == team }
+}
+
+// The name is short, so that the line isn't refused just for its length.
+test "a limit is obeyed or refused, whatever stands between it and the name" (
+  limit: Limit,
+  mark: Char,
+) {
+  ringer = Ringer { ..choir_of(0, 1, [(0, limit)]).ringers[0], name: "J" }
+  line = line_for(ringer, 0).replace(": ", each(": ", " ", "\n", "{mark} ", " {mark} "))
+  team = read(each(line, unicode.upper(line)), 1s) catch _ { return }
+  expect team.ringers == [ringer]
 }
