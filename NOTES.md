@@ -16,6 +16,7 @@ None.
 8. If any part of a melody note goes unsounded, the uncovered notes list that bell as melody.
 9. I'm never given a hand or a bell that my line rules out, or a bell that someone else keeps.
 10. Whatever tempo a guide is made for, I ring the same notes in it, with the same hands.
+11. A limit that I spell correctly in the choir's file is either obeyed or refused.
 
 ## Other rules that a user would notice
 - A note is held for its written length, and is never cut short to start a swap. To damp early,

@@ -62,8 +62,12 @@ lines and `//` comments are skipped.
     Ben
     Mary Jo: right hand only, range C6 to G6
 
-A name has 1 to 20 characters, and no two are the same. After a colon, any of these limits may
-follow, in any order, separated by commas, each once at most:
+A name has 1 to 20 characters, and no two are the same. So that a limit with no colon isn't taken
+for a name, a name can't have a comma, a `#`, or any of the words `swap`, `only`, `range` and
+`keeps`, in any case. A word is a whole run of letters, so `Ann (left hand only)` is refused, and
+`Swapna Granger` is a good name. Other slips, such as `Ann left-handed`, are still read as names.
+
+After a colon, any of these limits may follow, in any order, separated by commas, each once at most:
 
 - `swap TIME` is this ringer's own time, slower or faster than `--swap`, which the others have. A
   handover needs half of each ringer's time, so 2s between a 3s ringer and a 1s ringer.

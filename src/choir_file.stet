@@ -8,8 +8,12 @@ import ./piece { Bell, bell_count }
 
 const max_name_length = 20
 
+// Each kind of limit has one of these words, so one that has lost its colon can't pass for a name.
+const limit_words: List<Text> = ["swap", "only", "range", "keeps"]
+
 pub table Problem   | message: Str {
   bad_name          | "a name must have 1 to 20 characters, with a colon before any limits"
+  not_a_name        | "a name can't have a comma, a #, or the word swap, only, range or keeps. Limits follow a colon, and comments begin with //"
   repeated_name     | "another ringer has this name"
   too_many          | "a choir can't have more than 120 ringers"
   bad_limit         | "expected 'swap TIME', 'left hand only', 'right hand only', 'range LOW to HIGH' or 'keeps BELL ...'"
@@ -54,6 +58,7 @@ fn Reader.read_line(edit self, line: Str) {
   (before, after) = line.cut(':')
   name = unicode.trim(before)
   if name.is_empty() { fail Mistake { words: line, problem: :bad_name } }
+  if looks_like_limit_or_comment(name) { fail Mistake { words: name, problem: :not_a_name } }
   if unicode.grapheme_count(name) > max_name_length {
     fail Mistake { words: name, problem: :bad_name }
   }
@@ -80,6 +85,11 @@ fn Reader.read_line(edit self, line: Str) {
   }
 
   @ringers.push(ringer)
+}
+
+fn looks_like_limit_or_comment(name: Str) -> Bool {
+  words = unicode.split_where(unicode.name_key(name), c => not unicode.is_letter(c))
+  name.has(',') or name.has('#') or words.any(word => limit_words.has(word))
 }
 
 fn read_limit(limit: Str, edit ringer: Ringer, edit kept_names: List<Text>) {

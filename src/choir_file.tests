@@ -13,12 +13,12 @@ fn mistake_in(text: Str) -> (Int, Problem)? {
 test "reads names and limits, and skips blank lines and comments" {
   text =
     "\u{feff}// this term\r\nAnn: swap 2s, keeps G4 A4\r\n\r\n\u{a0}Ben // new: left hand only\n"
-      + " Mary Jo :range  C6 to\tG6 ,right hand only\nSmith, Cy:\n"
+      + " Mary Jo :range  C6 to\tG6 ,right hand only\nCy Smith:\n"
   expect ringers_in(text) == [
     Ringer { name: "Ann", swap: 2s, keeps: [55, 57] },
     Ringer { name: "Ben" },
     Ringer { name: "Mary Jo", only_hand: :right, range: BellRange { low: 72, high: 79 } },
-    Ringer { name: "Smith, Cy" },
+    Ringer { name: "Cy Smith" },
   ]
 }
 
@@ -45,6 +45,24 @@ test mistake_in {
   "Ann: range C5 to D5, keeps C5 D#5"     => (1, :kept_out_of_range)
   "Ann: keeps B4, range C5 to D5"         => (1, :kept_out_of_range)
   "Ann: keeps A#5\nBen\nCy: keeps C5 Bb5" => (3, :kept_twice)
+}
+
+test "a name can't have a comma, a #, or a limit's word in any case" {
+  word = each(",", "#", "swap", "Only", "RANGE", "kEEps")
+  name = each("{word}", "{word} Ann", "Ann-{word}", "Ann ({word})", "2{word}5s", "Ann_{word}")
+  expect mistake_in("Ben\n{name}{each("", ": swap 2s")}") == (2, :not_a_name)
+}
+
+test "a limit's word is only refused as a whole run of letters" {
+  name = each(
+    "Swapna Granger",
+    "Conly Keepsake",
+    "Ann left-handed",
+    "\u{c9}range",
+    "Rang\u{e9}",
+    "Range\u{301}",
+  )
+  expect ringers_in("{name} // swap, #1") == [Ringer { name }]
 }
 
 test "a time is written as for --swap" {
