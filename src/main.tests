@@ -228,6 +228,41 @@ fn expect_plan(piece: Str, choir: Str, swap: Str, stdout: Str) {
   expect_printed(piece, "--choir choir --swap {swap}", stdout, choir)
 }
 
+test "a bass that's written first doesn't cost the melody its notes" with scenarios {
+  with_tool(() => {
+    write_file("piece", "tempo: 60\nbass:   C4:4\nmelody: C5 D5 E5 F5\n")
+    printed = run_command("piece -r 1 -s 1s").stdout
+    expect printed.contains("\nUncovered notes:\n  bar 1 beat 1: C4\n\n")
+  })
+}
+
+test "only the voice labeled melody is marked as melody, though it comes second" with scenarios {
+  piece = "tempo: 60\ndescant: G5:2 G5:2 | r:4 |\nMelody:  C5:4 | D5 C5:3 |\n"
+  stdout = """
+    Untitled
+    3 bells, 1 ringer, 60 beats a minute, 1s to swap
+    2 of 5 notes rung, 3 uncovered
+
+    The table, from left to right as the ringers see it:
+      Swapna Granger: C5
+
+    Uncovered notes:
+      bar 1 beat 1: G5
+      bar 1 beat 3: G5
+      bar 2 beat 1: D5 (melody)
+
+    Cues for Swapna Granger
+    In front of you: C5
+    bar  beat  hand  cue
+      0  1     left  LIFT C5 (rings in 4.00s)
+      1  1     left  ring C5 for 4 beats
+      2  2     left  ring C5 for 3 beats
+      3  1     left  PUT DOWN C5
+
+    """
+  expect_plan(piece, "Swapna Granger: left hand only\n", "1s", stdout)
+}
+
 test "a handover gets half of each ringer's time" with scenarios {
   piece = "tempo: 60\nmelody: C5+E5 r:2 C5:3 r:2 |\nbass: r:4 | G4:4 |\n"
   choir = """
