@@ -117,6 +117,33 @@ test "a piece is read just when its voices end in the same bar, or else each cou
   expect last_bars.all(((_, bar)) => bar == tune.bar_count())
 }
 
+// Every note is one bell's, so that the voices strike it together and take it over from each other.
+test "the melody is the voice labeled so, in any order of the voices, or else the first" (
+  drawn: List<Line>,
+  labeled: VoiceNumber?,
+) {
+  var labels = ["bass", "melody2", "countermelody"]
+  if labeled is some(voice) { labels[voice] = each("melody", "MeLody ") }
+  lines = drawn + [Line { voice: labeled else 0, half_beats: 1, is_rest: false }]
+  melody = labeled else lines[0].voice
+
+  var text = "tempo: 60\n", reached = [0, 0, 0], melody_sounds = Set<Int>()
+  for Line { voice, half_beats, is_rest } in lines {
+    text.add("{labels[voice]}: {if is_rest { "r" } else { "D5" }}:{half_beats}/2\n")
+    for _ in 0..half_beats {
+      if voice == melody and not is_rest { melody_sounds.add(reached[voice] * beat / 2) }
+      reached[voice] += 1
+    }
+  }
+
+  longest = reached.max() else panic("there are three voices")
+  for voice, end in reached {
+    text.add("{labels[voice]}:{" r:1/2".repeat(longest - end)}\n")
+  }
+
+  for note in read(text).notes { expect note.is_melody == melody_sounds.has(note.start) }
+}
+
 table Filling | words: Str {
   note        | "C5:4"
   rest        | "r:4"
