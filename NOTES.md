@@ -17,6 +17,8 @@ None.
 9. I'm never given a hand or a bell that my line rules out, or a bell that someone else keeps.
 10. Whatever tempo a guide is made for, I ring the same notes in it, with the same hands.
 11. A limit that I spell correctly in the choir's file is either obeyed or refused.
+12. If a voice is labeled `melody`, the order of the voices never changes which strokes count as
+    melody.
 
 ## Other rules that a user would notice
 - A note is held for its written length, and is never cut short to start a swap. To damp early,
@@ -54,6 +56,7 @@ None.
 - There's one of each bell. A# and Bb are the same bell, named as it's first written. Voices that
   strike a bell together share one stroke. If it's struck again while it sounds, the first note ends
   there and the second lasts until both would have ended.
+- A voice labeled `melody` is the melody even if it has only rests, and then no stroke is melody.
 - A stroke counts as melody, whichever voice makes it, when the melody as written strikes that bell
   at that moment or is still holding it. One just as the melody's note ends, or later, doesn't, even
   if another voice keeps the bell sounding. If it's uncovered, it's marked "(melody)".

@@ -36,13 +36,15 @@ can't be detected, and the cue lists may be lost.
     melody: Bb5 A5 F#5 | G5:3      |
     chords: D5:2 r     | B4+D5:2 r |
 
-Any other one-word label names a voice. Voices start together, a label that's repeated carries its
-voice on, and the first voice is the melody. A note is a bell from C0 to B9, `+` makes a chord, and
-`r` is a rest. Each lasts one beat unless it has a length, such as `:2` or `:1/3`. Bar lines are
-optional, and are checked. An empty bar needs a rest, so two bar lines on one line with nothing
-between them are refused. A line may begin with a bar line even if the voice's last line ended with
-one. For a tie, write one long note and leave out the bar line that it crosses. For an upbeat, begin
-with rests.
+Any other one-word label names a voice. Voices start together, and a label that's repeated carries
+its voice on. The voice labeled `melody` is the melody, wherever it comes. With no such voice, the
+first one is.
+
+A note is a bell from C0 to B9, `+` makes a chord, and `r` is a rest. Each lasts one beat unless it
+has a length, such as `:2` or `:1/3`. Bar lines are optional, and are checked. An empty bar needs a
+rest, so two bar lines on one line with nothing between them are refused. A line may begin with a
+bar line even if the voice's last line ended with one. For a tie, write one long note and leave out
+the bar line that it crosses. For an upbeat, begin with rests.
 
 All the voices must end in the same bar, on any of its beats, so fill out with rests one that drops
 out earlier. Otherwise the piece is refused, with each voice's label and its count of bars, which is

@@ -38,15 +38,13 @@ pub fn ReadError.message(self) -> Text {
 type Mistake { word: Text, problem: Problem }
 
 // A voice's label as it was first written, and the time that its notes and rests have reached.
-type Voice { label: Text, end: Int = 0 }
+type Voice { label: Text, notes: List<Note> = [], end: Int = 0 }
 
 type Reader {
   title: Text? = none,
   tempo: Tempo? = none,
   beats_per_bar: BeatsPerBar? = none,
-  melody: Text? = none,  // the first voice's key
   voices: Map<Text, Voice> = Map(),
-  notes: List<Note> = [],
   bell_names: Map<Bell, Text> = Map(),
 }
 
@@ -58,11 +56,23 @@ pub fn read(text: Str) -> Piece uses nothing {
     }
   }
 
-  if reader.notes.is_empty() { fail ReadError.no_notes }
+  notes = written_notes(reader.voices)
+  if notes.is_empty() { fail ReadError.no_notes }
   tempo = reader.tempo else fail ReadError.no_tempo
   title = reader.title else "Untitled"
   end = common_end(reader.voices.values(), reader.bar_beats() * ticks_per_beat)
-  Piece.new(title, tempo, reader.bar_beats(), reader.notes, reader.bell_names, end)
+  Piece.new(title, tempo, reader.bar_beats(), notes, reader.bell_names, end)
+}
+
+// Returns the notes of all the voices, with the melody's marked.
+fn written_notes(voices: Map<Text, Voice>) -> List<Note> {
+  melody = voices.position("melody") else 0
+  var notes = List<Note>()
+  for at, voice in voices.values() {
+    notes.append(voice.notes.map(note => Note { ..note, is_melody: at == melody }))
+  }
+
+  notes
 }
 
 // Returns where the longest voice ends, and fails if another ends in an earlier bar. A misspelled
@@ -120,18 +130,15 @@ fn Reader.read_line(edit self, line: Str) {
 }
 
 fn Reader.read_voice(edit self, key: Str, label: Str, words: Str) {
-  if @melody is none { @melody = key }
-  is_melody = @melody == key
-  var time = @voices.get_or_insert(key, Voice { label }).end
+  bar_length = @bar_beats() * ticks_per_beat
+  edit voice = @voices.get_or_insert(key, Voice { label })
+  var time = voice.end
   var last_bar_line: Int? = none  // on this line, since the next may open with the same one
   for word in words.words() {
     if word.contains("||") { fail Mistake { word, problem: :empty_bar } }
     if word == "|" {
       if last_bar_line == time { fail Mistake { word, problem: :empty_bar } }
-      if time % (@bar_beats() * ticks_per_beat) != 0 {
-        fail Mistake { word, problem: :misplaced_bar }
-      }
-
+      if time % bar_length != 0 { fail Mistake { word, problem: :misplaced_bar } }
       last_bar_line = time
       continue
     }
@@ -142,14 +149,14 @@ fn Reader.read_voice(edit self, key: Str, label: Str, words: Str) {
       for name in chord.split('+') {
         bell = read_bell(name) else fail Mistake { word, problem: :bad_bell }
         if not @bell_names.has(bell) { @bell_names[bell] = name }
-        @notes.push(Note { bell, start: time, end, is_melody })
+        voice.notes.push(Note { bell, start: time, end })
       }
     }
 
     time = end
   }
 
-  @voices[key].end = time
+  voice.end = time
 }
 
 pub fn read_bell(name: Str) -> Bell? {

@@ -144,6 +144,10 @@ test "the melody is the voice labeled so, in any order of the voices, or else th
   for note in read(text).notes { expect note.is_melody == melody_sounds.has(note.start) }
 }
 
+test "a voice labeled melody is the melody even if it only rests" {
+  expect notes_of("bass: C4\nmelody: r") == [Note { bell: 48, start: 0, end: beat }]
+}
+
 table Filling | words: Str {
   note        | "C5:4"
   rest        | "r:4"
