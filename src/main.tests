@@ -503,6 +503,7 @@ test "a mistake in the choir exits with 1, and leaves the last animation" with s
       "Ann\nBen: keeps C5, range D5 to G5\n",
       "line 2, at 'C5': this bell is outside its keeper's range",
     ),
+    ("Ann\nBen\nA\u{200b}nn\n", "line 3, at 'A\u{200b}nn': another ringer has this name"),
     ("// nobody yet\n", "the choir has no ringers"),
   )
   with_tool(() => {
@@ -531,6 +532,64 @@ test "a limit with no colon, or a # comment, isn't taken for a name" with scenar
       + "range or keeps. Limits follow a colon, and comments begin with //\n"
     expect run_command("piece --choir choir --swap 1s") == CommandResult { exit_code: 1, stderr }
   })
+}
+
+test "a line with nothing to see isn't a ringer" with scenarios {
+  piece = "tempo: 60\nmelody: C5+E5:4 |\nbass: G4:4 |\n"
+  choir = "\u{feff}Ann: right hand only, keeps C5\n\u{feff}// high bells\n\u{200b}\n"
+    + "Cy: left hand only, keeps E5\n"
+  stdout = """
+    Untitled
+    3 bells, 2 ringers, 60 beats a minute, 1s to swap
+    2 of 3 notes rung, 1 uncovered
+
+    The table, from left to right as the ringers see it:
+      Ann: C5
+      Cy: E5
+
+    Uncovered notes:
+      bar 1 beat 1: G4
+
+    Cues for Ann
+    In front of you: C5
+    bar  beat  hand   cue
+      0  1     right  LIFT C5 (rings in 4.00s)
+      1  1     right  ring C5 for 4 beats
+      2  1     right  PUT DOWN C5
+
+    Cues for Cy
+    In front of you: E5
+    bar  beat  hand  cue
+      0  1     left  LIFT E5 (rings in 4.00s)
+      1  1     left  ring E5 for 4 beats
+      2  1     left  PUT DOWN E5
+
+    """
+  expect_plan(piece, choir, "1s", stdout)
+}
+
+test "an invisible character in a label doesn't start a new voice" with scenarios {
+  piece = "tempo: 60\nmelody: C5:4 |\n\u{feff}melody: D5:4 |\n"
+  stdout = """
+    Untitled
+    2 bells, 1 ringer, 60 beats a minute, 1s to swap
+    2 of 2 notes rung
+
+    The table, from left to right as the ringers see it:
+      Ringer 1: C5 D5
+
+    Cues for ringer 1
+    In front of you: C5 D5
+    bar  beat  hand   cue
+      0  1     left   LIFT C5 (rings in 4.00s)
+      0  1     right  LIFT D5 (rings in 8.00s)
+      1  1     left   ring C5 for 4 beats
+      2  1     right  ring D5 for 4 beats
+      3  1     left   PUT DOWN C5
+      3  1     right  PUT DOWN D5
+
+    """
+  expect_printed(piece, "--ringers 1 --swap 1s", stdout)
 }
 
 test "the piece's mistakes come before the choir's" with scenarios {

@@ -38,6 +38,12 @@ printf 'ringer %s\n' 1 2 3 4 > four.txt
 "$PROGRAM" "$piece" --choir four.txt --swap 1s | sed -n '/^Uncovered/,$p' > named.txt
 sed -n '/^Uncovered/,$p' elsewhere/cues.txt | cmp - named.txt
 
+# Two choirs' files can be joined, though each begins with a byte order mark.
+printf '\357\273\277%b' 'Ann\nBen\n' '// high bells\nCy\nDee\n' > joined.txt
+"$PROGRAM" "$piece" --choir joined.txt --swap 1s > cues.txt
+grep '^20 bells, 4 ringers,' cues.txt
+grep -x '122 of 123 notes rung, 1 uncovered' cues.txt
+
 sed -n '/^    title:/,/^[^ ]/s/^    //p' "$(dirname "$0")/../README.md" > waltz.txt
 "$PROGRAM" waltz.txt --ringers 4 --swap 1s > cues.txt
 grep -x '13 of 13 notes rung' cues.txt
