@@ -139,3 +139,35 @@ test "a limit is obeyed or refused, whatever stands between it and the name" (
   team = read(each(line, unicode.upper(line)), 1s) catch _ { return }
   expect team.ringers == [ringer]
 }
+
+fn limits_in(text: Str) -> List<Ringer>? {
+  team = read(text, 1s) catch _ { return none }
+  team.ringers.map(ringer => Ringer { ..ringer, name: none })
+}
+
+test "wherever an invisible character is, it adds no ringer and loses no limit" {
+  seen = each(
+    "// low\nAnn: swap 2s, keeps C5\r\n\r\n  \nBen // new\n // high\nCy: left hand only\n",
+    "Mary Jo\nmary jo",
+    "Ann\n : swap 2s",
+    "Ann swap 5s",
+    "Ann\nleft hand only",
+    "// nobody",
+  )
+  for typed in helpers.with_an_invisible_anywhere(seen) {
+    if limits_in(typed) is some(ringers) { expect ringers == limits_in(seen) }
+  }
+}
+
+test "invisible characters are ignored in blank lines and in names, but a name keeps them" {
+  for typed in helpers.with_invisibles_at_marks("\n~\n ~ ~\n~// low\n~ A~nn~: swap 2s\n") {
+    name = printf.replace_control_chars(typed.lines()[4].cut(':').0)
+    expect ringers_in(typed) == [Ringer { name, swap: 2s }]
+  }
+
+  (marked, problem) = each(
+    ("Ann\n~ ~: swap 2s", Problem.bad_name),
+    ("Zo\u{eb}\n~ zoe~\u{308} ~", Problem.repeated_name),
+  )
+  for typed in helpers.with_invisibles_at_marks(marked) { expect mistake_in(typed) == (2, problem) }
+}

@@ -106,3 +106,20 @@ pub fn any_playable_hands(tune: Piece, team: Choir) -> List<Size?> {
 
   hand_of
 }
+
+// The first and last of each run of characters that Unicode calls default ignorable.
+const invisibles: Str = "\u{ad}\u{34f}\u{61c}\u{115f}\u{1160}\u{17b4}\u{17b5}\u{180b}\u{180f}"
+  + "\u{200b}\u{200f}\u{202a}\u{202e}\u{2060}\u{206f}\u{3164}\u{fe00}\u{fe0f}\u{feff}\u{ffa0}"
+  + "\u{fff0}\u{fff8}\u{1bca0}\u{1bca3}\u{1d173}\u{1d17a}\u{e0000}\u{e0fff}"
+
+// Returns the text once for each invisible character, which takes the place of every ~.
+pub fn with_invisibles_at_marks(text: Str) -> List<Text> {
+  invisibles.char_list().map(invisible => text.replace("~", "{invisible}"))
+}
+
+// Returns every text that adding one invisible character to this ASCII text can make.
+pub fn with_an_invisible_anywhere(text: Str) -> List<Text> {
+  List
+    .filled_by(text.size + 1, at => with_invisibles_at_marks("{text[..at]}~{text[at..]}"))
+    .join([])
+}

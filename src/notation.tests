@@ -1,3 +1,5 @@
+import ./helpers
+
 const beat = ticks_per_beat
 
 fn notes_of(voices: Str) -> List<Note> { read("tempo: 60\n{voices}").notes }
@@ -219,6 +221,40 @@ test "a label carries its voice on, whatever its case and however its accents ar
     ("chant", "chant\u{a0}"),
   )
   expect notes_of("{first}: C5\n{second}: D5") == notes_of("a: C5 D5")
+}
+
+fn music_in(text: Str) -> (Tempo, BeatsPerBar, List<Note>)? {
+  tune = read(text) catch _ { return none }
+  (tune.tempo, tune.beats_per_bar, tune.notes)
+}
+
+// Each line is a bar long, so that a new voice wouldn't be refused for ending in another bar.
+test "wherever an invisible character is, it adds no voice and changes no note" {
+  seen = each(
+    "title: C5\ntempo: 60\nbeats: 2\n\n//alto: G5\nbass: C4:2 // low\nmelody: C5 D5 |\n",
+    "tempo: 60\na: C5:4 |\n A : D5:4 |",
+    "tempo: 60\na: C5\n : D5",
+  )
+  for typed in helpers.with_an_invisible_anywhere(seen) {
+    if music_in(typed) is some(music) { expect music == music_in(seen) }
+  }
+}
+
+test "invisible characters are ignored in blank lines and in labels, but a title keeps them" {
+  marked = """
+    ~ti~tle~:~T~
+    ~ tem~po ~: 90
+    ~
+     ~ ~// a comment
+    ~be~ats: 2
+    b\u{e9}: C4:2
+    ~mel~ody~: C5:4
+    Be~\u{301}: D4:2
+    """
+  for typed in helpers.with_invisibles_at_marks(marked) {
+    expect read(typed).title == typed.lines()[0].cut(':').1
+    expect music_in(typed) == music_in(marked.replace("~", ""))
+  }
 }
 
 test "each mistake is named" {
