@@ -19,6 +19,7 @@ None.
 11. A limit that I spell correctly in the choir's file is either obeyed or refused.
 12. If a voice is labeled `melody`, the order of the voices never changes which strokes count as
     melody.
+13. An invisible character never adds a ringer or a voice.
 
 ## Other rules that a user would notice
 - A note is held for its written length, and is never cut short to start a swap. To damp early,
@@ -41,10 +42,15 @@ None.
 - A `--tempo` at which any swap or handover would be short of its time is refused, since rules 4 and
   10 can't both be kept. The message gives the fastest tempo that the parts allow, and the change
   that sets it, or the earliest if several do. Mistakes in the files are reported before this.
-- Two labels, or two ringers' names, are the same if they differ only in case, or in how an accented
-  letter was typed.
+- Two labels, or two ringers' names, are the same if they differ only in case, in invisible
+  characters, or in how an accented letter was typed.
+- A line that begins with `//` is a comment even with invisible characters between the slashes. One
+  in a note, a number or a limit is a mistake.
+- A name is refused if it has a limit's word either as it's typed or without its invisible
+  characters. That's reported before its being too long.
 - A name's characters are counted as a reader sees them, so an accented letter is one however it was
-  typed. A control character in a name is shown as U+FFFD, as in a title.
+  typed. An invisible character that stands alone, such as a zero-width space, counts as one too. A
+  control character in a name is shown as U+FFFD, as in a title.
 - A limit's words are in lower case. A colon with nothing after it gives no limits, but a comma with
   nothing after it is a mistake. A ringer may list a kept bell twice.
 - The piece's mistakes are reported before anything about the choir's file, and then that file's

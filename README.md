@@ -79,6 +79,10 @@ After a colon, any of these limits may follow, in any order, separated by commas
   must be in the keeper's range, and a bell has one keeper at most. One that the piece doesn't use
   changes nothing, so one file serves every piece.
 
+In this file and in a piece, invisible characters are ignored in deciding whether a line is blank,
+whether a name or a label is empty, and whether two are the same. They're the ones that Unicode
+calls default ignorable, such as a byte order mark or a zero-width space.
+
 Limits outrank covering notes, even the melody. Bells that are outside everyone's range are listed
 at the end of the table, and their notes are uncovered. The cues and the animation use the names.
 

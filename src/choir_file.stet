@@ -5,6 +5,7 @@ import unicode
 import ./choir { BellRange, Choir, Ringer, Side, SwapTime }
 import ./notation
 import ./piece { Bell, bell_count }
+import ./spelling
 
 const max_name_length = 20
 
@@ -53,20 +54,18 @@ pub fn read(text: Str, swap: SwapTime) -> Choir uses nothing {
 }
 
 fn Reader.read_line(edit self, line: Str) {
-  if line.is_empty() { return }
+  if unicode.trim(spelling.visible_content(line)).is_empty() { return }
 
   (before, after) = line.cut(':')
   name = unicode.trim(before)
-  if name.is_empty() { fail Mistake { words: line, problem: :bad_name } }
+  key = spelling.key(name)
+  if key.is_empty() { fail Mistake { words: line, problem: :bad_name } }
   if looks_like_limit_or_comment(name) { fail Mistake { words: name, problem: :not_a_name } }
   if unicode.grapheme_count(name) > max_name_length {
     fail Mistake { words: name, problem: :bad_name }
   }
 
-  if not @name_keys.add(unicode.name_key(name)) {
-    fail Mistake { words: name, problem: :repeated_name }
-  }
-
+  if not @name_keys.add(key) { fail Mistake { words: name, problem: :repeated_name } }
   if @ringers.size == bell_count { fail Mistake { words: name, problem: :too_many } }
 
   var ringer = Ringer { name: printf.replace_control_chars(name) }, kept_names = List<Text>()
@@ -88,7 +87,9 @@ fn Reader.read_line(edit self, line: Str) {
 }
 
 fn looks_like_limit_or_comment(name: Str) -> Bool {
-  words = unicode.split_where(unicode.name_key(name), c => not unicode.is_letter(c))
+  // An invisible character may be inside a limit's word, or all that parts it from the name.
+  both_readings = "{spelling.key(name)} {unicode.name_key(name)}"
+  words = unicode.split_where(both_readings, c => not unicode.is_letter(c))
   name.has(',') or name.has('#') or words.any(word => limit_words.has(word))
 }
 

@@ -53,6 +53,8 @@ test "a name can't have a comma, a #, or a limit's word in any case" {
   expect mistake_in("Ben\n{name}{each("", ": swap 2s")}") == (2, :not_a_name)
 }
 
+expect mistake_in(each("Ann sw\u{200b}ap 5s", "Ann\u{200b}swap 5s")) == (1, :not_a_name)
+
 test "a limit's word is only refused as a whole run of letters" {
   name = each(
     "Swapna Granger",

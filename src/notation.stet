@@ -1,6 +1,7 @@
 // Reads a piece from the text that README.md describes.
 import unicode
 import ./piece { BeatsPerBar, Bell, Note, Piece, Tempo, ticks_per_beat }
+import ./spelling
 
 const max_beats_per_note = 1_000
 
@@ -101,11 +102,11 @@ fn common_end(voices: [Voice], bar_length: Size) -> Int {
 fn Reader.bar_beats(self) -> BeatsPerBar { @beats_per_bar else 4 }
 
 fn Reader.read_line(edit self, line: Str) {
-  if line.is_empty() { return }
+  if spelling.visible_content(line).trim().is_empty() { return }
 
   // A length has a colon too, so a line of notes with no label mustn't pass for a new voice.
   (before, some(after)) = line.cut(':') else fail Mistake { word: line, problem: :no_label }
-  label = unicode.name_key(before)
+  label = spelling.key(before)
   value = after.trim()
   if label.is_empty() or label.has(' ') { fail Mistake { word: before, problem: :no_label } }
 
