@@ -56,3 +56,39 @@ expect_exit 0 sh -c '"$PROGRAM" in -r 1 -s 1s -o /dev/null > /dev/null'
 "$PROGRAM" in -r 1 -s 1s -o /dev/stdout | cat > both
 expect_text both '</svg>'
 expect_text both 'Cues for ringer 1'
+
+# However a pipe is named, it gets just what a file would, and it's still a pipe afterwards. This
+# animation is more than a pipe can hold at once.
+{ echo 'tempo: 60'; yes 'melody: C5 D5 E5 F5' | head -n 500; } > long
+"$PROGRAM" long -r 2 -s 1s -o animation > cues
+[ "$(wc -c < animation)" -gt 1000000 ]
+rm guide.svg
+mkfifo pipe guide.svg
+ln -s pipe link
+
+# Expects a command to succeed, and to send these files' contents to the named pipe.
+expect_piped() {
+  timeout 60 cat "$1" > piped &
+  expect_exit 0 sh -c "\"\$PROGRAM\" long -r 2 -s 1s $2"
+  wait
+  [ -p "$1" ]
+  shift 2
+  cat "$@" | cmp - piped
+}
+
+expect_piped pipe '-o pipe > pipe' animation cues
+expect_piped pipe '-o link > pipe' animation cues
+expect_piped pipe '-o /dev/stdout > pipe' animation cues
+expect_piped guide.svg '' animation
+expect_piped pipe '-o pipe' animation
+cmp out cues
+
+# This is what a shell makes of --out >(cat > piped).
+"$PROGRAM" long -r 2 -s 1s -o /dev/fd/3 3>&1 > out | cat > piped
+cmp piped animation
+cmp out cues
+
+# A reader that leaves early hasn't had the animation.
+timeout 60 head -c 1 pipe > piped &
+expect_exit 3 "$PROGRAM" long -r 2 -s 1s -o pipe
+wait
