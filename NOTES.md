@@ -89,7 +89,10 @@ None.
   labels, so the score shows less of what's coming. A hand that's ruled out has no lane, and rests
   at the table.
 - The animation loops, and replaces any file of its name except the piece, the choir's file, or the
-  file that standard output goes to. Both outputs may go to one pipe or device, such as /dev/null.
+  file that standard output goes to. Both outputs may go to one pipe or device, such as /dev/null,
+  and then the whole animation comes first. A named pipe is waited for until it has a reader, and
+  isn't opened by a run that's refused. If the reader leaves while the animation is still being
+  written, that's exit code 3.
 - A piece has one tempo, of 1 to 10,000, and one bar length, of 1 to 100 beats. A length is at most
   1,000 beats, and what it divides a beat by must go into 10,080, as 1 to 10, 12, 16 and 32 do. A
   swap takes up to an hour. There can be 120 ringers, which is one for every bell.

@@ -8,8 +8,8 @@ table's layout and a cue list for each ringer, and saves an animated practice gu
 
 `--swap` is the time that it takes to put one bell down and lift another. Open guide.svg in a
 browser to watch the whole table, above a scrolling lane for each hand. `--out FILE` saves it under
-another name. cues.txt says who has which bells and which notes are uncovered, and then has rows
-like these for each ringer:
+another name, or sends it to a pipe. cues.txt says who has which bells and which notes are
+uncovered, and then has rows like these for each ringer:
 
     bar  beat  hand   cue
       4  3     right  ring F5 for 2 beats

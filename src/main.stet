@@ -1,5 +1,6 @@
 // The command line, and the only module that touches files.
 import cli
+import file_changes
 import io
 import system
 import ./choir { Choir, RingerCount, SwapTime }
@@ -73,6 +74,17 @@ fn is_stdout_file(path: Path) -> Bool {
   io.stat(path)?.kind == :file and io.is_same_file(path, "/dev/stdout")
 }
 
+// A pipe is written to. A file is replaced, whole or not at all.
+fn save_animation(out: Path, svg: Str) {
+  if io.stat(out)?.kind != :pipe {
+    io.save(out, svg)
+  } else if io.is_same_file(out, "/dev/stdout") {
+    io.write_stdout(svg)  // Opening the pipe again would wait forever if its reader has left.
+  } else {
+    file_changes.create(out).add(svg)
+  }
+}
+
 fn run(options: Options) {
   tune = read_piece(options.piece)
   team = read_choir(options)
@@ -86,7 +98,7 @@ fn run(options: Options) {
   }
 
   made = make_plan(tune, team, options.tempo)
-  io.save(out, guide.svg(made)) catch e { fail Failure.write_failed("{e}") }
+  save_animation(out, guide.svg(made)) catch e { fail Failure.write_failed("{e}") }
 
   pages = [summary.summary(made)] + cues.cue_lists(made)
   io.with_stdout(add => add(pages.join("\n"))) catch e {

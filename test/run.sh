@@ -92,3 +92,9 @@ cmp out cues
 timeout 60 head -c 1 pipe > piped &
 expect_exit 3 "$PROGRAM" long -r 2 -s 1s -o pipe
 wait
+
+# Nor does the program wait for another, if the reader of both outputs has left before it starts.
+true < pipe &
+exec 3> pipe
+wait
+expect_exit 3 timeout 60 sh -c 'exec "$PROGRAM" long -r 2 -s 1s -o pipe >&3'
