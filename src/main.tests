@@ -756,6 +756,28 @@ test "the count-in is worked out for the new tempo" with scenarios {
   expect_printed(piece, "--tempo 50 --ringers 1 --swap 2s", stdout)
 }
 
+test "the slowest tempo is 1 beat a minute" with scenarios {
+  stdout = """
+    Untitled
+    1 bell, 1 ringer, 1 beat a minute (planned for 60), 1s to swap
+    2 of 2 notes rung
+
+    The table, from left to right as the ringers see it:
+      Ann: C5
+
+    Cues for Ann
+    In front of you: C5
+    bar  beat  hand  cue
+      0  1     left  LIFT C5 (rings in 240.00s)
+      1  1     left  ring C5 for 1 beat
+      1  2     left  ring C5 for 3 beats
+      2  1     left  PUT DOWN C5
+
+    """
+  options = "--choir choir --swap 1s --tempo 1"
+  expect_printed("tempo: 60\nmelody: C5 C5:3 |\n", options, stdout, "Ann: left hand only\n")
+}
+
 test "the written tempo gives just the cues and the animation of no --tempo" with scenarios {
   with_tool(() => {
     usual = run_command("tune -r 1 -s 1s")

@@ -23,7 +23,8 @@ parts() { sed -e 2d -e '/LIFT/d' -e '/PUT DOWN/d' "$1" | tr -s ' '; }
 parts cues.txt > parts.txt
 for tempo in 1 60 120; do
   "$PROGRAM" "$piece" --ringers 4 --swap 1s --tempo $tempo > retimed.txt
-  grep -x "20 bells, 4 ringers, $tempo beats a minute (planned for 100), 1s to swap" retimed.txt
+  if [ $tempo = 1 ]; then beats=beat; else beats=beats; fi
+  grep -x "20 bells, 4 ringers, $tempo $beats a minute (planned for 100), 1s to swap" retimed.txt
   parts retimed.txt | cmp - parts.txt
 done
 "$PROGRAM" "$piece" --ringers 4 --swap 1s --tempo 121 2>&1 | grep 'for these parts is 120\.$'
