@@ -1,6 +1,7 @@
 import ./choir { Choir }
 import ./helpers { Few, Limits, Stroke, choir_named, choir_of, piece_of }
 import ./notation
+import ./piece { Tempo }
 import ./schedule
 import ./search
 
@@ -28,6 +29,18 @@ test "the line under the title gives both tempos" {
   made = schedule.schedule(tune, Choir.numbered(1, 1s), [0]) else panic("that hand can play it")
   line = "1 bell, 1 ringer, 60 beats a minute (planned for 100), 1s to swap. 1 of 1 notes rung."
   expect svg(made).contains(">{line}<")
+}
+
+test "any tempo is in plain digits on the first page and under the title, and only 1 is singular" (
+  drawn: Tempo,
+) {
+  tempo = each(drawn, 1, 2, 10_000)
+  tune = notation.read("tempo: {each(tempo, 60)}\na: C5").at_tempo(tempo)
+  made = schedule.schedule(tune, Choir.numbered(1, 1s), [0]) else panic("that hand can play it")
+  for shown in [summary.summary(made).lines()[1], svg(made)] {
+    expect shown.contains(", {tempo} beat a minute") == (tempo == 1)
+    expect shown.contains(", {tempo} beats a minute") == (tempo > 1)
+  }
 }
 
 test "a title can't add markup" {
