@@ -46,7 +46,8 @@ pub fn setting(made: Plan) -> Text {
   ringers = made.choir.ringers.size.with_noun("ringer", "ringers")
   (tempo, written) = (made.piece.tempo, made.piece.written_tempo)
   planned = if tempo == written { "" } else { " (planned for {written})" }
-  "{bells}, {ringers}, {tempo} beats a minute{planned}, {made.choir.swap} to swap"
+  beats = if tempo == 1 { "beat" } else { "beats" }
+  "{bells}, {ringers}, {tempo} {beats} a minute{planned}, {made.choir.swap} to swap"
 }
 
 pub fn coverage(made: Plan) -> Text {
