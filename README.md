@@ -109,12 +109,15 @@ the piece, which deals the bells out afresh, and use `--tempo` to learn those pa
 
 The proofs cover the work between reading and printing. Reading the piece, the choir's file and the
 options is only tested. So is all that's printed or drawn, including the table, the list of
-uncovered notes and the words and numbers in each cue.
+uncovered notes and the words and numbers in each cue. That a limit is either read or refused, and
+that an invisible character adds no ringer or voice, are only tested too.
 
 **Proved of the piece** (src/piece.stet, src/notation.stet):
 - Its notes are in order, and no two notes of one bell overlap.
 - Putting the voices together loses no stroke and adds none, and a bell sounds just when some voice
   has it sounding.
+- Given the voices, the melody is the one labeled `melody`, whatever their order, or else the first.
+  Telling which labels are the same, and gathering each voice's notes, are only tested.
 - A stroke counts as melody just when the melody strikes that bell then, or is still holding it.
 - Given the voices' lengths, they're accepted just when they all end in the same bar. Adding up
   those lengths, making this check on every piece and refusing an empty bar are only tested.

@@ -1,6 +1,8 @@
 // Reads a piece from the text that README.md describes.
 import unicode
-import ./piece { BeatsPerBar, Bell, Note, Piece, Tempo, ticks_per_beat }
+import ./piece {
+  BeatsPerBar, Bell, Note, Piece, Tempo, is_sounding, is_sounding_in_melody, ticks_per_beat,
+}
 import ./spelling
 
 const max_beats_per_note = 1_000
@@ -67,9 +69,26 @@ pub fn read(text: Str) -> Piece uses nothing {
 
 // Returns the notes of all the voices, with the melody's marked.
 fn written_notes(voices: Map<Text, Voice>) -> List<Note> {
+  // The melody sounds just when the voice with that label does, or with none, the first voice.
+  claim if not voices.is_empty() {
+    every bell: Bell {
+      every time: Int {
+        is_sounding_in_melody(result, bell, time)
+          == is_sounding((voices.get("melody") else voices.values()[0]).notes, bell, time)
+      }
+    }
+  }
+
   melody = voices.position("melody") else 0
   var notes = List<Note>()
   for at, voice in voices.values() {
+    invariant every bell: Bell {
+      every time: Int {
+        is_sounding_in_melody(notes, bell, time)
+          == (melody < at and is_sounding(voices.values()[melody].notes, bell, time))
+      }
+    }
+
     notes.append(voice.notes.map(note => Note { ..note, is_melody: at == melody }))
   }
 

@@ -49,7 +49,7 @@ spec fn is_struck_in_melody(notes: [Note], bell: Bell, time: Int) -> Bool {
   any note in notes { note.bell == bell and note.start == time and note.is_melody }
 }
 
-spec fn is_sounding(notes: [Note], bell: Bell, time: Int) -> Bool {
+pub spec fn is_sounding(notes: [Note], bell: Bell, time: Int) -> Bool {
   any note in notes { note.bell == bell and note.start <= time < note.end }
 }
 
