@@ -44,8 +44,8 @@ None.
   that sets it, or the earliest if several do. Mistakes in the files are reported before this.
 - Two labels, or two ringers' names, are the same if they differ only in case, in invisible
   characters, or in how an accented letter was typed.
-- A line that begins with `//` is a comment even with invisible characters between the slashes. One
-  in a note, a number or a limit is a mistake.
+- A line that begins with `//` is a comment even with invisible characters between the slashes. An
+  invisible character in a note, a number or a limit is reported as a mistake.
 - A name is refused if it has a limit's word either as it's typed or without its invisible
   characters. That's reported before its being too long.
 - A name's characters are counted as a reader sees them, so an accented letter is one however it was
