@@ -1,16 +1,55 @@
 // These tests run the real main on a simulated machine.
 import server/scenarios { CommandResult, check_all_or_nothing, read_file, run_command, write_file }
 
+const three_bells = "title: Three\ntempo: 60\nmelody: C5 D5 E5 C5 D5\n"
+const ode_to_joy: Str = embed "../examples/ode-to-joy.txt"
+
+// The alto swaps C5 for E5 in a rest of four beats.
+const two_chords =
+  "title: Two Chords\ntempo: 72\nmelody: G5:4 | G5:4 |\nalto: C5:2 r:2 | r:2 E5:2 |\n"
+
+// At this tempo, one hand has no time for the alto's note.
+const quick_alto = "tempo: 120\nmelody: C5 r:3 | E5:4 |\nalto: r:2 G4 r | r:4 |\n"
+const one_handed = "Ann: left hand only\n"
+
+// To ring all of this piece, Ann has to pass C5 to Mary Jo in a rest of 2s.
+const handover_piece = "tempo: 60\nmelody: C5+E5 r:2 C5:3 r:2 |\nbass: r:4 | G4:4 |\n"
+const handover_choir = """
+  // from left to right
+  Ann: swap 3s, right hand only, range G4 to C5
+
+  Mary Jo: range C5 to E5, left hand only
+  """
+
+// The machine starts with a good piece in the file tune, and a bad one in typo.
 fn with_tool(scene: fn()) {
   scenarios.run(
     main,
     autostart: false,
-    files: [
-      ("tune", "title: Three\ntempo: 60\nmelody: C5 D5 E5 C5 D5\n"),
-      ("typo", "melody: C5 H5"),
-    ],
+    files: [("tune", three_bells), ("typo", "melody: C5 H5")],
     scene,
   )
+}
+
+// Runs the tool on a piece with these options, and expects it to print just `stdout`. The options
+// can name the choir's file as choir.
+fn expect_printed(piece: Str, options: Str, stdout: Str, choir: Str = "") {
+  with_tool(() => {
+    write_file("piece", piece)
+    write_file("choir", choir)
+    expect run_command("piece {options}") == CommandResult { stdout }
+  })
+}
+
+// Runs the tool in the same way, and expects it to give just this message and to change no file.
+fn expect_refused(piece: Str, options: Str, exit_code: Int, message: Str, choir: Str = "") {
+  files: [(Str, Str); 3] = [("piece", piece), ("choir", choir), ("guide.svg", "the last animation")]
+  with_tool(() => {
+    for (name, text) in files { write_file(name, text) }
+    expect run_command("piece {options}")
+      == CommandResult { exit_code, stderr: "handbells: {message}\n" }
+    for (name, text) in files { expect read_file(name) == text }
+  })
 }
 
 test "prints a plan, and lists the notes that it can't cover" with scenarios {
@@ -59,17 +98,6 @@ test "whatever fails, the animation is saved whole or not at all" with scenarios
   with_tool(() => check_all_or_nothing("tune -r 2 -s 1s"))
 }
 
-// Expects a piece to be refused with this message, and the last animation to be left as it was.
-fn expect_refused(text: Str, message: Str) {
-  write_file("piece", text)
-  write_file("guide.svg", "the last animation")
-  expect run_command("piece -r 2 -s 1s")
-    == CommandResult { exit_code: 1, stderr: "handbells: piece: {message}\n" }
-  expect read_file("guide.svg") == "the last animation"
-}
-
-const ode_to_joy: Str = embed "../examples/ode-to-joy.txt"
-
 test "a piece whose voices end in different bars is refused" with scenarios {
   (text, counts) = each(
     (
@@ -85,147 +113,114 @@ test "a piece whose voices end in different bars is refused" with scenarios {
       "melody has 2 bars, descant has 3 bars",
     ),
   )
-  with_tool(
-    () => expect_refused(
-      text,
-      "the voices end in different bars ({counts}): check the labels, or add rests",
-    )
-  )
+  message = "piece: the voices end in different bars ({counts}): check the labels, or add rests"
+  expect_refused(text, "-r 2 -s 1s", 1, message)
 }
 
 test "voices may end on different beats of the last bar" with scenarios {
-  with_tool(() => {
-    write_file("piece", "tempo: 60\nmelody: E5:4 |\nmelody: | E5:4 |\nbass: C4:4 | r:1/2\n")
-    stdout = """
-      Untitled
-      2 bells, 1 ringer, 60 beats a minute, 1s to swap
-      3 of 3 notes rung
+  piece = "tempo: 60\nmelody: E5:4 |\nmelody: | E5:4 |\nbass: C4:4 | r:1/2\n"
+  stdout = """
+    Untitled
+    2 bells, 1 ringer, 60 beats a minute, 1s to swap
+    3 of 3 notes rung
 
-      The table, from left to right as the ringers see it:
-        Ringer 1: C4 E5
+    The table, from left to right as the ringers see it:
+      Ringer 1: C4 E5
 
-      Cues for ringer 1
-      In front of you: C4 E5
-      bar  beat  hand   cue
-        0  1     left   LIFT C4 (rings in 4.00s)
-        0  1     right  LIFT E5 (rings in 4.00s)
-        1  1     left   ring C4 for 4 beats
-        1  1     right  ring E5 for 4 beats
-        2  1     right  ring E5 for 4 beats
-        3  1     left   PUT DOWN C4
-        3  1     right  PUT DOWN E5
+    Cues for ringer 1
+    In front of you: C4 E5
+    bar  beat  hand   cue
+      0  1     left   LIFT C4 (rings in 4.00s)
+      0  1     right  LIFT E5 (rings in 4.00s)
+      1  1     left   ring C4 for 4 beats
+      1  1     right  ring E5 for 4 beats
+      2  1     right  ring E5 for 4 beats
+      3  1     left   PUT DOWN C4
+      3  1     right  PUT DOWN E5
 
-      """
-    expect run_command("piece -r 1 -s 1s") == CommandResult { stdout }
-  })
+    """
+  expect_printed(piece, "-r 1 -s 1s", stdout)
 }
 
 test "a piece with an empty bar is refused" with scenarios {
-  with_tool(
-    () => expect_refused(
-      "tempo: 60\nmelody: C5:4 | | D5:4 |\n",
-      "line 2, at '|': an empty bar needs a rest",
-    )
-  )
+  piece = "tempo: 60\nmelody: C5:4 | | D5:4 |\n"
+  expect_refused(piece, "-r 2 -s 1s", 1, "piece: line 2, at '|': an empty bar needs a rest")
 }
 
 test "the harmony can't cut a held melody note short to save notes of its own" with scenarios {
-  with_tool(() => {
-    write_file(
-      "piece",
-      """
-        tempo: 60
-        melody: C5:4 |
-        alto:   r C5:3 |
-        tenor:  r:2 G4 G4 |
-        bass:   E4 E4 E4 E4 |
-        """,
-    )
-    stdout = """
-      Untitled
-      3 bells, 1 ringer, 60 beats a minute, 1s to swap
-      6 of 8 notes rung, 2 uncovered
+  piece = """
+    tempo: 60
+    melody: C5:4 |
+    alto:   r C5:3 |
+    tenor:  r:2 G4 G4 |
+    bass:   E4 E4 E4 E4 |
+    """
+  stdout = """
+    Untitled
+    3 bells, 1 ringer, 60 beats a minute, 1s to swap
+    6 of 8 notes rung, 2 uncovered
 
-      The table, from left to right as the ringers see it:
-        Ringer 1: E4 C5
+    The table, from left to right as the ringers see it:
+      Ringer 1: E4 C5
 
-      Uncovered notes:
-        bar 1 beat 3: G4
-        bar 1 beat 4: G4
+    Uncovered notes:
+      bar 1 beat 3: G4
+      bar 1 beat 4: G4
 
-      Cues for ringer 1
-      In front of you: E4 C5
-      bar  beat  hand   cue
-        0  1     left   LIFT E4 (rings in 4.00s)
-        0  1     right  LIFT C5 (rings in 4.00s)
-        1  1     left   ring E4 for 1 beat
-        1  1     right  ring C5 for 1 beat
-        1  2     left   ring E4 for 1 beat
-        1  2     right  ring C5 for 3 beats
-        1  3     left   ring E4 for 1 beat
-        1  4     left   ring E4 for 1 beat
-        2  1     left   PUT DOWN E4
-        2  1     right  PUT DOWN C5
+    Cues for ringer 1
+    In front of you: E4 C5
+    bar  beat  hand   cue
+      0  1     left   LIFT E4 (rings in 4.00s)
+      0  1     right  LIFT C5 (rings in 4.00s)
+      1  1     left   ring E4 for 1 beat
+      1  1     right  ring C5 for 1 beat
+      1  2     left   ring E4 for 1 beat
+      1  2     right  ring C5 for 3 beats
+      1  3     left   ring E4 for 1 beat
+      1  4     left   ring E4 for 1 beat
+      2  1     left   PUT DOWN E4
+      2  1     right  PUT DOWN C5
 
-      """
-    expect run_command("piece -r 1 -s 1s") == CommandResult { stdout }
-  })
+    """
+  expect_printed(piece, "-r 1 -s 1s", stdout)
 }
 
 test "an uncovered stroke is marked as melody until the melody's note ends" with scenarios {
-  with_tool(() => {
-    write_file(
-      "piece",
-      """
-        tempo: 60
-        melody: C5+E5+G5:2 C5+E5 C5+E5 |
-        alto: r G5:3 |
-        tenor: r:2 G5:2 |
-        """,
-    )
-    stdout = """
-      Untitled
-      3 bells, 1 ringer, 60 beats a minute, 2s to swap
-      6 of 9 notes rung, 3 uncovered
+  piece = """
+    tempo: 60
+    melody: C5+E5+G5:2 C5+E5 C5+E5 |
+    alto: r G5:3 |
+    tenor: r:2 G5:2 |
+    """
+  stdout = """
+    Untitled
+    3 bells, 1 ringer, 60 beats a minute, 2s to swap
+    6 of 9 notes rung, 3 uncovered
 
-      The table, from left to right as the ringers see it:
-        Ringer 1: C5 E5
+    The table, from left to right as the ringers see it:
+      Ringer 1: C5 E5
 
-      Uncovered notes:
-        bar 1 beat 1: G5 (melody)
-        bar 1 beat 2: G5 (melody)
-        bar 1 beat 3: G5
+    Uncovered notes:
+      bar 1 beat 1: G5 (melody)
+      bar 1 beat 2: G5 (melody)
+      bar 1 beat 3: G5
 
-      Cues for ringer 1
-      In front of you: C5 E5
-      bar  beat  hand   cue
-        0  1     left   LIFT C5 (rings in 4.00s)
-        0  1     right  LIFT E5 (rings in 4.00s)
-        1  1     left   ring C5 for 2 beats
-        1  1     right  ring E5 for 2 beats
-        1  3     left   ring C5 for 1 beat
-        1  3     right  ring E5 for 1 beat
-        1  4     left   ring C5 for 1 beat
-        1  4     right  ring E5 for 1 beat
-        2  1     left   PUT DOWN C5
-        2  1     right  PUT DOWN E5
+    Cues for ringer 1
+    In front of you: C5 E5
+    bar  beat  hand   cue
+      0  1     left   LIFT C5 (rings in 4.00s)
+      0  1     right  LIFT E5 (rings in 4.00s)
+      1  1     left   ring C5 for 2 beats
+      1  1     right  ring E5 for 2 beats
+      1  3     left   ring C5 for 1 beat
+      1  3     right  ring E5 for 1 beat
+      1  4     left   ring C5 for 1 beat
+      1  4     right  ring E5 for 1 beat
+      2  1     left   PUT DOWN C5
+      2  1     right  PUT DOWN E5
 
-      """
-    expect run_command("piece -r 1 -s 2s") == CommandResult { stdout }
-  })
-}
-
-// Runs the tool on a piece with these options, and expects it to print `stdout`.
-fn expect_printed(piece: Str, options: Str, stdout: Str, choir: Str = "") {
-  with_tool(() => {
-    write_file("piece", piece)
-    write_file("choir", choir)
-    expect run_command("piece {options}") == CommandResult { stdout }
-  })
-}
-
-fn expect_plan(piece: Str, choir: Str, swap: Str, stdout: Str) {
-  expect_printed(piece, "--choir choir --swap {swap}", stdout, choir)
+    """
+  expect_printed(piece, "-r 1 -s 2s", stdout)
 }
 
 test "a bass that's written first doesn't cost the melody its notes" with scenarios {
@@ -260,17 +255,10 @@ test "only the voice labeled melody is marked as melody, though it comes second"
       3  1     left  PUT DOWN C5
 
     """
-  expect_plan(piece, "Swapna Granger: left hand only\n", "1s", stdout)
+  expect_printed(piece, "--choir choir --swap 1s", stdout, "Swapna Granger: left hand only\n")
 }
 
 test "a handover gets half of each ringer's time" with scenarios {
-  piece = "tempo: 60\nmelody: C5+E5 r:2 C5:3 r:2 |\nbass: r:4 | G4:4 |\n"
-  choir = """
-    // from left to right
-    Ann: swap 3s, right hand only, range G4 to C5
-
-    Mary Jo: range C5 to E5, left hand only
-    """
   stdout = """
     Untitled
     3 bells, 2 ringers, 60 beats a minute, 1s to swap
@@ -304,15 +292,10 @@ test "a handover gets half of each ringer's time" with scenarios {
       3  1     left  PUT DOWN C5
 
     """
-  expect_plan(piece, choir, "1s", stdout)
+  expect_printed(handover_piece, "--choir choir --swap 1s", stdout, handover_choir)
 }
 
 test "a handover that's short of the two halves isn't made" with scenarios {
-  piece = "tempo: 60\nmelody: C5+E5 r:2 C5:3 r:2 |\nbass: r:4 | G4:4 |\n"
-  choir = """
-    Ann: swap 3s, right hand only, range G4 to C5
-    Mary Jo: range C5 to E5, left hand only
-    """
   stdout = """
     Untitled
     3 bells, 2 ringers, 60 beats a minute, 1.1s to swap
@@ -342,7 +325,7 @@ test "a handover that's short of the two halves isn't made" with scenarios {
       3  1     left  PUT DOWN E5
 
     """
-  expect_plan(piece, choir, "1.1s", stdout)
+  expect_printed(handover_piece, "--choir choir --swap 1.1s", stdout, handover_choir)
 }
 
 test "a kept bell stays with its keeper, even if that leaves it uncovered" with scenarios {
@@ -383,7 +366,7 @@ test "a kept bell stays with its keeper, even if that leaves it uncovered" with 
       2  1     right  PUT DOWN F6
 
     """
-  expect_plan(piece, choir, "1s", stdout)
+  expect_printed(piece, "--choir choir --swap 1s", stdout, choir)
 }
 
 test "bells out of everyone's range are listed, and an idle ringer keeps their place"
@@ -429,7 +412,7 @@ test "bells out of everyone's range are listed, and an idle ringer keeps their p
       3  1     left  PUT DOWN E5
 
     """
-  expect_plan(piece, choir, "1s", stdout)
+  expect_printed(piece, "--choir choir --swap 1s", stdout, choir)
 }
 
 test "a ringer may be faster or slower than --swap, and the slowest sets the count-in"
@@ -470,7 +453,7 @@ test "a ringer may be faster or slower than --swap, and the slowest sets the cou
       2  1     left  PUT DOWN G6
 
     """
-  expect_plan(piece, choir, "2s", stdout)
+  expect_printed(piece, "--choir choir --swap 2s", stdout, choir)
 }
 
 test "a choir with no limits gets the plan of --ringers" with scenarios {
@@ -506,13 +489,7 @@ test "a mistake in the choir exits with 1, and leaves the last animation" with s
     ("Ann\nBen\nA\u{200b}nn\n", "line 3, at 'A\u{200b}nn': another ringer has this name"),
     ("// nobody yet\n", "the choir has no ringers"),
   )
-  with_tool(() => {
-    write_file("choir", text)
-    write_file("guide.svg", "the last animation")
-    expect run_command("tune --choir choir -s 1s")
-      == CommandResult { exit_code: 1, stderr: "handbells: choir: {message}\n" }
-    expect read_file("guide.svg") == "the last animation"
-  })
+  expect_refused(three_bells, "--choir choir -s 1s", 1, "choir: {message}", text)
 }
 
 test "a limit with no colon, or a # comment, isn't taken for a name" with scenarios {
@@ -525,13 +502,9 @@ test "a limit with no colon, or a # comment, isn't taken for a name" with scenar
     ("Ann (left hand only)\n", "line 1, at 'Ann (left hand only)'"),
     ("Mary Jo, right hand only\n", "line 1, at 'Mary Jo, right hand only'"),  // It's too long, too.
   )
-  with_tool(() => {
-    write_file("piece", "tempo: 60\nmelody: C5+E5:4 |\n")
-    write_file("choir", text)
-    stderr = "handbells: choir: {place}: a name can't have a comma, a #, or the word swap, only, "
-      + "range or keeps. Limits follow a colon, and comments begin with //\n"
-    expect run_command("piece --choir choir --swap 1s") == CommandResult { exit_code: 1, stderr }
-  })
+  message = "choir: {place}: a name can't have a comma, a #, or the word swap, only, range or "
+    + "keeps. Limits follow a colon, and comments begin with //"
+  expect_refused("tempo: 60\nmelody: C5+E5:4 |\n", "--choir choir --swap 1s", 1, message, text)
 }
 
 test "a line with nothing to see isn't a ringer" with scenarios {
@@ -565,7 +538,7 @@ test "a line with nothing to see isn't a ringer" with scenarios {
       2  1     left  PUT DOWN E5
 
     """
-  expect_plan(piece, choir, "1s", stdout)
+  expect_printed(piece, "--choir choir --swap 1s", stdout, choir)
 }
 
 test "an invisible character in a label doesn't start a new voice" with scenarios {
@@ -613,8 +586,6 @@ test "a choir's file that can't be read, or would be replaced, exits with 2" wit
 }
 
 test "a note stays uncovered at a slower tempo, though there's now time for it" with scenarios {
-  piece = "tempo: 120\nmelody: C5 r:3 | E5:4 |\nalto: r:2 G4 r | r:4 |\n"
-  choir = "Ann: left hand only\n"
   stdout = """
     Untitled
     3 bells, 1 ringer, 60 beats a minute (planned for 120), 1s to swap
@@ -636,12 +607,10 @@ test "a note stays uncovered at a slower tempo, though there's now time for it" 
       3  1     left  PUT DOWN E5
 
     """
-  expect_printed(piece, "--choir choir --swap 1s --tempo 60", stdout, choir)
+  expect_printed(quick_alto, "--choir choir --swap 1s --tempo 60", stdout, one_handed)
 }
 
 test "at the written tempo, only that one is given" with scenarios {
-  piece = "tempo: 120\nmelody: C5 r:3 | E5:4 |\nalto: r:2 G4 r | r:4 |\n"
-  choir = "Ann: left hand only\n"
   stdout = """
     Untitled
     3 bells, 1 ringer, 120 beats a minute, 1s to swap
@@ -663,12 +632,10 @@ test "at the written tempo, only that one is given" with scenarios {
       3  1     left  PUT DOWN E5
 
     """
-  expect_printed(piece, "--choir choir --swap 1s --tempo 120", stdout, choir)
+  expect_printed(quick_alto, "--choir choir --swap 1s --tempo 120", stdout, one_handed)
 }
 
 test "a handover is lifted on the beat that suits the new tempo" with scenarios {
-  piece = "tempo: 60\nmelody: C5+E5 r:2 C5:3 r:2 |\nbass: r:4 | G4:4 |\n"
-  choir = "Ann: swap 3s, right hand only, range G4 to C5\nMary Jo: range C5 to E5, left hand only\n"
   stdout = """
     Untitled
     3 bells, 2 ringers, 30 beats a minute (planned for 60), 1s to swap
@@ -702,11 +669,10 @@ test "a handover is lifted on the beat that suits the new tempo" with scenarios 
       3  1     left  PUT DOWN C5
 
     """
-  expect_printed(piece, "--choir choir --swap 1s --tempo 30", stdout, choir)
+  expect_printed(handover_piece, "--choir choir --swap 1s --tempo 30", stdout, handover_choir)
 }
 
 test "a brisker tempo is fine while each swap has its time" with scenarios {
-  piece = "title: Two Chords\ntempo: 72\nmelody: G5:4 | G5:4 |\nalto: C5:2 r:2 | r:2 E5:2 |\n"
   stdout = """
     Two Chords
     3 bells, 1 ringer, 80 beats a minute (planned for 72), 1s to swap
@@ -729,7 +695,7 @@ test "a brisker tempo is fine while each swap has its time" with scenarios {
       3  1     right  PUT DOWN G5
 
     """
-  expect_printed(piece, "--ringers 1 --swap 1s --tempo 80", stdout)
+  expect_printed(two_chords, "--ringers 1 --swap 1s --tempo 80", stdout)
 }
 
 test "the count-in is worked out for the new tempo" with scenarios {
@@ -775,7 +741,7 @@ test "the slowest tempo is 1 beat a minute" with scenarios {
 
     """
   options = "--choir choir --swap 1s --tempo 1"
-  expect_printed("tempo: 60\nmelody: C5 C5:3 |\n", options, stdout, "Ann: left hand only\n")
+  expect_printed("tempo: 60\nmelody: C5 C5:3 |\n", options, stdout, one_handed)
 }
 
 test "the written tempo gives just the cues and the animation of no --tempo" with scenarios {
@@ -797,25 +763,12 @@ test "a tempo that can't be used exits with 2, and leaves the last animation" wi
         + "The fastest tempo for these parts is 240.",
     ),
   )
-  with_tool(() => {
-    write_file(
-      "piece",
-      "title: Two Chords\ntempo: 72\nmelody: G5:4 | G5:4 |\nalto: C5:2 r:2 | r:2 E5:2 |\n",
-    )
-    write_file("guide.svg", "the last animation")
-    expect run_command("piece --ringers 1 --swap 1s --tempo {tempo}")
-      == CommandResult { exit_code: 2, stderr: "handbells: {message}\n" }
-    expect read_file("guide.svg") == "the last animation"
-  })
+  expect_refused(two_chords, "--ringers 1 --swap 1s --tempo {tempo}", 2, message)
 }
 
 test "the piece still needs its own tempo line" with scenarios {
-  with_tool(() => {
-    write_file("piece", "melody: C5 D5 E5 C5 |\n")
-    stderr = "handbells: piece: the piece needs a tempo, as in 'tempo: 100'\n"
-    expect run_command("piece --ringers 1 --swap 1s --tempo 60")
-      == CommandResult { exit_code: 1, stderr }
-  })
+  message = "piece: the piece needs a tempo, as in 'tempo: 100'"
+  expect_refused("melody: C5 D5 E5 C5 |\n", "--ringers 1 --swap 1s --tempo 60", 1, message)
 }
 
 test "the help has --tempo" with scenarios {
