@@ -4,6 +4,10 @@ import server/scenarios { CommandResult, read_file, run_command, write_file }
 
 pub const three_bells = "title: Three\ntempo: 60\nmelody: C5 D5 E5 C5 D5\n"
 
+// Two ringers have to share a bell to ring these chords.
+pub const full_chords =
+  "tempo: 60\nmelody: C5+D5+E5+F5:2 r:2 | D5+E5+F5+G5:2 r:2 | C5+D5+F5+G5:4 |\n"
+
 // To ring all of this piece, Ann has to pass C5 to Mary Jo in a rest of 2s.
 pub const handover_piece = "tempo: 60\nmelody: C5+E5 r:2 C5:3 r:2 |\nbass: r:4 | G4:4 |\n"
 pub const handover_choir = """

@@ -66,3 +66,35 @@ test "a line with nothing to see isn't a ringer" with scenarios {
     """
   expect_printed(piece, "--choir choir --swap 1s", stdout, choir)
 }
+
+test "a line with only a no-break space is blank, and a name keeps its invisible mark"
+    with scenarios {
+  piece = "\u{feff}tempo: 60\r\n/\u{200b}/ alto: G5:4 |\r\nmelody: C5+E5:4 |\r\n"
+  choir = "\u{feff}Ann: right hand only, keeps C5\r\n\u{a0}\r\n/\u{200b}/ high bells\r\n"
+    + "\u{feff}Cy: left hand only, keeps E5\r\n"
+  stdout = """
+    Untitled
+    2 bells, 2 ringers, 60 beats a minute, 1s to swap
+    2 of 2 notes rung
+
+    The table, from left to right as the ringers see it:
+      Ann: C5
+      \u{feff}Cy: E5
+
+    Cues for Ann
+    In front of you: C5
+    bar  beat  hand   cue
+      0  1     right  LIFT C5 (rings in 4.00s)
+      1  1     right  ring C5 for 4 beats
+      2  1     right  PUT DOWN C5
+
+    Cues for \u{feff}Cy
+    In front of you: E5
+    bar  beat  hand  cue
+      0  1     left  LIFT E5 (rings in 4.00s)
+      1  1     left  ring E5 for 4 beats
+      2  1     left  PUT DOWN E5
+
+    """
+  expect_printed(piece, "--choir choir --swap 1s", stdout, choir)
+}

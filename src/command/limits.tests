@@ -209,3 +209,26 @@ test "bells out of everyone's range are listed, and an idle ringer keeps their p
     """
   expect_printed(piece, "--choir choir --swap 1s", stdout, choir)
 }
+
+test "a plan is still printed if the limits rule out every note" with scenarios {
+  piece = "tempo: 60\nbass: C4:2 G4:2 |\nmelody: r:4 |\n"
+  choir = "Ann: range C5 to C6\n"
+  stdout = """
+    Untitled
+    2 bells, 1 ringer, 60 beats a minute, 1s to swap
+    0 of 2 notes rung, 2 uncovered
+
+    The table, from left to right as the ringers see it:
+      Ann: no bells of their own
+      Out of everyone's range: C4 G4
+
+    Uncovered notes:
+      bar 1 beat 1: C4
+      bar 1 beat 3: G4
+
+    Cues for Ann
+    You have nothing to ring in this piece.
+
+    """
+  expect_printed(piece, "--choir choir --swap 1s", stdout, choir)
+}

@@ -76,3 +76,33 @@ test "an invisible character in a label doesn't start a new voice" with scenario
     """
   expect_printed(piece, "--ringers 1 --swap 1s", stdout)
 }
+
+test "a bell keeps its first spelling, and a beat is cut but a length is exact" with scenarios {
+  piece = "tempo: 60\nbass: r Bb4:9/8\nmelody: A#4:1/3 A#4:1/3 A#4:1/3\n"
+  choir = "Ann: right hand only\n"
+  stdout = """
+    Untitled
+    1 bell, 1 ringer, 60 beats a minute, 1s to swap
+    4 of 4 notes rung
+
+    The table, from left to right as the ringers see it:
+      Ann: Bb4
+
+    Cues for Ann
+    In front of you: Bb4
+    bar  beat  hand   cue
+      0  1     right  LIFT Bb4 (rings in 4.00s)
+      1  1     right  ring Bb4 for 1/3 beats
+      1  1.33  right  ring Bb4 for 1/3 beats
+      1  1.66  right  ring Bb4 for 1/3 beats
+      1  2     right  ring Bb4 for 9/8 beats
+      1  3.12  right  PUT DOWN Bb4
+
+    """
+  expect_printed(piece, "--choir choir --swap 1s", stdout, choir)
+}
+
+test "a line with only a no-break space is a mistake in a piece" with scenarios {
+  message = "piece: line 2, at '\u{a0}': expected a label and a colon, as in 'melody: C5 D5'"
+  expect_refused("tempo: 60\n\u{a0}\nmelody: C5+E5:4 |\n", "--ringers 1 --swap 1s", 1, message)
+}

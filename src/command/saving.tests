@@ -1,6 +1,6 @@
 // Saving the animation. test/run.sh has the cases that need real pipes and links.
 import server/scenarios { check_all_or_nothing, read_file, run_command, write_file }
-import ../main { with_tool }
+import ../main { expect_refused, full_chords, with_tool }
 
 test "saves the animation, but never over the piece" with scenarios {
   with_tool(() => {
@@ -31,4 +31,11 @@ test "a choir's file that can't be read, or would be replaced, exits with 2" wit
 
 test "whatever fails, the animation is saved whole or not at all" with scenarios {
   with_tool(() => check_all_or_nothing("tune -r 2 -s 1s"))
+}
+
+test "an --out that would replace the choir is reported before a tempo that's too fast"
+    with scenarios {
+  options = "--choir choir --swap 1s --tempo 10000 --out ./choir"
+  message = "the animation would replace the choir's file: choose another --out"
+  expect_refused(full_chords, options, 2, message, "Ann\nBen\n")
 }

@@ -1,6 +1,8 @@
 // Ringing the same parts at another tempo.
 import server/scenarios { read_file, run_command }
-import ../main { expect_printed, expect_refused, handover_choir, handover_piece, with_tool }
+import ../main {
+  expect_printed, expect_refused, full_chords, handover_choir, handover_piece, with_tool,
+}
 
 // The alto swaps C5 for E5 in a rest of four beats.
 const two_chords =
@@ -175,6 +177,12 @@ test "a brisker tempo is fine while each swap has its time" with scenarios {
 
     """
   expect_printed(two_chords, "--ringers 1 --swap 1s --tempo 80", stdout)
+}
+
+test "a tempo that would rush a swap is refused, even by one beat a minute" with scenarios {
+  message = "--tempo 121 is too fast: ringer 2 can't swap C5 for G5 in time for bar 2 beat 1. "
+    + "The fastest tempo for these parts is 120."
+  expect_refused(full_chords, "--ringers 2 --swap 1s --tempo 121", 2, message)
 }
 
 test "a tempo that can't be used exits with 2, and leaves the last animation" with scenarios {
