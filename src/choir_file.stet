@@ -3,6 +3,7 @@ import cli
 import printf
 import unicode
 import ./choir { BellRange, Choir, Ringer, Side, SwapTime }
+import ./lines { BadLine, Mistake }
 import ./notation
 import ./piece { Bell, bell_count }
 import ./spelling
@@ -27,26 +28,24 @@ pub table Problem   | message: Str {
   kept_twice        | "another ringer keeps this bell"
 }
 
-pub type ReadError = at(line: Int, words: Text, problem: Problem) | no_ringers
+pub type ReadError = at(BadLine<Problem>) | no_ringers
 
 pub fn ReadError.message(self) -> Text {
   match self {
-    :at(line, words, problem) => "line {line}, at '{words}': {problem.message}"
+    :at(bad) => bad.message(bad.problem.message)
     :no_ringers => "the choir has no ringers"
   }
 }
-
-type Mistake { words: Text, problem: Problem }
 
 type Reader { ringers: List<Ringer> = [], name_keys: Set<Text> = Set() }
 
 // `swap` is the time for those who have none of their own.
 pub fn read(text: Str, swap: SwapTime) -> Choir uses nothing {
   var reader = Reader {}
-  for index, line in text.trim_prefix("\u{feff}").lines() {
-    reader.read_line(unicode.trim(line.cut_text("//").0)) catch mistake {
-      fail ReadError.at(index + 1, mistake.words, mistake.problem)
-    }
+
+  // Any Unicode space parts a limit's words, and is trimmed. A piece allows only ASCII ones.
+  lines.read_each(text, :unicode, line => reader.read_line(line)) catch bad {
+    fail ReadError.at(bad)
   }
 
   if reader.ringers.is_empty() { fail ReadError.no_ringers }
@@ -54,19 +53,15 @@ pub fn read(text: Str, swap: SwapTime) -> Choir uses nothing {
 }
 
 fn Reader.read_line(edit self, line: Str) {
-  if unicode.trim(spelling.visible_content(line)).is_empty() { return }
-
   (before, after) = line.cut(':')
   name = unicode.trim(before)
   key = spelling.key(name)
-  if key.is_empty() { fail Mistake { words: line, problem: :bad_name } }
-  if looks_like_limit_or_comment(name) { fail Mistake { words: name, problem: :not_a_name } }
-  if unicode.grapheme_count(name) > max_name_length {
-    fail Mistake { words: name, problem: :bad_name }
-  }
+  if key.is_empty() { fail Mistake(line, Problem.bad_name) }
+  if looks_like_limit_or_comment(name) { fail Mistake(name, Problem.not_a_name) }
+  if unicode.grapheme_count(name) > max_name_length { fail Mistake(name, Problem.bad_name) }
 
-  if not @name_keys.add(key) { fail Mistake { words: name, problem: :repeated_name } }
-  if @ringers.size == bell_count { fail Mistake { words: name, problem: :too_many } }
+  if not @name_keys.add(key) { fail Mistake(name, Problem.repeated_name) }
+  if @ringers.size == bell_count { fail Mistake(name, Problem.too_many) }
 
   var ringer = Ringer { name: printf.replace_control_chars(name) }, kept_names = List<Text>()
   if after is some(limits) and not limits.is_empty() {
@@ -78,8 +73,8 @@ fn Reader.read_line(edit self, line: Str) {
   // These wait for the whole line, since the range may come after them.
   for words in kept_names {
     bell = read_bell(words)
-    if not ringer.has_in_range(bell) { fail Mistake { words, problem: :kept_out_of_range } }
-    if @ringers.any(other => other.keeps.has(bell)) { fail Mistake { words, problem: :kept_twice } }
+    if not ringer.has_in_range(bell) { fail Mistake(words, Problem.kept_out_of_range) }
+    if @ringers.any(other => other.keeps.has(bell)) { fail Mistake(words, Problem.kept_twice) }
     ringer.keeps.push_unique(bell)
   }
 
@@ -94,7 +89,7 @@ fn looks_like_limit_or_comment(name: Str) -> Bool {
 }
 
 fn read_limit(limit: Str, edit ringer: Ringer, edit kept_names: List<Text>) {
-  repeated = Mistake { words: limit, problem: :repeated_limit }
+  repeated = Mistake(limit, Problem.repeated_limit)
   words = unicode.words(limit)
   match words {
     ["swap", _, ..] => {
@@ -104,25 +99,25 @@ fn read_limit(limit: Str, edit ringer: Ringer, edit kept_names: List<Text>) {
     ["left" | "right", "hand", "only"] => {
       side = if words[0] == "left" { Side.left } else { Side.right }
       if ringer.only_hand == side { fail repeated }
-      if ringer.only_hand is not none { fail Mistake { words: limit, problem: :no_hands } }
+      if ringer.only_hand is not none { fail Mistake(limit, Problem.no_hands) }
       ringer.only_hand = side
     }
     ["range", first, "to", last] => {
       if ringer.range is not none { fail repeated }
       (low, high) = (read_bell(first), read_bell(last))
-      if low > high { fail Mistake { words: limit, problem: :downward_range } }
+      if low > high { fail Mistake(limit, Problem.downward_range) }
       ringer.range = BellRange { low, high }
     }
     ["keeps", _, ..] => {
       if not kept_names.is_empty() { fail repeated }
       for name in words[1..] { kept_names.push(name) }
     }
-    else => fail Mistake { words: limit, problem: :bad_limit }
+    else => fail Mistake(limit, Problem.bad_limit)
   }
 }
 
 fn read_bell(name: Str) -> Bell {
-  notation.read_bell(name) else fail Mistake { words: name, problem: :bad_bell }
+  notation.read_bell(name) else fail Mistake(name, Problem.bad_bell)
 }
 
 data SwapOption { swap: SwapTime }
@@ -132,7 +127,7 @@ SwapOption is cli.Cli
 // A time is read as the option is, so that the two accept just the same spellings.
 fn read_time(text: Str) -> SwapTime {
   option = cli.parse<SwapOption>("handbells", ["--swap={text}"]) catch _ {
-    fail Mistake { words: text, problem: :bad_time }
+    fail Mistake(text, Problem.bad_time)
   }
 
   option.swap

@@ -4,7 +4,7 @@ fn ringers_in(text: Str) -> List<Ringer> { read(text, 1s).ringers }
 
 fn mistake_in(text: Str) -> (Int, Problem)? {
   _ = read(text, 1s) catch e {
-    return if e is :at(line, _, problem) { (line, problem) } else { none }
+    return if e is :at(bad) { (bad.line, bad.problem) } else { none }
   }
 
   none

@@ -1,5 +1,6 @@
 // Reads a piece from the text that README.md describes.
 import unicode
+import ./lines { BadLine, Mistake }
 import ./piece {
   BeatsPerBar, Bell, Note, Piece, Tempo, is_sounding, is_sounding_in_melody, ticks_per_beat,
 }
@@ -21,14 +22,14 @@ pub table Problem | message: Str {
 }
 
 pub type ReadError =
-  | at(line: Int, word: Text, problem: Problem)
+  | at(BadLine<Problem>)
   | no_tempo
   | no_notes
   | uneven_voices(bar_counts: List<(Text, Int)>)
 
 pub fn ReadError.message(self) -> Text {
   match self {
-    :at(line, word, problem) => "line {line}, at '{word}': {problem.message}"
+    :at(bad) => bad.message(bad.problem.message)
     :no_tempo => "the piece needs a tempo, as in 'tempo: 100'"
     :no_notes => "the piece has no notes"
     :uneven_voices(bar_counts) => {
@@ -37,8 +38,6 @@ pub fn ReadError.message(self) -> Text {
     }
   }
 }
-
-type Mistake { word: Text, problem: Problem }
 
 // A voice's label as it was first written, and the time that its notes and rests have reached.
 type Voice { label: Text, notes: List<Note> = [], end: Int = 0 }
@@ -53,11 +52,9 @@ type Reader {
 
 pub fn read(text: Str) -> Piece uses nothing {
   var reader = Reader {}
-  for index, line in text.trim_prefix("\u{feff}").lines() {
-    reader.read_line(line.cut_text("//").0.trim()) catch mistake {
-      fail ReadError.at(index + 1, mistake.word, mistake.problem)
-    }
-  }
+
+  // Only ASCII spaces part a voice's words, and only those are trimmed. A choir's file allows any.
+  lines.read_each(text, :ascii, line => reader.read_line(line)) catch bad { fail ReadError.at(bad) }
 
   notes = written_notes(reader.voices)
   if notes.is_empty() { fail ReadError.no_notes }
@@ -121,29 +118,27 @@ fn common_end(voices: [Voice], bar_length: Size) -> Int {
 fn Reader.bar_beats(self) -> BeatsPerBar { @beats_per_bar else 4 }
 
 fn Reader.read_line(edit self, line: Str) {
-  if spelling.visible_content(line).trim().is_empty() { return }
-
   // A length has a colon too, so a line of notes with no label mustn't pass for a new voice.
-  (before, some(after)) = line.cut(':') else fail Mistake { word: line, problem: :no_label }
+  (before, some(after)) = line.cut(':') else fail Mistake(line, Problem.no_label)
   label = spelling.key(before)
   value = after.trim()
-  if label.is_empty() or label.has(' ') { fail Mistake { word: before, problem: :no_label } }
+  if label.is_empty() or label.has(' ') { fail Mistake(before, Problem.no_label) }
 
   match label {
     "title" => {
-      if @title is not none { fail Mistake { word: label, problem: :repeated } }
+      if @title is not none { fail Mistake(label, Problem.repeated) }
       @title = value
     }
     "tempo" => {
-      if @tempo is not none { fail Mistake { word: label, problem: :repeated } }
-      some(number) = value.to_int() else fail Mistake { word: value, problem: :bad_tempo }
-      @tempo = Tempo.of(number) else fail Mistake { word: value, problem: :bad_tempo }
+      if @tempo is not none { fail Mistake(label, Problem.repeated) }
+      some(number) = value.to_int() else fail Mistake(value, Problem.bad_tempo)
+      @tempo = Tempo.of(number) else fail Mistake(value, Problem.bad_tempo)
     }
     "beats" => {
-      if @beats_per_bar is not none { fail Mistake { word: label, problem: :repeated } }
-      if not @voices.is_empty() { fail Mistake { word: label, problem: :late_beats } }
-      some(number) = value.to_int() else fail Mistake { word: value, problem: :bad_beats }
-      @beats_per_bar = BeatsPerBar.of(number) else fail Mistake { word: value, problem: :bad_beats }
+      if @beats_per_bar is not none { fail Mistake(label, Problem.repeated) }
+      if not @voices.is_empty() { fail Mistake(label, Problem.late_beats) }
+      some(number) = value.to_int() else fail Mistake(value, Problem.bad_beats)
+      @beats_per_bar = BeatsPerBar.of(number) else fail Mistake(value, Problem.bad_beats)
     }
     else => @read_voice(label, unicode.trim(before), value)
   }
@@ -155,19 +150,19 @@ fn Reader.read_voice(edit self, key: Str, label: Str, words: Str) {
   var time = voice.end
   var last_bar_line: Int? = none  // on this line, since the next may open with the same one
   for word in words.words() {
-    if word.contains("||") { fail Mistake { word, problem: :empty_bar } }
+    if word.contains("||") { fail Mistake(word, Problem.empty_bar) }
     if word == "|" {
-      if last_bar_line == time { fail Mistake { word, problem: :empty_bar } }
-      if time % bar_length != 0 { fail Mistake { word, problem: :misplaced_bar } }
+      if last_bar_line == time { fail Mistake(word, Problem.empty_bar) }
+      if time % bar_length != 0 { fail Mistake(word, Problem.misplaced_bar) }
       last_bar_line = time
       continue
     }
 
     (chord, length) = word.cut(':')
-    end = time + (read_length(length else "1") catch problem { fail Mistake { word, problem } })
+    end = time + (read_length(length else "1") catch problem { fail Mistake(word, problem) })
     if chord != "r" {
       for name in chord.split('+') {
-        bell = read_bell(name) else fail Mistake { word, problem: :bad_bell }
+        bell = read_bell(name) else fail Mistake(word, Problem.bad_bell)
         if not @bell_names.has(bell) { @bell_names[bell] = name }
         voice.notes.push(Note { bell, start: time, end })
       }

@@ -6,7 +6,7 @@ fn notes_of(voices: Str) -> List<Note> { read("tempo: 60\n{voices}").notes }
 
 fn problem_in(text: Str) -> Problem? {
   _ = read(text) catch e {
-    return if e is :at(_, _, problem) { problem } else { none }
+    return if e is :at(bad) { bad.problem } else { none }
   }
 
   none
@@ -187,7 +187,12 @@ test "each note is read in the bar that it's written in, or the first empty bar 
 }
 
 test "any other mistake is reported before voices that end in different bars" {
-  expect read("tempo: 60\na: C5\nb: C5:8\nc: H5") fails :at(4, "H5", :bad_bell)
+  expect read("tempo: 60\na: C5\nb: C5:8\nc: H5") fails :at(BadLine {
+    line: 4,
+    words: "H5",
+    problem: :bad_bell,
+  })
+
   expect read("a: C5\nb: C5:8") fails :no_tempo
   expect read("tempo: 60\na: r\nb: r:8") fails :no_notes
 }
@@ -271,7 +276,12 @@ expect problem_in("a: C5:{each("0", "-1", "1/0", "1001", "9223372036854775807", 
   == :bad_length
 
 expect problem_in("a: C5:1/11") == :uneven_length
-expect read("\na: C5 C5 C5 | C5") fails :at(2, "|", :misplaced_bar)
+
+expect read("\na: C5 C5 C5 | C5") fails :at(BadLine {
+  line: 2,
+  words: "|",
+  problem: :misplaced_bar,
+})
 
 expect problem_in(each("a: | | C5", "a: C5:4 | |", "a: C5:4 || D5", "a: C5\nb: r:8 | |"))
   == :empty_bar

@@ -4,9 +4,6 @@ import unicode
 // Two names, or two labels, are the same just when they have the same key.
 pub fn key(words: Str) -> Text { unicode.name_key(visible(words)) }
 
-// Returns what can be seen of a line, up to what looks like a comment.
-pub fn visible_content(line: Str) -> Text { visible(line).cut_text("//").0 }
-
-fn visible(text: Str) -> Text {
+pub fn visible(text: Str) -> Text {
   unicode.split_where(text, c => unicode.is_default_ignorable(c)).join("")
 }
