@@ -4,7 +4,6 @@ import printf
 import unicode
 import ./choir { BellRange, Choir, Ringer, Side, SwapTime }
 import ./lines { BadLine, Mistake }
-import ./notation
 import ./piece { Bell, bell_count }
 import ./spelling
 
@@ -117,7 +116,7 @@ fn read_limit(limit: Str, edit ringer: Ringer, edit kept_names: List<Text>) {
 }
 
 fn read_bell(name: Str) -> Bell {
-  notation.read_bell(name) else fail Mistake(name, Problem.bad_bell)
+  piece.parse_bell(name) else fail Mistake(name, Problem.bad_bell)
 }
 
 data SwapOption { swap: SwapTime }

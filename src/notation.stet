@@ -162,7 +162,7 @@ fn Reader.read_voice(edit self, key: Str, label: Str, words: Str) {
     end = time + (read_length(length else "1") catch problem { fail Mistake(word, problem) })
     if chord != "r" {
       for name in chord.split('+') {
-        bell = read_bell(name) else fail Mistake(word, Problem.bad_bell)
+        bell = piece.parse_bell(name) else fail Mistake(word, Problem.bad_bell)
         if not @bell_names.has(bell) { @bell_names[bell] = name }
         voice.notes.push(Note { bell, start: time, end })
       }
@@ -172,20 +172,6 @@ fn Reader.read_voice(edit self, key: Str, label: Str, words: Str) {
   }
 
   voice.end = time
-}
-
-pub fn read_bell(name: Str) -> Bell? {
-  (letter, accidental, digit) = match name.bytes {
-    [letter, digit] => (letter, 0, digit)
-    [letter, '#', digit] => (letter, 1, digit)
-    [letter, 'b', digit] => (letter, -1, digit)
-    else => return none
-  }
-
-  if letter is not 'A'..='G' { return none }
-  semitone = try "C D EF G A B".bytes.find(letter)
-  octave = try digit.to_digit(10)
-  Bell.of(12 * Int(octave) + semitone + accidental)
 }
 
 // Reads a number of beats, such as 2 or 3/2, as ticks.

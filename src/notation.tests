@@ -32,9 +32,6 @@ test "reads headers, chords, rests, lengths and comments" {
   ]
 }
 
-expect read_bell("C0") == 0 and read_bell("B9") == 119 and read_bell("Cb5") == read_bell("B4")
-expect read_bell(each("Cb0", "B#9", "H5", "c5", "C", "C10", "C##5", " 5", "")) is none
-
 // Each semitone above C, with every way to write it that stays in its octave.
 const spellings: List<Text> = [
   "C", "C# Db", "D", "D# Eb", "E Fb", "F E#", "F# Gb", "G", "G# Ab", "A", "A# Bb", "B",
@@ -43,7 +40,9 @@ const spellings: List<Text> = [
 test "every spelling of a pitch is the same bell" {
   for semitone, names in spellings {
     for name in names.words() {
-      for octave in 0..10 { expect read_bell("{name}{octave}") == 12 * octave + semitone }
+      for octave in 0..10 {
+        expect piece.parse_bell("{name}{octave}") == 12 * octave + semitone
+      }
     }
   }
 }
@@ -90,7 +89,7 @@ test "every note that's written is read, at the time that its voice has reached"
   expect tune.notes == written.sorted_by(note => (note.start, note.bell))
   expect tune.end == reached.max()
   expect Set.of(tune.bells()) == Set.of(written.map(note => note.bell))
-  expect tune.bells().all(bell => read_bell(tune.name(bell)) == bell)
+  expect tune.bells().all(bell => piece.parse_bell(tune.name(bell)) == bell)
 }
 
 type HalfBeats = Int where 1 <= it <= 7

@@ -11,6 +11,21 @@ pub type Bell = Int where 0 <= it < bell_count
 pub type Tempo = Int where 1 <= it <= 10_000, "must be from 1 to 10000"  // in beats a minute
 pub type BeatsPerBar = Int where 1 <= it <= 100
 
+// Reads a name such as C5, F#5 or Bb4.
+pub fn parse_bell(name: Str) -> Bell? {
+  (letter, accidental, digit) = match name.bytes {
+    [letter, digit] => (letter, 0, digit)
+    [letter, '#', digit] => (letter, 1, digit)
+    [letter, 'b', digit] => (letter, -1, digit)
+    else => return none
+  }
+
+  if letter is not 'A'..='G' { return none }
+  semitone = try "C D EF G A B".bytes.find(letter)
+  octave = try digit.to_digit(10)
+  Bell.of(12 * Int(octave) + semitone + accidental)
+}
+
 // A stroke of a bell, which sounds from `start` until it's damped at `end`.
 pub data Note { bell: Bell, start: Int, end: Int, is_melody: Bool = false } where start < end
 

@@ -25,3 +25,6 @@ test "a printed bar and beat is never late, and less than a hundredth of a beat 
   printed = reading.time_of("{bar}", beat, beats_per_bar)
   expect printed * ticks_per_beat <= 100 * Int(time) < (printed + 1) * ticks_per_beat
 }
+
+expect parse_bell("C0") == 0 and parse_bell("B9") == 119 and parse_bell("Cb5") == parse_bell("B4")
+expect parse_bell(each("Cb0", "B#9", "H5", "c5", "C", "C10", "C##5", " 5", "")) is none
