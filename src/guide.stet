@@ -3,7 +3,7 @@ import markup
 import ./animation { Timeline }
 import ./lanes
 import ./layout { Layout }
-import ./lettering { Extent }
+import ./lettering { Label, Spacing }
 import ./plan { Plan }
 import ./stage
 import ./summary
@@ -40,26 +40,17 @@ pub fn svg(made: Plan) -> Text uses markup.any_html {
 
 // A long title is set smaller.
 fn heading(title: Str, picture_width: F64) -> Html {
-  Extent { width, height } = lettering.measure(title)
-  largest = min((picture_width - 2.0 * title_margin) / max(width, 1.0), title_baseline / height)
-  size = min(usual_title_size, largest)
-  """
-    <text x="{picture_width / 2.0}" y="{title_baseline}" font-size="{size}" textLength="{(width * size).to_fixed(1)}" lengthAdjust="spacingAndGlyphs" font-family="Georgia, serif" fill="#f0c75a">{title}</text>
-    """
+  Label(title, usual_title_size, "#f0c75a")
+    .shrunk_to(picture_width - 2.0 * title_margin, height: title_baseline)
+    .draw_as_title(picture_width / 2.0, title_baseline)
 }
 
 // A second tempo can make this line too long for a narrow picture, and then it's set smaller.
 fn subheading(made: Plan, picture_width: F64) -> Html {
-  words = "{summary.setting(made)}. {summary.coverage(made)}."
-  (x, y, usual_size, color) = (picture_width / 2.0, 74.0, 15.0, "#c5c8de")
-  if made.piece.tempo == made.piece.written_tempo {
-    return """
-      <text x="{x}" y="{y}" font-size="{usual_size}" fill="{color}">{words}</text>
-      """
-  }
-
-  largest = (picture_width - 2.0 * title_margin) / lettering.measure(words).width
-  lettering.draw(words, x, y, min(usual_size, largest), color)
+  spacing: Spacing = if made.piece.tempo == made.piece.written_tempo { :natural } else { :fitted }
+  Label("{summary.setting(made)}. {summary.coverage(made)}.", 15.0, "#c5c8de", spacing)
+    .shrunk_to(picture_width - 2.0 * title_margin)
+    .draw(picture_width / 2.0, 74.0)
 }
 
 fn timeline_of(made: Plan) -> Timeline {

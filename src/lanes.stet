@@ -4,7 +4,7 @@ import markup
 import ./animation { Key, Timeline }
 import ./choir { Choir, is_left, ringer_of }
 import ./layout { color_of }
-import ./lettering
+import ./lettering { Label }
 import ./piece { Note, Piece, ticks_per_beat }
 import ./plan { Hold, Plan }
 import ./stage
@@ -123,15 +123,19 @@ fn stripes(hands: [Size], width: F64) -> List<Html> {
   })
 }
 
-fn label_for(team: Choir, hand: Size) -> Text {
+fn lane_name(team: Choir, hand: Size) -> Text {
   "{team.name_of(ringer_of(hand))} {if is_left(hand) { "left" } else { "right" }}"
+}
+
+fn lane_label(team: Choir, words: Str) -> Label {
+  Label(words, label_size, "#fff", lettering.spacing_for_ringers(team))
 }
 
 // Returns where the labels end and the score begins, which is further along if names need the room.
 fn label_width_of(team: Choir, hands: [Size]) -> F64 {
   var width = usual_label_width
   for hand in hands {
-    words_width = lettering.measure(label_for(team, hand)).width * label_size
+    words_width = lane_label(team, lane_name(team, hand)).width()
     width = max(width, (label_x + words_width + 8.0).ceil())
   }
 
@@ -141,24 +145,14 @@ fn label_width_of(team: Choir, hands: [Size]) -> F64 {
 fn labels(team: Choir, hands: [Size], missed_rows: Size, label_width: F64) -> List<Html> {
   List.filled_by(hands.size + min(missed_rows, 1), lane => {
     (words, color) = if hands.get(lane) is some(hand) {
-      (label_for(team, hand), stage.shirt_color(ringer_of(hand)))
+      (lane_name(team, hand), stage.shirt_color(ringer_of(hand)))
     } else {
       ("uncovered", "#b3202f")
     }
 
-    y = top_of(lane) + 15.0
-    text: Html = if team.has_names() {
-      middle = label_x + lettering.measure(words).width * label_size / 2.0
-      lettering.draw(words, middle, y, label_size, "#fff")
-    } else {
-      """
-        <text x="{label_x}" y="{y}" text-anchor="start" font-size="{label_size}" fill="#fff">{words}</text>
-        """
-    }
-
     label: Html = """
       <rect x="20" y="{top_of(lane)}" width="{label_width - 20.0}" height="{lane_height - 1.0}" fill="{color}"/>
-      {text}
+      {lane_label(team, words).draw_from(label_x, top_of(lane) + 15.0)}
 
       """
     label

@@ -3,7 +3,7 @@ import markup
 import ./animation { Effect, Key, Timeline }
 import ./choir { Choir, Home, is_left, ringer_of }
 import ./layout { Layout, Point, color_of, outward, table_top }
-import ./lettering
+import ./lettering { Label }
 import ./motion { Grip, Motion, Pose }
 import ./piece { Bell }
 import ./plan { Plan }
@@ -48,8 +48,7 @@ fn body(team: Choir, places: Layout, ringer: Size) -> Html {
 // A number fits on a shirt. A name goes above the head, where no arm or bell passes in front of it.
 fn name_tag(team: Choir, ringer: Size) -> Html {
   if team.ringers[ringer].name is some(name) {
-    size = min(16.0, room_for_names / lettering.measure(name).width)
-    return lettering.draw(name, 0.0, 115.0, size, "#fff")
+    return Label(name, 16.0, "#fff").shrunk_to(room_for_names).draw(0.0, 115.0)
   }
 
   """
@@ -60,18 +59,13 @@ fn name_tag(team: Choir, ringer: Size) -> Html {
 // Says who shares the mat on this ringer's right. Long names take a line each.
 fn mat_label(team: Choir, ringer: Size, x: F64, y: F64) -> Html {
   (first, second) = ("{team.name_of(ringer)} and", "{team.name_of(ringer + 1)} share")
-  (words, color) = ("{first} {second}", "#e9d5d9")
-  if not team.has_names() {
-    return """
-      <text x="{x}" y="{y}" font-size="12" fill="{color}">{words}</text>
-      """
-  }
+  (color, spacing) = ("#e9d5d9", lettering.spacing_for_ringers(team))
+  whole = Label("{first} {second}", 12.0, color, spacing)
+  if whole.width() <= room_for_names { return whole.draw(x, y) }
 
-  if lettering.measure(words).width * 12.0 <= room_for_names {
-    return lettering.draw(words, x, y, 12.0, color)
-  }
-
-  "{lettering.draw(first, x, y - 8.0, 11.0, color)}{lettering.draw(second, x, y + 6.0, 11.0, color)}"
+  upper = Label(first, 11.0, color, spacing).draw(x, y - 8.0)
+  lower = Label(second, 11.0, color, spacing).draw(x, y + 6.0)
+  "{upper}{lower}"
 }
 
 fn table_and_mats(made: Plan, places: Layout) -> Html {
