@@ -3,11 +3,10 @@
 import markup
 import ./animation { Key, Timeline }
 import ./choir { Choir, is_left, ringer_of }
-import ./layout { color_of }
 import ./lettering { Label }
+import ./palette { color_of }
 import ./piece { Note, Piece, ticks_per_beat }
 import ./plan { Hold, Plan }
-import ./stage
 
 const usual_beat_width = 56
 const lane_height = 22.0
@@ -42,13 +41,15 @@ pub fn draw(made: Plan, timeline: Timeline, width: F64) -> Drawing {
   for index, note in tune.notes {
     if made.hand_for(index) is some(hand) {
       lane = lane_of(hands, hand)
-      score.push(note_shape(tune, note, beat_width, lane, color_of(note.bell), "#14141f"))
+      score.push(note_shape(tune, note, beat_width, lane, color_of(note.bell), palette.note_ink))
     }
   }
 
   for row, notes in missed {
     for note in notes {
-      score.push(note_shape(tune, note, beat_width, hands.size + row, "#b3202f", "#fff"))
+      score.push(
+        note_shape(tune, note, beat_width, hands.size + row, palette.uncovered, palette.white)
+      )
     }
   }
 
@@ -66,8 +67,8 @@ pub fn draw(made: Plan, timeline: Timeline, width: F64) -> Drawing {
     <g transform="translate({now_x} 0)">{timeline.animate(:translate, scroll)}
     {ruler(tune, beat_width, first_lift, bottom)}{score}</g></g>
     {labels(made.choir, hands, missed.size, label_width)}
-    <path d="M{now_x} {ruler_height - 6.0}V{bottom}" stroke="#fff" stroke-width="2"/>
-    <text x="{width / 2.0}" y="{bottom + 23.0}" font-size="12" fill="#8d91b0">Ring as a note reaches the white line. A rising wedge lifts a bell, and a falling wedge puts it down.</text>
+    <path d="M{now_x} {ruler_height - 6.0}V{bottom}" stroke="{palette.white}" stroke-width="2"/>
+    <text x="{width / 2.0}" y="{bottom + 23.0}" font-size="12" fill="{palette.hint_text}">Ring as a note reaches the white line. A rising wedge lifts a bell, and a falling wedge puts it down.</text>
 
     """
   Drawing { shapes, height: bottom + legend_height }
@@ -114,7 +115,7 @@ fn stack(notes: [Note]) -> List<List<Note>> {
 
 fn stripes(hands: [Size], width: F64) -> List<Html> {
   hands.chunks_by(hand => ringer_of(hand)).map(own => {
-    (top, color) = (top_of(lane_of(hands, own[0])), stage.shirt_color(ringer_of(own[0])))
+    (top, color) = (top_of(lane_of(hands, own[0])), palette.shirt(ringer_of(own[0])))
     stripe: Html = """
       <rect y="{top}" width="{width}" height="{F64(own.size) * lane_height - 1.0}" fill="{color}" opacity="0.2"/>
 
@@ -128,7 +129,7 @@ fn lane_name(team: Choir, hand: Size) -> Text {
 }
 
 fn lane_label(team: Choir, words: Str) -> Label {
-  Label(words, label_size, "#fff", lettering.spacing_for_ringers(team))
+  Label(words, label_size, palette.white, lettering.spacing_for_ringers(team))
 }
 
 // Returns where the labels end and the score begins, which is further along if names need the room.
@@ -145,9 +146,9 @@ fn label_width_of(team: Choir, hands: [Size]) -> F64 {
 fn labels(team: Choir, hands: [Size], missed_rows: Size, label_width: F64) -> List<Html> {
   List.filled_by(hands.size + min(missed_rows, 1), lane => {
     (words, color) = if hands.get(lane) is some(hand) {
-      (lane_name(team, hand), stage.shirt_color(ringer_of(hand)))
+      (lane_name(team, hand), palette.shirt(ringer_of(hand)))
     } else {
-      ("uncovered", "#b3202f")
+      ("uncovered", palette.uncovered)
     }
 
     label: Html = """
@@ -181,7 +182,7 @@ fn ruler(tune: Piece, beat_width: F64, start: Int, bottom: F64) -> List<Html> {
 
     marks.push("""
       <path d="{beats}" stroke="#343852"/><path d="M{x} 6V{bottom}" stroke="#7d82a8"/>
-      <text x="{x + 5.0}" y="18" text-anchor="start" font-size="13" fill="#c5c8de">{name}</text>
+      <text x="{x + 5.0}" y="18" text-anchor="start" font-size="13" fill="{palette.soft_text}">{name}</text>
 
       """)
   }
@@ -204,7 +205,7 @@ fn note_shape(tune: Piece, note: Note, beat_width: F64, lane: Int, fill: Str, in
   (x, y) = (x_of(note.start, beat_width), top_of(lane))
   (width, name) = (x_of(note.end - note.start, beat_width), tune.name(note.bell))
   block: Html = """
-    <rect x="{x}" y="{y + 2.0}" width="{width}" height="{lane_height - 5.0}" rx="4" fill="{fill}" stroke="#14141f"/>
+    <rect x="{x}" y="{y + 2.0}" width="{width}" height="{lane_height - 5.0}" rx="4" fill="{fill}" stroke="{palette.note_ink}"/>
 
     """
   if width < F64(room_for(name)) { return block }

@@ -65,6 +65,3 @@ pub fn Layout.beside(self, hand: Size, distance: F64, y: F64) -> Point {
 pub fn outward(hand: Size) -> F64 {
   if is_left(hand) { -1.0 } else { 1.0 }
 }
-
-// Each pitch has a color, and those a step apart are easy to tell from each other.
-pub fn color_of(bell: Bell) -> Text { "hsl({bell * 7 % 12 * 30},75%,72%)" }

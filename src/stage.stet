@@ -2,25 +2,19 @@
 import markup
 import ./animation { Effect, Key, Timeline }
 import ./choir { Choir, Home, is_left, ringer_of }
-import ./layout { Layout, Point, color_of, outward, table_top }
+import ./layout { Layout, Point, outward, table_top }
 import ./lettering { Label }
 import ./motion { Grip, Motion, Pose }
+import ./palette { color_of }
 import ./piece { Bell }
 import ./plan { Plan }
 import ./summary { bells_at }
-
-const shirts: List<Text> = ["#3f7cac", "#3e9c7a", "#c9803a", "#8467b5", "#c25b7c", "#6c8f3c"]
-const sleeves: List<Text> = ["#5a97c7", "#58b795", "#e39b55", "#9f83d0", "#dc7797", "#88ab57"]
-const skins: List<Text> = ["#f0c8a4", "#a9714b", "#e0ac80", "#7a4e32", "#f6d7bd"]
-const hairs: List<Text> = ["#5b3a22", "#45343a", "#c9c5c0", "#9c5227"]
 
 // A bell, mouth up, around the middle of its casting.
 const casting = "M-17-16Q-11-10-11 3Q-11 15 0 15Q11 15 11 3Q11-10 17-16Z"
 
 // Words that belong to one ringer, or to one mat, keep clear of those of the next.
 const room_for_names = layout.ringer_width - 16.0
-
-pub fn shirt_color(ringer: Size) -> Text { shirts[ringer % shirts.size] }
 
 pub fn draw(made: Plan, places: Layout, timeline: Timeline) -> Html {
   moving = Motion.new(made, places)
@@ -35,9 +29,9 @@ pub fn draw(made: Plan, places: Layout, timeline: Timeline) -> Html {
 fn body(team: Choir, places: Layout, ringer: Size) -> Html {
   """
     <g transform="translate({places.ringer_x(ringer)} 0)">
-    <path d="M-38 292L-35 205Q-34 184-12 182H12Q34 184 35 205L38 292Z" fill="{shirt_color(ringer)}"/>
-    <circle cy="148" r="28" fill="{hairs[ringer % hairs.size]}"/>
-    <ellipse cy="158" rx="23" ry="24" fill="{skins[ringer % skins.size]}"/>
+    <path d="M-38 292L-35 205Q-34 184-12 182H12Q34 184 35 205L38 292Z" fill="{palette.shirt(ringer)}"/>
+    <circle cy="148" r="28" fill="{palette.hair(ringer)}"/>
+    <ellipse cy="158" rx="23" ry="24" fill="{palette.skin(ringer)}"/>
     <path d="M-8 153v3M8 153v3M-8 167Q0 174 8 167" fill="none" stroke="#33221c" stroke-width="2.5"/>
     {name_tag(team, ringer)}
     </g>
@@ -48,11 +42,11 @@ fn body(team: Choir, places: Layout, ringer: Size) -> Html {
 // A number fits on a shirt. A name goes above the head, where no arm or bell passes in front of it.
 fn name_tag(team: Choir, ringer: Size) -> Html {
   if team.ringers[ringer].name is some(name) {
-    return Label(name, 16.0, "#fff").shrunk_to(room_for_names).draw(0.0, 115.0)
+    return Label(name, 16.0, palette.white).shrunk_to(room_for_names).draw(0.0, 115.0)
   }
 
   """
-    <text y="250" font-size="30" font-weight="bold" fill="#fff">{ringer + 1}</text>
+    <text y="250" font-size="30" font-weight="bold" fill="{palette.white}">{ringer + 1}</text>
     """
 }
 
@@ -92,8 +86,8 @@ fn table_and_mats(made: Plan, places: Layout) -> Html {
     spot = places.spot(bell)
     parts.push("""
       <g transform="translate({spot.x} {spot.y})" opacity="0.45">
-      <path d="{casting}" transform="rotate(180)" fill="none" stroke="#fff" stroke-dasharray="2 3"/>
-      <text y="7" font-size="10" fill="#fff">{made.piece.name(bell)}</text></g>
+      <path d="{casting}" transform="rotate(180)" fill="none" stroke="{palette.white}" stroke-dasharray="2 3"/>
+      <text y="7" font-size="10" fill="{palette.white}">{made.piece.name(bell)}</text></g>
 
       """)
   }
@@ -105,7 +99,7 @@ fn arm(places: Layout, timeline: Timeline, hand: Size, grips: [Grip]) -> Html {
   keys = grips.map(grip => Key { time: grip.time, numbers: arm_curve(places, hand, grip.at) })
   at_rest = Effect.curve.value(arm_curve(places, hand, motion.resting_place(places, hand)))
   """
-    <path d="{at_rest}" fill="none" stroke="{sleeves[ringer_of(hand) % sleeves.size]}" stroke-width="15">{timeline.animate(:curve, keys)}</path>
+    <path d="{at_rest}" fill="none" stroke="{palette.sleeve(ringer_of(hand))}" stroke-width="15">{timeline.animate(:curve, keys)}</path>
 
     """
 }
@@ -123,7 +117,7 @@ fn glove(places: Layout, timeline: Timeline, hand: Size, grips: [Grip]) -> Html 
   letter = if is_left(hand) { "L" } else { "R" }
   """
     <g class="hand" transform="translate({rest.x} {rest.y})">{timeline.animate(:translate, keys)}
-    <circle r="9" fill="#fff"/><text y="4" font-size="10" fill="#556">{letter}</text></g>
+    <circle r="9" fill="{palette.white}"/><text y="4" font-size="10" fill="#556">{letter}</text></g>
 
     """
 }
@@ -137,7 +131,7 @@ fn moving_bell(made: Plan, places: Layout, timeline: Timeline, bell: Bell, poses
     {glow(made, timeline, bell)}
     <g transform="rotate(180)">{timeline.animate(:rotate, turns)}
     <rect x="-4" y="14" width="8" height="27" rx="4" fill="#17121a" stroke="#888"/>
-    <path d="{casting}" fill="#f0c75a" stroke="#8a6516"/>
+    <path d="{casting}" fill="{palette.brass}" stroke="#8a6516"/>
     <path d="M-16-16H16" stroke="{color_of(bell)}" stroke-width="5"/></g>
     <text y="4" font-size="10.5" font-weight="bold" fill="#2b1d05">{made.piece.name(bell)}</text></g>
 
