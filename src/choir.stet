@@ -4,7 +4,11 @@ import ./piece { Bell, Tempo, bell_count, ticks_per_beat }
 pub type RingerCount = Int where 1 <= it <= bell_count, "must be from 1 to 120"
 pub type SwapTime = Duration where 0s <= it <= 1h, "must be from 0s to 1h"
 
-pub type Side = left | right
+// `step` leads from a ringer's number to that of the neighbor on this side.
+pub table Side | letter: Str | step: Int {
+  left         | "L"         | -1
+  right        | "R"         | 1
+}
 
 // The ends are included.
 pub data BellRange { low: Bell, high: Bell } where low <= high
@@ -39,7 +43,9 @@ pub fn Choir.name_of(self, ringer: Size, prefix: Str = "") -> Text {
 // Ringers and hands are both numbered from 0 along the table, with each left hand before its right.
 pub fn ringer_of(hand: Size) -> Size { hand / 2 }
 
-pub fn is_left(hand: Size) -> Bool { hand % 2 == 0 }
+pub fn side_of(hand: Size) -> Side {
+  if hand % 2 == 0 { :left } else { :right }
+}
 
 pub fn Choir.hands(self) -> Size { 2 * @ringers.size }
 
@@ -47,7 +53,7 @@ fn Choir.can_use(self, hand: Size) -> Bool {
   require hand < @hands()
 
   side = @ringers[ringer_of(hand)].only_hand else return true
-  (side is :left) == is_left(hand)
+  side == side_of(hand)
 }
 
 pub fn Choir.usable_hands(self) -> List<Size> {

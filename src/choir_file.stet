@@ -95,8 +95,7 @@ fn read_limit(limit: Str, edit ringer: Ringer, edit kept_names: List<Text>) {
       if ringer.swap is not none { fail repeated }
       ringer.swap = read_time(words[1..].join(" "))
     }
-    ["left" | "right", "hand", "only"] => {
-      side = if words[0] == "left" { Side.left } else { Side.right }
+    [word, "hand", "only"] if Side.from_name(word) is some(side) => {
       if ringer.only_hand == side { fail repeated }
       if ringer.only_hand is not none { fail Mistake(limit, Problem.no_hands) }
       ringer.only_hand = side

@@ -2,7 +2,7 @@
 part cue_rules
 
 import unicode
-import ./choir { is_left, ringer_of }
+import ./choir { Side, ringer_of, side_of }
 import ./piece { bell_count, length_text }
 import ./plan { Hold, Plan }
 import ./summary { bells_at }
@@ -149,12 +149,13 @@ fn heading(made: Plan, ringer: Size) -> Text {
   if made.choir.ringers[ringer].swap is some(time) { text.add("Your time to swap: {time}\n") }
   own = bells_at(made, :in_front_of(ringer))
   if not own.is_empty() { text.add("In front of you: {made.piece.names(own)}\n") }
-  for (side, neighbor) in [("left", ringer - 1), ("right", ringer + 1)] {
+  for side in Side.all {
+    neighbor = ringer + side.step
     if neighbor < 0 { continue }
     shared = bells_at(made, :between(min(ringer, neighbor)))
     if not shared.is_empty() {
       name = made.choir.name_of(neighbor, "ringer ")
-      text.add("Shared with {name}, on your {side}: {made.piece.names(shared)}\n")
+      text.add("Shared with {name}, on your {side.name}: {made.piece.names(shared)}\n")
     }
   }
 
@@ -167,8 +168,7 @@ fn cue_table(made: Plan, links: [Links], cues: [Cue]) -> Text {
   var rows: List<List<Text>> = [["bar", "beat", "hand", "cue"]]
   for cue in cues {
     (bar, beat) = made.piece.bar_and_beat(cue.time)
-    hand = if is_left(cue.hand) { "left" } else { "right" }
-    rows.push(["{bar}", beat, hand, instruction(made, links, cue)])
+    rows.push(["{bar}", beat, side_of(cue.hand).name, instruction(made, links, cue)])
   }
 
   unicode.format_table(rows, [:right, :left, :left, :left])

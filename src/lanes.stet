@@ -2,7 +2,7 @@
 // that ringers can see what's coming, and lanes for the notes that nobody rings.
 import markup
 import ./animation { Key, Timeline }
-import ./choir { Choir, is_left, ringer_of }
+import ./choir { Choir, ringer_of, side_of }
 import ./lettering { Label }
 import ./palette { color_of }
 import ./piece { Note, Piece, ticks_per_beat }
@@ -125,7 +125,7 @@ fn stripes(hands: [Size], width: F64) -> List<Html> {
 }
 
 fn lane_name(team: Choir, hand: Size) -> Text {
-  "{team.name_of(ringer_of(hand))} {if is_left(hand) { "left" } else { "right" }}"
+  "{team.name_of(ringer_of(hand))} {side_of(hand).name}"
 }
 
 fn lane_label(team: Choir, words: Str) -> Label {

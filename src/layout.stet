@@ -1,6 +1,6 @@
 // Where things are in the picture of the table, in pixels. It's drawn as in a mirror, so that a
 // ringer who faces it sees their left hand on the left.
-import ./choir { Home, is_left, ringer_of }
+import ./choir { Home, ringer_of, side_of }
 import ./piece { Bell }
 import ./plan { Plan }
 import ./summary { bells_at }
@@ -62,6 +62,4 @@ pub fn Layout.beside(self, hand: Size, distance: F64, y: F64) -> Point {
   Point { x: @ringer_x(ringer_of(hand)) + outward(hand) * distance, y }
 }
 
-pub fn outward(hand: Size) -> F64 {
-  if is_left(hand) { -1.0 } else { 1.0 }
-}
+pub fn outward(hand: Size) -> F64 { F64(side_of(hand).step) }

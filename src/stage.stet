@@ -1,7 +1,7 @@
 // Draws the ringers, the table and the bells.
 import markup
 import ./animation { Effect, Key, Timeline }
-import ./choir { Choir, Home, is_left, ringer_of }
+import ./choir { Choir, Home, ringer_of, side_of }
 import ./layout { Layout, Point, outward, table_top }
 import ./lettering { Label }
 import ./motion { Grip, Motion, Pose }
@@ -114,7 +114,7 @@ fn arm_curve(places: Layout, hand: Size, wrist: Point) -> List<F64> {
 fn glove(places: Layout, timeline: Timeline, hand: Size, grips: [Grip]) -> Html {
   keys = grips.map(grip => Key { time: grip.time, numbers: [grip.at.x, grip.at.y] })
   rest = motion.resting_place(places, hand)
-  letter = if is_left(hand) { "L" } else { "R" }
+  letter = side_of(hand).letter
   """
     <g class="hand" transform="translate({rest.x} {rest.y})">{timeline.animate(:translate, keys)}
     <circle r="9" fill="{palette.white}"/><text y="4" font-size="10" fill="#556">{letter}</text></g>
