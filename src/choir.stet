@@ -35,10 +35,17 @@ pub fn Choir.numbered(count: RingerCount, swap: SwapTime) -> Choir {
 
 pub fn Choir.has_names(self) -> Bool { @ringers.any(ringer => ringer.name is not none) }
 
-// Returns a ringer's name, or else their number, which counts from 1 and follows `prefix`.
-pub fn Choir.name_of(self, ringer: Size, prefix: Str = "") -> Text {
-  @ringers[ringer].name else "{prefix}{ringer + 1}"
+// A ringer with no name goes by their number, which counts from 1. That's "ringer 2" in a sentence,
+// "Ringer 2" at the start of a line, and "2" for short.
+pub fn Choir.name_of(self, ringer: Size) -> Text {
+  @ringers[ringer].name else "ringer {ringer + 1}"
 }
+
+pub fn Choir.capitalized_name_of(self, ringer: Size) -> Text {
+  @ringers[ringer].name else "Ringer {ringer + 1}"
+}
+
+pub fn Choir.short_name_of(self, ringer: Size) -> Text { @ringers[ringer].name else "{ringer + 1}" }
 
 // Ringers and hands are both numbered from 0 along the table, with each left hand before its right.
 pub fn ringer_of(hand: Size) -> Size { hand / 2 }

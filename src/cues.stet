@@ -145,7 +145,7 @@ fn move_cues(made: Plan, links: [Links]) -> List<Cue> {
 }
 
 fn heading(made: Plan, ringer: Size) -> Text {
-  var text = "Cues for {made.choir.name_of(ringer, "ringer ")}\n"
+  var text = "Cues for {made.choir.name_of(ringer)}\n"
   if made.choir.ringers[ringer].swap is some(time) { text.add("Your time to swap: {time}\n") }
   own = bells_at(made, :in_front_of(ringer))
   if not own.is_empty() { text.add("In front of you: {made.piece.names(own)}\n") }
@@ -154,7 +154,7 @@ fn heading(made: Plan, ringer: Size) -> Text {
     if neighbor < 0 { continue }
     shared = bells_at(made, :between(min(ringer, neighbor)))
     if not shared.is_empty() {
-      name = made.choir.name_of(neighbor, "ringer ")
+      name = made.choir.name_of(neighbor)
       text.add("Shared with {name}, on your {side.name}: {made.piece.names(shared)}\n")
     }
   }
@@ -204,5 +204,5 @@ fn other_hand(made: Plan, hold: Size, other: Size?) -> Text? {
   (mine, theirs) = (made.holds[hold].hand, made.holds[try other].hand)
   if mine == theirs { return none }
   if ringer_of(mine) == ringer_of(theirs) { return "your other hand" }
-  made.choir.name_of(ringer_of(theirs), "ringer ")
+  made.choir.name_of(ringer_of(theirs))
 }

@@ -125,7 +125,7 @@ fn stripes(hands: [Size], width: F64) -> List<Html> {
 }
 
 fn lane_name(team: Choir, hand: Size) -> Text {
-  "{team.name_of(ringer_of(hand))} {side_of(hand).name}"
+  "{team.short_name_of(ringer_of(hand))} {side_of(hand).name}"
 }
 
 fn lane_label(team: Choir, words: Str) -> Label {

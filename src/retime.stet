@@ -102,10 +102,10 @@ pub fn TooFast.message(self, made: Plan) -> Text {
   } else if ringer_of(first_hand) == ringer_of(second_hand) {
     "move {next} to the other hand"
   } else {
-    "pass {next} to {made.choir.name_of(ringer_of(second_hand), "ringer ")}"
+    "pass {next} to {made.choir.name_of(ringer_of(second_hand))}"
   }
 
-  giver = made.choir.name_of(ringer_of(first_hand), "ringer ")
+  giver = made.choir.name_of(ringer_of(first_hand))
   "{giver} can't {change} in time for {tune.place(tune.notes[@second].start)}. "
     + "The fastest tempo for these parts is {@fastest}."
 }

@@ -52,7 +52,7 @@ fn name_tag(team: Choir, ringer: Size) -> Html {
 
 // Says who shares the mat on this ringer's right. Long names take a line each.
 fn mat_label(team: Choir, ringer: Size, x: F64, y: F64) -> Html {
-  (first, second) = ("{team.name_of(ringer)} and", "{team.name_of(ringer + 1)} share")
+  (first, second) = ("{team.short_name_of(ringer)} and", "{team.short_name_of(ringer + 1)} share")
   (color, spacing) = ("#e9d5d9", lettering.spacing_for_ringers(team))
   whole = Label("{first} {second}", 12.0, color, spacing)
   if whole.width() <= room_for_names { return whole.draw(x, y) }

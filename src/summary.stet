@@ -17,10 +17,10 @@ pub fn summary(made: Plan) -> Text uses nothing {
   for ringer in 0..team.ringers.size {
     own = bells_at(made, :in_front_of(ringer))
     names = if own.is_empty() { "no bells of their own" } else { tune.names(own) }
-    text.add("  {team.name_of(ringer, "Ringer ")}: {names}\n")
+    text.add("  {team.capitalized_name_of(ringer)}: {names}\n")
     shared = bells_at(made, :between(ringer))
     if not shared.is_empty() {
-      pair = "{team.name_of(ringer)} and {team.name_of(ringer + 1)}"
+      pair = "{team.short_name_of(ringer)} and {team.short_name_of(ringer + 1)}"
       text.add("    between {pair}: {tune.names(shared)}\n")
     }
   }
