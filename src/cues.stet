@@ -5,7 +5,6 @@ import unicode
 import ./choir { Side, ringer_of, side_of }
 import ./piece { bell_count, length_text }
 import ./plan { Hold, Plan }
-import ./summary { bells_at }
 
 // These name notes and holds by their indexes in the plan.
 type Action =
@@ -147,12 +146,12 @@ fn move_cues(made: Plan, links: [Links]) -> List<Cue> {
 fn heading(made: Plan, ringer: Size) -> Text {
   var text = "Cues for {made.choir.name_of(ringer)}\n"
   if made.choir.ringers[ringer].swap is some(time) { text.add("Your time to swap: {time}\n") }
-  own = bells_at(made, :in_front_of(ringer))
+  own = made.bells_at(:in_front_of(ringer))
   if not own.is_empty() { text.add("In front of you: {made.piece.names(own)}\n") }
   for side in Side.all {
     neighbor = ringer + side.step
     if neighbor < 0 { continue }
-    shared = bells_at(made, :between(min(ringer, neighbor)))
+    shared = made.bells_at(:between(min(ringer, neighbor)))
     if not shared.is_empty() {
       name = made.choir.name_of(neighbor)
       text.add("Shared with {name}, on your {side.name}: {made.piece.names(shared)}\n")

@@ -5,6 +5,7 @@ import ./piece { ticks_per_beat }
 import ./reading { Step, read_steps, time_of }
 import ./schedule
 import ./search
+import ./summary
 
 fn lists_for(notes: Str, hand_of: [Size?]) -> List<Text> {
   tune = notation.read("tempo: 60\na: {notes}")

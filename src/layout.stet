@@ -3,7 +3,6 @@
 import ./choir { Home, ringer_of, side_of }
 import ./piece { Bell }
 import ./plan { Plan }
-import ./summary { bells_at }
 
 pub const table_top = 290.0
 pub const row_height = 70.0
@@ -34,7 +33,7 @@ pub fn Layout.new(made: Plan) -> Layout {
       (Home.in_front_of(ringer), x, own_columns),
       (Home.between(ringer), x + ringer_width / 2.0, shared_columns),
     ] {
-      bells = bells_at(made, home)
+      bells = made.bells_at(home)
       rows = max(rows, bells.size.ceil_div(columns))
       for index, bell in bells {
         (row, column) = (index / columns, index % columns)

@@ -198,6 +198,11 @@ pub fn Plan.pace(self, hand: Size) -> Pace {
   @choir.pace(ringer_of(hand), @piece.tempo)
 }
 
+// Returns the bells that lie at one place on the table, from low to high.
+pub fn Plan.bells_at(self, home: Home) -> List<Bell> {
+  @piece.bells().filter(bell => @homes.get(bell) == home)
+}
+
 // Returns the hand that rings the piece's note at this index.
 pub fn Plan.hand_for(self, note: Size) -> Size? {
   require note < @piece.notes.size

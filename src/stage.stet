@@ -8,7 +8,6 @@ import ./motion { Grip, Motion, Pose }
 import ./palette { color_of }
 import ./piece { Bell }
 import ./plan { Plan }
-import ./summary { bells_at }
 
 // A bell, mouth up, around the middle of its casting.
 const casting = "M-17-16Q-11-10-11 3Q-11 15 0 15Q11 15 11 3Q11-10 17-16Z"
@@ -72,7 +71,7 @@ fn table_and_mats(made: Plan, places: Layout) -> Html {
       """,
   ]
   for ringer in 0..made.choir.ringers.size {
-    if bells_at(made, Home.between(ringer)).is_empty() { continue }
+    if made.bells_at(Home.between(ringer)).is_empty() { continue }
     x = places.ringer_x(ringer) + layout.ringer_width / 2.0
     parts.push("""
       <rect x="{x - 44.0}" y="{table_top + 6.0}" width="88" height="{depth - 16.0}" rx="8" fill="#25506b"/>

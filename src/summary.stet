@@ -1,7 +1,5 @@
 // The director's page: what's covered, who has which bells, and what's left out.
 import printf
-import ./choir { Home }
-import ./piece { Bell }
 import ./plan { Plan }
 
 pub fn summary(made: Plan) -> Text uses nothing {
@@ -15,10 +13,10 @@ pub fn summary(made: Plan) -> Text uses nothing {
 
     """
   for ringer in 0..team.ringers.size {
-    own = bells_at(made, :in_front_of(ringer))
+    own = made.bells_at(:in_front_of(ringer))
     names = if own.is_empty() { "no bells of their own" } else { tune.names(own) }
     text.add("  {team.capitalized_name_of(ringer)}: {names}\n")
-    shared = bells_at(made, :between(ringer))
+    shared = made.bells_at(:between(ringer))
     if not shared.is_empty() {
       pair = "{team.short_name_of(ringer)} and {team.short_name_of(ringer + 1)}"
       text.add("    between {pair}: {tune.names(shared)}\n")
@@ -57,9 +55,4 @@ pub fn coverage(made: Plan) -> Text {
   } else {
     "{total} of {total} notes rung"
   }
-}
-
-// Returns the bells that lie at one place on the table, from low to high.
-pub fn bells_at(made: Plan, home: Home) -> List<Bell> {
-  made.piece.bells().filter(bell => made.homes.get(bell) == home)
 }
