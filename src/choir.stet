@@ -95,10 +95,14 @@ pub fn Pace.swap(self) -> Int { @put_down + @lift }
 
 pub fn Choir.swap_of(self, ringer: Size) -> SwapTime { @ringers[ringer].swap else @swap }
 
-// Half of a swap time is always a whole number of these parts of a tick.
-pub const parts_per_tick = 120_000_000
+const micros_per_minute = 60_000_000
 
-pub fn Choir.parts_per_move(self, ringer: Size, tempo: Tempo) -> Int {
+// A move takes half of a swap time, which in ticks is
+//   micros * tempo * ticks_per_beat / (2 * micros_per_minute).
+// A tick has as many subticks as that divisor, so a move is always a whole number of them.
+pub const subticks_per_tick = 2 * micros_per_minute
+
+pub fn Choir.subticks_per_move(self, ringer: Size, tempo: Tempo) -> Int {
   @swap_of(ringer).micros() * tempo * ticks_per_beat
 }
 
@@ -116,7 +120,7 @@ pub fn Choir.change_time(self, giver: Size, taker: Size, tempo: Tempo) -> Size {
   claim lasts(result, tempo, @swap_of(giver), @swap_of(taker))
   claim not lasts(result - 1, tempo, @swap_of(giver), @swap_of(taker))
 
-  (@parts_per_move(giver, tempo) + @parts_per_move(taker, tempo)).ceil_div(parts_per_tick)
+  (@subticks_per_move(giver, tempo) + @subticks_per_move(taker, tempo)).ceil_div(subticks_per_tick)
 }
 
 pub fn Choir.pace(self, ringer: Size, tempo: Tempo) -> Pace {

@@ -70,11 +70,11 @@ test "a stroke is cued for exactly its length" (ticks: Ticks) {
   list = lists_for("C5:{ticks}/{ticks_per_beat}", [0])[0]
   (_, some(row)) = list.cut_text("ring C5 for ") else panic("the note is cued")
   (above, below) = row.cut(' ').0.cut('/')
-  (some(beats), some(parts)) =
+  (some(beats), some(divisions)) =
     (above.to_float(), (below else "1").to_float()) else panic("a length is a number or a fraction")
 
   // Division rounds to the nearest float, so equal fractions give the same one.
-  expect beats / parts == F64(ticks) / F64(ticks_per_beat)
+  expect beats / divisions == F64(ticks) / F64(ticks_per_beat)
 }
 
 // Reads the printed lists as a ringer would, and knows nothing of holds.

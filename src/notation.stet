@@ -178,9 +178,9 @@ fn Reader.read_voice(edit self, key: Str, label: Str, words: Str) {
 fn read_length(text: Str) -> Int {
   (above, below) = text.cut('/')
   beats = above.to_int() else fail Problem.bad_length
-  parts = (below else "1").to_int() else fail Problem.bad_length
-  if beats <= 0 or parts <= 0 { fail Problem.bad_length }
-  if ticks_per_beat % parts != 0 { fail Problem.uneven_length }
-  if beats > max_beats_per_note * parts { fail Problem.bad_length }
-  beats * (ticks_per_beat / parts)
+  divisions = (below else "1").to_int() else fail Problem.bad_length
+  if beats <= 0 or divisions <= 0 { fail Problem.bad_length }
+  if ticks_per_beat % divisions != 0 { fail Problem.uneven_length }
+  if beats > max_beats_per_note * divisions { fail Problem.bad_length }
+  beats * (ticks_per_beat / divisions)
 }

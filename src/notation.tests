@@ -51,12 +51,12 @@ type VoiceNumber = Int where 0 <= it <= 2
 type Semitone = Int where 0 <= it < 12
 type Count = Int where 1 <= it <= 10
 
-// A chord, or a rest if it's empty, that lasts `beats / parts`.
+// A chord, or a rest if it's empty, that lasts `beats / divisions`.
 data Word {
   voice: VoiceNumber,
   chord: Set<Semitone>,
   beats: Count,
-  parts: Count,
+  divisions: Count,
   starts_line: Bool,
 }
 
@@ -66,12 +66,12 @@ test "every note that's written is read, at the time that its voice has reached"
 ) {
   var text = "tempo: 60\nv0: C0", last_voice = 0, reached = [beat, 0, 0]
   var written: List<Note> = [Note { bell: 0, start: 0, end: beat, is_melody: true }]
-  for Word { voice, chord, beats, parts, starts_line } in words {
+  for Word { voice, chord, beats, divisions, starts_line } in words {
     if starts_line or voice != last_voice { text.add("\nv{voice}:") }
     names = chord.map(semitone => "{spellings[semitone].cut(' ').0}{voice}")
-    text.add(" {if names.is_empty() { "r" } else { names.join("+") }}:{beats}/{parts}")
+    text.add(" {if names.is_empty() { "r" } else { names.join("+") }}:{beats}/{divisions}")
 
-    (start, end) = (reached[voice], reached[voice] + beats * beat / parts)
+    (start, end) = (reached[voice], reached[voice] + beats * beat / divisions)
     for semitone in chord {
       written.push(Note { bell: 12 * voice + semitone, start, end, is_melody: voice == 0 })
     }

@@ -1,6 +1,6 @@
 // What a plan is, and the rules that it has to keep. Everything that's printed or drawn comes from
 // a Plan, and the only way to get one is through the check here, so the search needs no proof.
-import ./choir { Choir, Home, Pace, lasts, parts_per_tick, ringer_of }
+import ./choir { Choir, Home, Pace, lasts, ringer_of, subticks_per_tick }
 import ./piece { Bell, Note, Piece, Tempo, bell_count }
 
 pub data Span { start: Int, end: Int }
@@ -132,9 +132,10 @@ fn check_changes(holds: [Hold], team: Choir, tempo: Tempo) -> Bool {
   are_apart(
     holds,
     team.hands(),
-    hold => i128(hold.lift.end) * parts_per_tick - team.parts_per_move(ringer_of(hold.hand), tempo),
-    hold => i128(hold.put_down.start) * parts_per_tick
-      + team.parts_per_move(ringer_of(hold.hand), tempo),
+    hold => i128(hold.lift.end) * subticks_per_tick
+      - team.subticks_per_move(ringer_of(hold.hand), tempo),
+    hold => i128(hold.put_down.start) * subticks_per_tick
+      + team.subticks_per_move(ringer_of(hold.hand), tempo),
   )
 }
 

@@ -1,5 +1,5 @@
 // Rings a plan's parts at another tempo. Every note keeps its hand, and the moves are timed afresh.
-import ./choir { lasts, parts_per_tick, ringer_of }
+import ./choir { lasts, ringer_of, subticks_per_tick }
 import ./piece { Tempo, bell_count }
 import ./plan { Plan }
 import ./schedule
@@ -87,8 +87,8 @@ fn rushed_change(made: Plan, first: Size, second: Size, tempo: Tempo) -> TooFast
   if rest >= team.change_time(giver, taker, tempo) { return none }
 
   // What a change needs is in proportion to the tempo.
-  parts_at_slowest = team.parts_per_move(giver, 1) + team.parts_per_move(taker, 1)
-  TooFast { first, second, fastest: rest * parts_per_tick / parts_at_slowest }
+  subticks_at_slowest = team.subticks_per_move(giver, 1) + team.subticks_per_move(taker, 1)
+  TooFast { first, second, fastest: rest * subticks_per_tick / subticks_at_slowest }
 }
 
 // `made` is the plan that couldn't be rung so fast.

@@ -17,12 +17,15 @@ const room_for_names = layout.ringer_width - 16.0
 
 pub fn draw(made: Plan, places: Layout, timeline: Timeline) -> Html {
   moving = Motion.new(made, places)
-  var parts = List.filled_by(made.choir.ringers.size, ringer => body(made.choir, places, ringer))
-  parts.push(table_and_mats(made, places))
-  for hand, grips in moving.hands { parts.push(arm(places, timeline, hand, grips)) }
-  for bell, poses in moving.bells { parts.push(moving_bell(made, places, timeline, bell, poses)) }
-  for hand, grips in moving.hands { parts.push(glove(places, timeline, hand, grips)) }
-  "{parts}"
+  var shapes = List.filled_by(made.choir.ringers.size, ringer => body(made.choir, places, ringer))
+  shapes.push(table_and_mats(made, places))
+  for hand, grips in moving.hands { shapes.push(arm(places, timeline, hand, grips)) }
+  for bell, poses in moving.bells {
+    shapes.push(moving_bell(made, places, timeline, bell, poses))
+  }
+
+  for hand, grips in moving.hands { shapes.push(glove(places, timeline, hand, grips)) }
+  "{shapes}"
 }
 
 fn body(team: Choir, places: Layout, ringer: Size) -> Html {
@@ -63,7 +66,7 @@ fn mat_label(team: Choir, ringer: Size, x: F64, y: F64) -> Html {
 
 fn table_and_mats(made: Plan, places: Layout) -> Html {
   depth = places.table_bottom - table_top
-  var parts: List<Html> = [
+  var shapes: List<Html> = [
     """
       <rect x="20" y="{table_top}" width="{places.width - 40.0}" height="{depth}" rx="8" fill="#6e1b30"/>
       <rect x="20" y="{places.table_bottom - 6.0}" width="{places.width - 40.0}" height="26" fill="#4a1120"/>
@@ -73,7 +76,7 @@ fn table_and_mats(made: Plan, places: Layout) -> Html {
   for ringer in 0..made.choir.ringers.size {
     if made.bells_at(Home.between(ringer)).is_empty() { continue }
     x = places.ringer_x(ringer) + layout.ringer_width / 2.0
-    parts.push("""
+    shapes.push("""
       <rect x="{x - 44.0}" y="{table_top + 6.0}" width="88" height="{depth - 16.0}" rx="8" fill="#25506b"/>
       {mat_label(made.choir, ringer, x, places.table_bottom + 12.0)}
 
@@ -83,7 +86,7 @@ fn table_and_mats(made: Plan, places: Layout) -> Html {
   // An outline shows where a bell goes back to.
   for bell, _ in made.homes {
     spot = places.spot(bell)
-    parts.push("""
+    shapes.push("""
       <g transform="translate({spot.x} {spot.y})" opacity="0.45">
       <path d="{casting}" transform="rotate(180)" fill="none" stroke="{palette.white}" stroke-dasharray="2 3"/>
       <text y="7" font-size="10" fill="{palette.white}">{made.piece.name(bell)}</text></g>
@@ -91,7 +94,7 @@ fn table_and_mats(made: Plan, places: Layout) -> Html {
       """)
   }
 
-  "{parts}"
+  "{shapes}"
 }
 
 fn arm(places: Layout, timeline: Timeline, hand: Size, grips: [Grip]) -> Html {

@@ -20,25 +20,25 @@ INSTRUCTION = re.compile(
 
 
 class Setting:
-    """What the director asked for. Each note lasts a multiple of `1 / parts` beats.
+    """What the director asked for. Each note lasts a multiple of `1 / divisions` beats.
 
     `ringers` is a count, or a list of named ringers. If `written` is given, it's the piece's own
     tempo, and `tempo` is asked for with --tempo.
     """
 
-    def __init__(self, ringers, swap, tempo=120, beats_per_bar=4, parts=2, written=None):
+    def __init__(self, ringers, swap, tempo=120, beats_per_bar=4, divisions=2, written=None):
         self.is_named = isinstance(ringers, list)
         self.choir = ringers if self.is_named else [Ringer(str(at + 1)) for at in range(ringers)]
         self.names = [ringer.name for ringer in self.choir]
         self.ringers, self.swap, self.tempo = len(self.choir), swap, tempo
-        self.beats_per_bar, self.parts, self.written = beats_per_bar, parts, written
+        self.beats_per_bar, self.divisions, self.written = beats_per_bar, divisions, written
         self.beat_seconds = Fraction(60, tempo)
         swaps = [swap if ringer.swap is None else ringer.swap for ringer in self.choir]
         self.moves = [Fraction(str(own)) / self.beat_seconds / 2 for own in swaps]
 
         # A row's beat is cut to two places, and a move is rounded to a tick, which is 1/10080 of a
         # beat. If there's nothing to cut, the printed times have to be exact.
-        is_exact = 100 % parts == 0 and all(20 % move.denominator == 0 for move in self.moves)
+        is_exact = 100 % divisions == 0 and all(20 % move.denominator == 0 for move in self.moves)
         self.cut = 0 if is_exact else Fraction(1, 100) + Fraction(1, 10080)
 
     def called(self, ringer):

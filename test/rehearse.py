@@ -27,7 +27,7 @@ def compose(bells, voices, beats, setting, rng):
     for voice in range(voices):
         words, at = [], 0
         while at < beats:
-            length = Fraction(rng.choice([1, 1, 2, 4]), setting.parts)
+            length = Fraction(rng.choice([1, 1, 2, 4]), setting.divisions)
             pitch = rng.randrange(voice, bells, voices)
             name = "r" if rng.random() < 0.4 else BELLS[pitch]
             words.append(f"{name}:{length}")
@@ -122,8 +122,8 @@ else:
     cued += rehearse(Setting(ringers=120, swap=1), bells=120, voices=12, beats=1200)
     for unusual in [
         Setting(ringers=1, swap=0),
-        Setting(ringers=3, swap=1, tempo=100, beats_per_bar=3, parts=3),  # its times are cut
-        Setting(ringers=3, swap=0.5, parts=4),  # its score is spread out
+        Setting(ringers=3, swap=1, tempo=100, beats_per_bar=3, divisions=3),  # its times are cut
+        Setting(ringers=3, swap=0.5, divisions=4),  # its score is spread out
         Setting(ringers=3, swap=2.5, tempo=200, beats_per_bar=1),  # a count-in of several bars
         Setting(ringers=2, swap=45, tempo=1, beats_per_bar=5),
         Setting(ringers=2, swap=0.006, tempo=10_000, beats_per_bar=7),
@@ -138,7 +138,8 @@ else:
         Ringer("Idle", hand="left", range=BELLS[100:]),
     ]
     cued += rehearse(Setting(choir, swap=0.75), bells=17, voices=4, beats=64)
-    cued += rehearse(Setting(choir, swap=0.777, tempo=97, parts=3), bells=18, voices=4, beats=30)
+    uneven = Setting(choir, swap=0.777, tempo=97, divisions=3)
+    cued += rehearse(uneven, bells=18, voices=4, beats=30)
     cued += rehearse(Setting(large_choir(120), swap=1), bells=120, voices=12, beats=100)
 
     # A swap of 0.6s is given at least a beat and a half, which is just enough at 150.
