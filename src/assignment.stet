@@ -35,6 +35,9 @@ pub type Assignment {
   pub readonly permitted_hands: List<List<Size>>,
   is_permitted: List<List<Bool>>,
 
+  // Whether the ringers' limits keep any hand from any of the piece's bells.
+  pub readonly is_affected_by_limits: Bool,
+
   // Each change, as a note and the hand that it had before, so that it can be undone.
   history: List<(Size, Size?)> = [],
 
@@ -77,6 +80,7 @@ pub fn Assignment.new(tune: Piece, team: Choir) -> Assignment {
     by_hand: List.filled(team.hands(), List<Size>()),
     by_bell: List.filled(bell_count, List<Size>()),
     shares: List.filled(bell_count, List.filled(team.ringers.size, 0)),
+    is_affected_by_limits: bells.any(bell => permitted_hands[bell].size < hands.size),
     ringable,
     permitted_hands,
     is_permitted,

@@ -1,4 +1,4 @@
-import ./choir { Ringer }
+import ./choir { BellRange, Ringer }
 import ./notation
 
 // The first ringer takes 3s and the second 1s, and a beat is a second.
@@ -19,4 +19,16 @@ test effort_of {
   "C5 r:6 D5", 0, 0     => 20
   "C5 r:59/10 D5", 0, 0 => 30
   "C5 r:2 D5", 2, 2     => 20
+}
+
+test "limits affect a piece only if they keep a hand from one of its bells" {
+  (first, is_affected) = each(
+    (Ringer { swap: 3s, keeps: [62], range: BellRange { low: 60, high: 62 } }, false),
+    (Ringer { keeps: [60] }, true),
+    (Ringer { range: BellRange { low: 61, high: 62 } }, true),
+    (Ringer { only_hand: :left }, true),
+  )
+  team = Choir { ringers: [first, Ringer {}], swap: 1s }
+  expect Assignment.new(notation.read("tempo: 60\na: C5"), team).is_affected_by_limits
+    == is_affected
 }

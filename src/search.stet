@@ -43,9 +43,7 @@ pub fn best_plan(tune: Piece, team: Choir, work_per_note: Size = usual_work_per_
     cover_what_fits(edit current)
   }
 
-  if tune.bells().any(bell => current.permitted_hands[bell].size < current.hands) {
-    while uncross(edit current) { cover_what_fits(edit current) }
-  }
+  if current.is_affected_by_limits { uncross(edit current) }
 
   schedule.schedule(tune, team, current.hand_of) else panic("the search broke a rule")
 }
@@ -60,9 +58,14 @@ fn cover_what_fits(edit current: Assignment) {
 }
 
 // Limits can push a bell away from its place in the scale, and the score then doesn't mind if it
-// passes a higher one. So where all of a hand's bells are above those of a hand on its right, the
-// two trade parts, unless that loses a note or adds effort. Returns whether any did.
-fn uncross(edit current: Assignment) -> Bool {
+// passes a higher one. This puts such bells back in order, and covers any note that then fits.
+fn uncross(edit current: Assignment) {
+  while trade_crossed_parts(edit current) { cover_what_fits(edit current) }
+}
+
+// Where all of a hand's bells are above those of a hand on its right, the two trade parts, unless
+// that loses a note or adds effort. Returns whether any did.
+fn trade_crossed_parts(edit current: Assignment) -> Bool {
   var bells = List.filled(current.hands, List<Bell>()), has_traded = false
   for note, hand in current.hand_of {
     if hand is some(found) { bells[found].push_unique(current.notes[note].bell) }
