@@ -9,9 +9,9 @@ const harmony_loss = 1
 
 // What each of these adds to the effort. A change is hurried if it has less than twice the time
 // that it needs.
-const swap_effort = 20
-const handover_effort = 30
-const hurry_effort = 10
+const swap_effort = 2
+const handover_effort = 3
+const hurry_effort = 1
 
 // Lower is better, and each part only settles a tie in those before it. A note adds 1 to the
 // disorder for each hand between its own and its bell's place in the scale.

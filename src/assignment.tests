@@ -9,16 +9,16 @@ fn effort_of(notes: Str, first_hand: Size, second_hand: Size) -> Int {
   current.score.effort
 }
 
-// A handover counts 30 and a swap 20, with 10 more for less than twice what its own ringers need.
+// A handover counts 3 and a swap 2, with 1 more for less than twice what its own ringers need.
 test effort_of {
-  "C5 r:4 C5", 1, 2     => 30
-  "C5 r:4 C5", 2, 1     => 30
-  "C5 r:39/10 C5", 1, 2 => 40
-  "C5 r:39/10 C5", 2, 1 => 40
-  "C5 r:59/10 C5", 0, 1 => 40
-  "C5 r:6 D5", 0, 0     => 20
-  "C5 r:59/10 D5", 0, 0 => 30
-  "C5 r:2 D5", 2, 2     => 20
+  "C5 r:4 C5", 1, 2     => 3
+  "C5 r:4 C5", 2, 1     => 3
+  "C5 r:39/10 C5", 1, 2 => 4
+  "C5 r:39/10 C5", 2, 1 => 4
+  "C5 r:59/10 C5", 0, 1 => 4
+  "C5 r:6 D5", 0, 0     => 2
+  "C5 r:59/10 D5", 0, 0 => 3
+  "C5 r:2 D5", 2, 2     => 2
 }
 
 test "limits affect a piece only if they keep a hand from one of its bells" {

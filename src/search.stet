@@ -18,11 +18,12 @@ const max_work_per_stage = 20_000_000
 // is shorter, and puts bells in scale order where that costs nothing else.
 table Stage | weights: Weights | first_temperature: F64 | last_temperature: F64
     | work_percent: Int {
-  cover | Weights { loss: 1000.0, effort: 1.0, disorder: 0.0 } | 2000.0 | 150.0 | 100
-  ease  | Weights { loss: 1e12, effort: 1.0, disorder: 0.0 }   | 30.0   | 1.0   | 100
-  tidy  | Weights { loss: 1e12, effort: 1e6, disorder: 1.0 }   | 10.0   | 0.3   | 20
+  cover | Weights { loss: 1000.0, effort: 10.0, disorder: 0.0 } | 2000.0 | 150.0 | 100
+  ease  | Weights { loss: 1e12, effort: 10.0, disorder: 0.0 }   | 30.0   | 1.0   | 100
+  tidy  | Weights { loss: 1e12, effort: 1e7, disorder: 1.0 }    | 10.0   | 0.3   | 20
 }
 
+// What a unit of each part of the score is worth, on the scale of the stage's temperatures.
 data Weights { loss: F64, effort: F64, disorder: F64 }
 
 fn Weights.worsening(self, before: Score, after: Score) -> F64 {
