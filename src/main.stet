@@ -1,6 +1,5 @@
-// The command line, and the only module that touches files.
+// The command line. Only this module and out_file touch files.
 import cli
-import file_changes
 import io
 import system
 import ./choir { Choir, RingerCount, SwapTime }
@@ -8,6 +7,7 @@ import ./choir_file
 import ./cues
 import ./guide
 import ./notation
+import ./out_file { Clash, OutFile }
 import ./piece { Piece, Tempo }
 import ./plan { Plan }
 import ./retime
@@ -33,18 +33,22 @@ Options is cli.Cli {
   out as "-o --out FILE"
 }
 
-// The ways that a run can fail. Each one holds the message for the user.
+// Each one holds the message for the user. A run can also fail as an OutFile does.
 type Failure = bad_input(Text) | bad_option(Text) | read_failed(Text) | write_failed(Text)
 
+fn read_text(file: cli.File) -> Text {
+  io.read_text(file.path()) catch e { fail Failure.read_failed("{e}") }
+}
+
 fn read_piece(file: cli.File) -> Piece {
-  text = io.read_text(file.path()) catch e { fail Failure.read_failed("{e}") }
+  text = read_text(file)
   notation.read(text) catch e { fail Failure.bad_input("{file}: {e.message()}") }
 }
 
 fn read_choir(options: Options) -> Choir {
   if options.ringers is some(count) { return Choir.numbered(count, options.swap) }
   file = options.choir else panic("one of the two options is given")
-  text = io.read_text(file.path()) catch e { fail Failure.read_failed("{e}") }
+  text = read_text(file)
   choir_file.read(text, options.swap) catch e { fail Failure.bad_input("{file}: {e.message()}") }
 }
 
@@ -60,50 +64,20 @@ fn make_plan(tune: Piece, team: Choir, tempo: Tempo?) -> Plan {
   }
 }
 
-// Fails if saving the animation to `out` would replace this input.
-fn protect_input(input: cli.File, what: Str, out: Path) {
-  is_replaced = io.is_same_file(input.path(), out) catch e { fail Failure.write_failed("{e}") }
-  if is_replaced {
-    fail Failure.bad_option("the animation would replace {what}: choose another --out")
-  }
-}
-
-// Whether saving to this path would replace the file that the cue lists are printed to. A pipe or a
-// device isn't replaced.
-fn is_stdout_file(path: Path) -> Bool {
-  io.stat(path)?.kind == :file and io.is_same_file(path, "/dev/stdout")
-}
-
-// A pipe is written to. A file is replaced, whole or not at all.
-fn save_animation(out: Path, svg: Str) {
-  if io.stat(out)?.kind != :pipe {
-    io.save(out, svg)
-  } else if io.is_same_file(out, "/dev/stdout") {
-    io.write_stdout(svg)  // Opening the pipe again would wait forever if its reader has left.
-  } else {
-    file_changes.create(out).add(svg)
+fn print_pages(made: Plan) {
+  pages = [summary.summary(made)] + cues.cue_lists(made)
+  io.with_stdout(add => add(pages.join("\n"))) catch e {
+    fail Failure.write_failed("the output is incomplete: {e.text()}")
   }
 }
 
 fn run(options: Options) {
   tune = read_piece(options.piece)
   team = read_choir(options)
-  out: Path = if options.out is some(file) { file.path() } else { "guide.svg" }
-  protect_input(options.piece, "the piece", out)
-  if options.choir is some(file) { protect_input(file, "the choir's file", out) }
-
-  is_printed_to = is_stdout_file(out) catch e { fail Failure.write_failed("{e}") }
-  if is_printed_to {
-    fail Failure.bad_option("standard output goes to the animation's own file: choose another file")
-  }
-
+  out = OutFile(options.out, options.piece, options.choir)
   made = make_plan(tune, team, options.tempo)
-  save_animation(out, guide.svg(made)) catch e { fail Failure.write_failed("{e}") }
-
-  pages = [summary.summary(made)] + cues.cue_lists(made)
-  io.with_stdout(add => add(pages.join("\n"))) catch e {
-    fail Failure.write_failed("the output is incomplete: {e.text()}")
-  }
+  out.save(guide.svg(made))
+  print_pages(made)
 }
 
 // Prints the message on standard error, with any control characters escaped, and returns the code.
@@ -115,9 +89,11 @@ fn main() -> u8 {
   options = cli.read<Options>("handbells") catch e { return cli.report(e) }
   run(options) catch failure {
     return match failure {
-      :bad_input(message) => report_error(1, message)
-      :bad_option(message) | :read_failed(message) => report_error(2, message)
-      :write_failed(message) => report_error(3, message)
+      Failure(:bad_input(message)) => report_error(1, message)
+      Failure(:bad_option(message) | :read_failed(message)) => report_error(2, message)
+      Clash(clash) => report_error(2, clash.message)
+      Failure(:write_failed(message)) => report_error(3, message)
+      io.Error(e) => report_error(3, "{e}")  // Only an OutFile lets one get this far.
     }
   }
 
