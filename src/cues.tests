@@ -1,16 +1,16 @@
 import ./choir { Choir }
-import ./helpers { Few, Limits, Stroke, any_playable_hands, choir_named, choir_of, piece_of }
+import ./helpers {
+  Few, Limits, Stroke, any_playable_hands, choir_named, choir_of, piece_of, plan_with,
+}
 import ./notation
 import ./piece { ticks_per_beat }
 import ./reading { Step, read_steps, time_of }
-import ./schedule
 import ./search
 import ./summary
 
 fn lists_for(notes: Str, hand_of: [Size?]) -> List<Text> {
   tune = notation.read("tempo: 60\na: {notes}")
-  made = schedule.schedule(tune, Choir.numbered(3, 1s), hand_of)
-  cue_lists(made else panic("those hands can play it"))
+  cue_lists(plan_with(tune, Choir.numbered(3, 1s), hand_of))
 }
 
 test "both sides of a handover are cued, and so is a swap" {
@@ -41,8 +41,8 @@ test "both sides of a handover are cued, and so is a swap" {
 
 test "names take the place of numbers" {
   tune = notation.read("tempo: 60\na: C5 r C5")
-  made = schedule.schedule(tune, choir_named(["Ann", "Mary Jo"]), [1, 2])
-  [ann, mary_jo] = cue_lists(made else panic("those hands can play it")) else panic("two ringers")
+  made = plan_with(tune, choir_named(["Ann", "Mary Jo"]), [1, 2])
+  [ann, mary_jo] = cue_lists(made) else panic("two ringers")
   expect ann.starts_with("Cues for Ann\nShared with Mary Jo, on your right: C5\n")
   expect ann.contains("PUT DOWN C5 for Mary Jo\n")
   expect mary_jo.starts_with("Cues for Mary Jo\nShared with Ann, on your left: C5\n")
@@ -50,8 +50,8 @@ test "names take the place of numbers" {
 }
 
 test "only a ringer with a time of their own is told it" {
-  made = schedule.schedule(notation.read("tempo: 60\na: C5"), choir_of(1, 2, [(1, :swap(1))]), [0])
-  [first, second] = cue_lists(made else panic("that hand can play it")) else panic("two ringers")
+  made = plan_with(notation.read("tempo: 60\na: C5"), choir_of(1, 2, [(1, :swap(1))]), [0])
+  [first, second] = cue_lists(made) else panic("two ringers")
   expect not first.contains("Your time")
   expect second
     == "Cues for ringer 2\nYour time to swap: 800ms\nYou have nothing to ring in this piece.\n"
@@ -133,8 +133,7 @@ data Rehearsal {
 fn Rehearsal.print(self) -> (Plan, List<Step>) {
   tune = piece_of(@strokes, tempo: 30 * (@speed + 1), beats: @beats + 1)
   team = choir_of(@ringers, @swap, each(@limits, []))
-  made = schedule.schedule(tune, team, any_playable_hands(tune, team))
-    else panic("those hands can play it")
+  made = plan_with(tune, team, any_playable_hands(tune, team))
   move_times = team.ringers.map(ringer => (ringer.swap else team.swap).ms() * tune.tempo / 1200)
   (made, read_steps(cue_lists(made), tune.beats_per_bar, move_times))
 }

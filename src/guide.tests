@@ -1,8 +1,7 @@
 import ./choir { Choir }
-import ./helpers { Few, Limits, Stroke, choir_named, choir_of, piece_of }
+import ./helpers { Few, Limits, Stroke, choir_named, choir_of, piece_of, plan_with }
 import ./notation
 import ./piece { Tempo }
-import ./schedule
 import ./search
 
 test "any plan can be drawn, with each hand and each bell that's rung" (
@@ -26,7 +25,7 @@ test "the extremes of tempo and swap time can be drawn" {
 
 test "the line under the title gives both tempos" {
   tune = notation.read("tempo: 100\na: C5").at_tempo(60)
-  made = schedule.schedule(tune, Choir.numbered(1, 1s), [0]) else panic("that hand can play it")
+  made = plan_with(tune, Choir.numbered(1, 1s), [0])
   line = "1 bell, 1 ringer, 60 beats a minute (planned for 100), 1s to swap. 1 of 1 notes rung."
   expect svg(made).contains(">{line}<")
 }
@@ -36,7 +35,7 @@ test "any tempo is in plain digits on the first page and under the title, and on
 ) {
   tempo = each(drawn, 1, 2, 10_000)
   tune = notation.read("tempo: {each(tempo, 60)}\na: C5").at_tempo(tempo)
-  made = schedule.schedule(tune, Choir.numbered(1, 1s), [0]) else panic("that hand can play it")
+  made = plan_with(tune, Choir.numbered(1, 1s), [0])
   for shown in [summary.summary(made).lines()[1], svg(made)] {
     expect shown.contains(", {tempo} beat a minute") == (tempo == 1)
     expect shown.contains(", {tempo} beats a minute") == (tempo > 1)
@@ -58,8 +57,8 @@ test "uncovered notes are shown in the score" {
 
 test "names take the place of numbers, and can't add markup" {
   team = choir_named(["Ann", "<b>&"])
-  made = schedule.schedule(notation.read("tempo: 60\na: C5 r C5"), team, [1, 2])
-  picture = svg(made else panic("those hands can play it"))
+  made = plan_with(notation.read("tempo: 60\na: C5 r C5"), team, [1, 2])
+  picture = svg(made)
   other = "&lt;b&gt;&amp;"
   for words in ["Ann", "{other}", "Ann and {other} share", "Ann left", "{other} right"] {
     expect picture.count(">{words}<") == 1

@@ -3,6 +3,8 @@ import sim
 import ./choir { BellRange, Choir, Ringer, Side }
 import ./notation
 import ./piece { BeatsPerBar, Bell, Piece, Tempo, ticks_per_beat }
+import ./plan { Plan }
+import ./schedule
 
 pub type Few = Int where 0 <= it <= 3
 
@@ -63,6 +65,15 @@ pub fn choir_of(ringers: Few, swap: Few, limits: [(Few, Limit)] = []) -> Choir {
 
 pub fn choir_named(names: [Str]) -> Choir {
   Choir { ringers: names.map(name => Ringer { name: "{name}" }), swap: 1s }
+}
+
+// Returns the plan in which each note has this hand. The hands have to be able to play it.
+pub fn plan_with(tune: Piece, team: Choir, hand_of: [Size?]) -> Plan {
+  schedule.schedule(tune, team, hand_of) else panic("those hands can play it")
+}
+
+pub fn hands_of(made: Plan) -> List<Size?> {
+  List.filled_by(made.piece.notes.size, note => made.hand_for(note))
 }
 
 fn is_ruled_out(team: Choir, hand: Size, bell: Bell) -> Bool {

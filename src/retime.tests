@@ -1,21 +1,18 @@
 import ./choir { Choir, Ringer }
-import ./helpers { Few, Limits, Stroke, any_playable_hands, choir_of, is_playable, piece_of }
+import ./helpers {
+  Few, Limits, Stroke, any_playable_hands, choir_of, hands_of, is_playable, piece_of, plan_with,
+}
 import ./notation
 
 // Ann needs 3s to swap, and Ben 1s. The piece is written at a beat a second.
 fn plan_for(notes: Str, hand_of: [Size?]) -> Plan {
   team = Choir { ringers: [Ringer { name: "Ann", swap: 3s }, Ringer { name: "Ben" }], swap: 1s }
-  schedule.schedule(notation.read("tempo: 60\na: {notes}"), team, hand_of)
-    else panic("those hands can play it")
+  plan_with(notation.read("tempo: 60\na: {notes}"), team, hand_of)
 }
 
 fn refusal(made: Plan, tempo: Tempo) -> Text? {
   _ = at_tempo(made, tempo) catch e { return e.message(made) }
   none
-}
-
-fn hands_of(made: Plan) -> List<Size?> {
-  List.filled_by(made.piece.notes.size, note => made.hand_for(note))
 }
 
 test "each kind of change may have just its time, and a faster tempo is refused" {
@@ -60,7 +57,7 @@ test "the parts and the table stay the same, at just the tempos that people coul
 ) {
   (tune, team) = (piece_of(strokes), choir_of(ringers, swap, each(limits, [])))
   hand_of = any_playable_hands(tune, team)
-  made = schedule.schedule(tune, team, hand_of) else panic("those hands can play it")
+  made = plan_with(tune, team, hand_of)
   tempo = each(drawn, 59, 61, 97)
   retimed = at_tempo(made, tempo) catch e {
     expect 60 <= e.fastest < tempo

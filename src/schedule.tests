@@ -1,6 +1,8 @@
 import sim
 import ./choir { Ringer }
-import ./helpers { Few, Limits, Stroke, any_playable_hands, choir_of, is_playable, piece_of }
+import ./helpers {
+  Few, Limits, Stroke, any_playable_hands, choir_of, hands_of, is_playable, piece_of, plan_with,
+}
 import ./notation
 
 // At this tempo, a beat is a second.
@@ -87,8 +89,7 @@ test "hands get a plan just when people could play with them" (
 ) {
   (tune, team) = (piece_of(strokes), choir_of(ringers, swap, each(limits, [])))
   var hand_of = any_playable_hands(tune, team)
-  made = schedule(tune, team, hand_of) else panic("those hands can play it")
-  expect List.filled_by(tune.notes.size, note => made.hand_for(note)) == hand_of
+  expect hands_of(plan_with(tune, team, hand_of)) == hand_of
 
   hand_of[Sim.below(hand_of.size)] = Sim.below(team.hands())
   expect (schedule(tune, team, hand_of) is not none) == is_playable(tune, team, hand_of)

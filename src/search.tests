@@ -1,10 +1,6 @@
 import ./choir { Ringer }
-import ./helpers { Few, Limits, Pitch, Stroke, choir_of, is_playable, piece_of }
+import ./helpers { Few, Limits, Pitch, Stroke, choir_of, hands_of, is_playable, piece_of }
 import ./notation
-
-fn hands_in(made: Plan) -> List<Size?> {
-  List.filled_by(made.piece.notes.size, note => made.hand_for(note))
-}
 
 test "a plan is playable, and no uncovered note could just be added" (
   strokes: List<Stroke>,
@@ -14,10 +10,10 @@ test "a plan is playable, and no uncovered note could just be added" (
 ) {
   (tune, team) = (piece_of(strokes), choir_of(ringers, swap, each(limits, [])))
   made = best_plan(tune, team, work_per_note: 50)
-  expect is_playable(tune, team, hands_in(made))
+  expect is_playable(tune, team, hands_of(made))
   for note in made.uncovered() {
     for hand in 0..team.hands() {
-      var more = hands_in(made)
+      var more = hands_of(made)
       more[note] = hand
       expect not is_playable(tune, team, more)
     }
@@ -26,19 +22,19 @@ test "a plan is playable, and no uncovered note could just be added" (
 
 test "with hands to spare, bells are dealt from low to high and nobody swaps" {
   made = best_plan(notation.read("tempo: 60\na: E5 C5 F5 D5 C5"), Choir.numbered(2, 1s))
-  expect hands_in(made) == [2, 0, 3, 1, 0]
+  expect hands_of(made) == [2, 0, 3, 1, 0]
 }
 
 test "bells are still dealt from low to high around a hand that's ruled out" {
   tune = notation.read("tempo: 60\na: C5+D5+E5 D5+E5 D5+E5")
   made = best_plan(tune, choir_of(1, 2, [(0, :only(:right))]))
-  expect hands_in(made)[..3] == [1, 2, 3]
+  expect hands_of(made)[..3] == [1, 2, 3]
 }
 
 test "ringers whose ranges are out of order each have their lower bell on the left" {
   tune = notation.read("tempo: 60\na: C5+D5+A5+B5 {each("D5+B5", "C5+A5")}")
   made = best_plan(tune, choir_of(1, 2, [(0, :range(:a, :b)), (1, :range(:c, :d))]))
-  expect hands_in(made)[..4] == [2, 3, 0, 1]
+  expect hands_of(made)[..4] == [2, 3, 0, 1]
 }
 
 test "the melody is kept when a chord is too big" {
@@ -48,8 +44,8 @@ test "the melody is kept when a chord is too big" {
 
 test "limits outrank the melody, even if nothing is left to ring" {
   team = choir_of(0, 1, [(0, :range(:c, :d))])
-  expect hands_in(best_plan(notation.read("tempo: 60\na: G5\nb: C5"), team)) == [0, none]
-  expect hands_in(best_plan(notation.read("tempo: 60\na: G5"), team)) == [none]
+  expect hands_of(best_plan(notation.read("tempo: 60\na: G5\nb: C5"), team)) == [0, none]
+  expect hands_of(best_plan(notation.read("tempo: 60\na: G5"), team)) == [none]
 }
 
 test "a kept bell that the piece doesn't use changes nothing" (
@@ -101,7 +97,7 @@ test "on a small piece, the search loses no more than trying everything does" (
   tune = piece_of(strokes)
   team = choir_of(if is_alone { 0 } else { 1 }, swap, each(limits, []))
   made = best_plan(tune, team, work_per_note: 500)
-  expect loss_in(tune, hands_in(made)) == least_loss(tune, team, [], 99)
+  expect loss_in(tune, hands_of(made)) == least_loss(tune, team, [], 99)
 }
 
 test "neighbors share a bell when nothing else covers the piece" {
