@@ -1,4 +1,4 @@
-import ./helpers { Few, Limit, Limits, Pitch, choir_of }
+import ./helpers { Few, FewRingers, Limit, Limits, Pitch, choir_of }
 
 fn ringers_in(text: Str) -> List<Ringer> { read(text, 1s).ringers }
 
@@ -110,11 +110,11 @@ fn line_for(ringer: Ringer, first_limit: Few) -> Text {
 }
 
 test "a choir reads back as it was written, unless a keeper couldn't ring their bell" (
-  ringers: Few,
+  ringers: FewRingers,
   limits: Limits,
   first_limit: Few,
 ) {
-  var team = choir_of(ringers, 1, limits), text = "", faulty_lines = List<Int>()
+  var team = choir_of(ringers, 400ms, limits), text = "", faulty_lines = List<Int>()
   for at in 0..team.ringers.size {
     team.ringers[at].name = "Ringer {at}"
     text.add(line_for(team.ringers[at], first_limit))
@@ -136,7 +136,7 @@ test "a limit is obeyed or refused, whatever stands between it and the name" (
   limit: Limit,
   mark: Char,
 ) {
-  ringer = Ringer { ..choir_of(0, 1, [(0, limit)]).ringers[0], name: "J" }
+  ringer = Ringer { ..choir_of(1, 400ms, [(0, limit)]).ringers[0], name: "J" }
   line = line_for(ringer, 0).replace(": ", each(": ", " ", "\n", "{mark} ", " {mark} "))
   team = read(each(line, unicode.upper(line)), 1s) catch _ { return }
   expect team.ringers == [ringer]

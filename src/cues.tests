@@ -1,7 +1,5 @@
-import ./choir { Choir }
-import ./helpers {
-  Few, Limits, Stroke, any_playable_hands, choir_named, choir_of, piece_of, plan_with,
-}
+import ./choir { Choir, Ringer }
+import ./helpers { Few, Sample, any_playable_hands, choir_named, plan_with }
 import ./notation
 import ./piece { ticks_per_beat }
 import ./reading { Step, read_steps, time_of }
@@ -50,7 +48,8 @@ test "names take the place of numbers" {
 }
 
 test "only a ringer with a time of their own is told it" {
-  made = plan_with(notation.read("tempo: 60\na: C5"), choir_of(1, 2, [(1, :swap(1))]), [0])
+  team = Choir { ringers: [Ringer {}, Ringer { swap: 800ms }], swap: 800ms }
+  made = plan_with(notation.read("tempo: 60\na: C5"), team, [0])
   [first, second] = cue_lists(made) else panic("two ringers")
   expect not first.contains("Your time")
   expect second
@@ -78,13 +77,8 @@ test "a stroke is cued for exactly its length" (ticks: Ticks) {
 }
 
 // Reads the printed lists as a ringer would, and knows nothing of holds.
-test "ringers who follow their lists ring all but the uncovered notes" (
-  strokes: List<Stroke>,
-  ringers: Few,
-  swap: Few,
-  limits: Limits,
-) {
-  (tune, team) = (piece_of(strokes), choir_of(ringers, swap, each(limits, [])))
+test "ringers who follow their lists ring all but the uncovered notes" (sample: Sample) {
+  (tune, team) = (sample.piece(), sample.choir())
   made = search.best_plan(tune, team, work_per_note: 20)
   var rung = List<Text>()
   for list in cue_lists(made) {
@@ -118,21 +112,14 @@ test "ringers who follow their lists ring all but the uncovered notes" (
   expect (rung + uncovered).sorted() == written.sorted()
 }
 
-// At these tempos, every move of `choir_of` is a whole number of hundredths of a beat. So nothing
-// that's printed is cut short, and the times below are compared exactly.
-data Rehearsal {
-  strokes: List<Stroke>,
-  speed: Few,
-  beats: Few,
-  ringers: Few,
-  swap: Few,
-  limits: Limits,
-}
+// At these tempos, every move of a sample's choir is a whole number of hundredths of a beat. So
+// nothing that's printed is cut short, and the times below are compared exactly.
+data Rehearsal { sample: Sample, tempo_step: Few, beats: Few }
 
 // Returns a plan with any playable hands, and the steps on its printed lists.
 fn Rehearsal.print(self) -> (Plan, List<Step>) {
-  tune = piece_of(@strokes, tempo: 30 * (@speed + 1), beats: @beats + 1)
-  team = choir_of(@ringers, @swap, each(@limits, []))
+  tune = @sample.piece(tempo: 30 * (@tempo_step + 1), beats: @beats + 1)
+  team = @sample.choir()
   made = plan_with(tune, team, any_playable_hands(tune, team))
   move_times = team.ringers.map(ringer => (ringer.swap else team.swap).ms() * tune.tempo / 1200)
   (made, read_steps(cue_lists(made), tune.beats_per_bar, move_times))

@@ -1,17 +1,11 @@
 import ./choir { Choir }
-import ./helpers { Few, Limits, Stroke, choir_named, choir_of, piece_of, plan_with }
+import ./helpers { Sample, choir_named, choir_of, plan_with }
 import ./notation
 import ./piece { Tempo }
 import ./search
 
-test "any plan can be drawn, with each hand and each bell that's rung" (
-  strokes: List<Stroke>,
-  ringers: Few,
-  swap: Few,
-  limits: Limits,
-) {
-  team = choir_of(ringers, swap, each(limits, []))
-  made = search.best_plan(piece_of(strokes), team, work_per_note: 20)
+test "any plan can be drawn, with each hand and each bell that's rung" (sample: Sample) {
+  made = search.best_plan(sample.piece(), sample.choir(), work_per_note: 20)
   picture = svg(made)
   expect picture.count(`class="bell"`) == made.homes.size
   expect picture.count(`class="hand"`) == made.choir.hands()
@@ -68,14 +62,14 @@ test "names take the place of numbers, and can't add markup" {
 }
 
 test "a hand that's ruled out has no lane" {
-  team = choir_of(2, 1, [(0, :only(:right)), (2, :only(:left))])
+  team = choir_of(3, 400ms, [(0, :only(:right)), (2, :only(:left))])
   picture = svg(search.best_plan(notation.read("tempo: 60\na: C5"), team))
   lanes = ["1 left", "1 right", "2 left", "2 right", "3 left", "3 right"]
   expect lanes.filter(lane => picture.contains(">{lane}<")) == lanes[1..5]
 }
 
 test "a plan with nothing rung can be drawn" {
-  team = choir_of(0, 1, [(0, :range(:c, :d))])
+  team = choir_of(1, 400ms, [(0, :range(:c, :d))])
   picture = svg(search.best_plan(notation.read("tempo: 60\na: G5"), team))
   expect picture.contains(">uncovered<")
     and picture.contains(">G5<")

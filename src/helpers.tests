@@ -1,6 +1,6 @@
 // Small pieces for generated tests, and a slow model of the spec's rules.
 import sim
-import ./choir { BellRange, Choir, Ringer, Side }
+import ./choir { BellRange, Choir, Ringer, RingerCount, Side, SwapTime }
 import ./notation
 import ./piece { BeatsPerBar, Bell, Piece, Tempo, ticks_per_beat }
 import ./plan { Plan }
@@ -40,17 +40,25 @@ pub fn piece_of(strokes: [Stroke], tempo: Tempo = 60, beats: BeatsPerBar = 4) ->
   notation.read(text)
 }
 
-pub type Limit = swap(Few) | only(Side) | range(Pitch, Pitch) | keeps(Pitch)
+// A few times for a choir to swap in, and twice as long for a ringer who has a time of their own.
+pub table Speed | choir_time: Duration | own_time: Duration {
+  instant       | 0s                   | 0s
+  quick         | 400ms                | 800ms
+  steady        | 800ms                | 1600ms
+  slow          | 1200ms               | 2400ms
+}
 
-// Each limit comes with the place of the ringer who has it. Tests try each choir without them too.
+pub type Limit = swap(Speed) | only(Side) | range(Pitch, Pitch) | keeps(Pitch)
+
+// Each limit comes with the place of the ringer who has it, counted from 0.
 pub type Limits = List<(Few, Limit)> where it.size <= 5
 
-pub fn choir_of(ringers: Few, swap: Few, limits: [(Few, Limit)] = []) -> Choir {
-  var people = List.filled(ringers + 1, Ringer {})
+pub fn choir_of(ringers: RingerCount, swap: SwapTime, limits: [(Few, Limit)] = []) -> Choir {
+  var people = List.filled(ringers, Ringer {})
   for (place, limit) in limits {
-    edit person = people[place % (ringers + 1)]
+    edit person = people[place % ringers]
     match limit {
-      :swap(own) => person.swap = 800ms * own
+      :swap(speed) => person.swap = speed.own_time
       :only(side) => person.only_hand = side
       :range(x, y) => person.range = BellRange {
         low: min(x.bell, y.bell),
@@ -60,8 +68,20 @@ pub fn choir_of(ringers: Few, swap: Few, limits: [(Few, Limit)] = []) -> Choir {
     }
   }
 
-  Choir { ringers: people, swap: 400ms * swap }
+  Choir { ringers: people, swap }
 }
+
+pub type FewRingers = Int where 1 <= it <= 4
+
+// A small piece and a small choir to ring it.
+pub data Sample { strokes: List<Stroke>, ringers: FewRingers, swap: Speed, limits: Limits }
+
+pub fn Sample.piece(self, tempo: Tempo = 60, beats: BeatsPerBar = 4) -> Piece {
+  piece_of(@strokes, tempo, beats)
+}
+
+// A test that calls this runs both with the limits and without them.
+pub fn Sample.choir(self) -> Choir { choir_of(@ringers, @swap.choir_time, each(@limits, [])) }
 
 pub fn choir_named(names: [Str]) -> Choir {
   Choir { ringers: names.map(name => Ringer { name: "{name}" }), swap: 1s }

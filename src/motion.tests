@@ -1,14 +1,10 @@
-import ./helpers { Few, Limits, Stroke, choir_of, piece_of }
+import ./helpers { Sample }
 import ./search
 
 test "each bell starts and ends at its own spot, and goes only where a hand takes it" (
-  strokes: List<Stroke>,
-  ringers: Few,
-  swap: Few,
-  limits: Limits,
+  sample: Sample,
 ) {
-  team = choir_of(ringers, swap, each(limits, []))
-  made = search.best_plan(piece_of(strokes), team, work_per_note: 20)
+  made = search.best_plan(sample.piece(), sample.choir(), work_per_note: 20)
   places = Layout.new(made)
   moving = Motion.new(made, places)
   for bell, poses in moving.bells {

@@ -1,13 +1,10 @@
-import ./helpers { Few, Limits, Stroke, choir_of, is_playable, piece_of }
+import ./helpers { Sample, is_playable }
 
 test "every move leaves a playable assignment with the right score, and can be undone" (
-  strokes: List<Stroke>,
-  ringers: Few,
-  swap: Few,
-  limits: Limits,
+  sample: Sample,
   seed: u8,
 ) {
-  (tune, team) = (piece_of(strokes), choir_of(ringers, swap, each(limits, [])))
+  (tune, team) = (sample.piece(), sample.choir())
   var current = Assignment.new(tune, team), rng = random.new(seed)
   for _ in 0..30 { change_at_random(edit current, edit rng) }
   expect is_playable(tune, team, current.hand_of)

@@ -1,7 +1,5 @@
 import ./choir { Choir, Ringer }
-import ./helpers {
-  Few, Limits, Stroke, any_playable_hands, choir_of, hands_of, is_playable, piece_of, plan_with,
-}
+import ./helpers { Sample, any_playable_hands, hands_of, is_playable, plan_with }
 import ./notation
 
 // Ann needs 3s to swap, and Ben 1s. The piece is written at a beat a second.
@@ -49,27 +47,24 @@ test "parts with no changes, or with very long rests for them, can be rung at an
 }
 
 test "the parts and the table stay the same, at just the tempos that people could ring them at" (
-  strokes: List<Stroke>,
-  ringers: Few,
-  swap: Few,
-  limits: Limits,
+  sample: Sample,
   drawn: Tempo,
 ) {
-  (tune, team) = (piece_of(strokes), choir_of(ringers, swap, each(limits, [])))
+  (tune, team) = (sample.piece(), sample.choir())
   hand_of = any_playable_hands(tune, team)
   made = plan_with(tune, team, hand_of)
   tempo = each(drawn, 59, 61, 97)
   retimed = at_tempo(made, tempo) catch e {
     expect 60 <= e.fastest < tempo
-    expect is_playable(piece_of(strokes, e.fastest), team, hand_of)
-    expect not is_playable(piece_of(strokes, e.fastest + 1), team, hand_of)
+    expect is_playable(sample.piece(e.fastest), team, hand_of)
+    expect not is_playable(sample.piece(e.fastest + 1), team, hand_of)
     expect at_tempo(made, e.fastest).piece.tempo == e.fastest
     return
   }
 
-  expect is_playable(piece_of(strokes, tempo), team, hand_of)
+  expect is_playable(sample.piece(tempo), team, hand_of)
   expect hands_of(retimed) == hand_of and retimed.homes == made.homes
 
   // The moves are those of a piece that's written at that tempo.
-  expect schedule.schedule(piece_of(strokes, tempo), team, hand_of)?.holds == retimed.holds
+  expect schedule.schedule(sample.piece(tempo), team, hand_of)?.holds == retimed.holds
 }

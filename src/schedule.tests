@@ -1,8 +1,6 @@
 import sim
 import ./choir { Ringer }
-import ./helpers {
-  Few, Limits, Stroke, any_playable_hands, choir_of, hands_of, is_playable, piece_of, plan_with,
-}
+import ./helpers { Sample, any_playable_hands, hands_of, is_playable, plan_with }
 import ./notation
 
 // At this tempo, a beat is a second.
@@ -81,13 +79,8 @@ test "impossible hands give no plan" {
   expect plan_for("C5 r C5 r C5", [0, 2, 4]) is none
 }
 
-test "hands get a plan just when people could play with them" (
-  strokes: List<Stroke>,
-  ringers: Few,
-  swap: Few,
-  limits: Limits,
-) {
-  (tune, team) = (piece_of(strokes), choir_of(ringers, swap, each(limits, [])))
+test "hands get a plan just when people could play with them" (sample: Sample) {
+  (tune, team) = (sample.piece(), sample.choir())
   var hand_of = any_playable_hands(tune, team)
   expect hands_of(plan_with(tune, team, hand_of)) == hand_of
 

@@ -1,14 +1,9 @@
 import ./choir { Ringer }
-import ./helpers { Few, Limits, Pitch, Stroke, choir_of, hands_of, is_playable, piece_of }
+import ./helpers { Limits, Pitch, Sample, Speed, Stroke, choir_of, hands_of, is_playable, piece_of }
 import ./notation
 
-test "a plan is playable, and no uncovered note could just be added" (
-  strokes: List<Stroke>,
-  ringers: Few,
-  swap: Few,
-  limits: Limits,
-) {
-  (tune, team) = (piece_of(strokes), choir_of(ringers, swap, each(limits, [])))
+test "a plan is playable, and no uncovered note could just be added" (sample: Sample) {
+  (tune, team) = (sample.piece(), sample.choir())
   made = best_plan(tune, team, work_per_note: 50)
   expect is_playable(tune, team, hands_of(made))
   for note in made.uncovered() {
@@ -27,13 +22,13 @@ test "with hands to spare, bells are dealt from low to high and nobody swaps" {
 
 test "bells are still dealt from low to high around a hand that's ruled out" {
   tune = notation.read("tempo: 60\na: C5+D5+E5 D5+E5 D5+E5")
-  made = best_plan(tune, choir_of(1, 2, [(0, :only(:right))]))
+  made = best_plan(tune, choir_of(2, 800ms, [(0, :only(:right))]))
   expect hands_of(made)[..3] == [1, 2, 3]
 }
 
 test "ringers whose ranges are out of order each have their lower bell on the left" {
   tune = notation.read("tempo: 60\na: C5+D5+A5+B5 {each("D5+B5", "C5+A5")}")
-  made = best_plan(tune, choir_of(1, 2, [(0, :range(:a, :b)), (1, :range(:c, :d))]))
+  made = best_plan(tune, choir_of(2, 800ms, [(0, :range(:a, :b)), (1, :range(:c, :d))]))
   expect hands_of(made)[..4] == [2, 3, 0, 1]
 }
 
@@ -43,17 +38,13 @@ test "the melody is kept when a chord is too big" {
 }
 
 test "limits outrank the melody, even if nothing is left to ring" {
-  team = choir_of(0, 1, [(0, :range(:c, :d))])
+  team = choir_of(1, 400ms, [(0, :range(:c, :d))])
   expect hands_of(best_plan(notation.read("tempo: 60\na: G5\nb: C5"), team)) == [0, none]
   expect hands_of(best_plan(notation.read("tempo: 60\na: G5"), team)) == [none]
 }
 
-test "a kept bell that the piece doesn't use changes nothing" (
-  strokes: List<Stroke>,
-  ringers: Few,
-  swap: Few,
-) {
-  (tune, team) = (piece_of(strokes), choir_of(ringers, swap))
+test "a kept bell that the piece doesn't use changes nothing" (sample: Sample) {
+  (tune, team) = (sample.piece(), choir_of(sample.ringers, sample.swap.choir_time))
   var keeping = copy team
   keeping.ringers[0].keeps = [0, 61, 119]
   expect best_plan(tune, keeping, work_per_note: 20).holds
@@ -91,11 +82,11 @@ fn loss_in(tune: Piece, hand_of: [Size?]) -> Int {
 test "on a small piece, the search loses no more than trying everything does" (
   strokes: [Stroke; 7],
   is_alone: Bool,
-  swap: Few,
+  swap: Speed,
   limits: Limits,
 ) {
   tune = piece_of(strokes)
-  team = choir_of(if is_alone { 0 } else { 1 }, swap, each(limits, []))
+  team = choir_of(if is_alone { 1 } else { 2 }, swap.choir_time, each(limits, []))
   made = best_plan(tune, team, work_per_note: 500)
   expect loss_in(tune, hands_of(made)) == least_loss(tune, team, [], 99)
 }

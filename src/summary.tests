@@ -31,7 +31,7 @@ test "the table has the ringers' names" {
 }
 
 test "the table ends with the bells that are out of everyone's range" {
-  team = choir_of(1, 1, [(0, :range(:c, :d)), (1, :range(:f, :g))])
+  team = choir_of(2, 400ms, [(0, :range(:c, :d)), (1, :range(:f, :g))])
   made = plan_with(notation.read("tempo: 60\na: A5 G5 E5"), team, [none, none, none])
   expect summary(made).contains("own\n  Out of everyone's range: E5 A5\n\nUncovered notes:\n")
 }
