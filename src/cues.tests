@@ -2,7 +2,7 @@ import ./choir { Choir, Ringer }
 import ./helpers { Few, Sample, any_playable_hands, choir_named, plan_with }
 import ./notation
 import ./piece { ticks_per_beat }
-import ./reading { Step, read_steps, time_of }
+import ./reading { Step, heading_and_rows, read_steps, read_uncovered, time_of }
 import ./search
 import ./summary
 
@@ -76,40 +76,40 @@ test "a stroke is cued for exactly its length" (ticks: Ticks) {
   expect beats / divisions == F64(ticks) / F64(ticks_per_beat)
 }
 
+fn steps_in(lists: [Text], made: Plan) -> List<Step> {
+  (tune, team) = (made.piece, made.choir)
+  move_times = team.ringers.map(ringer => (ringer.swap else team.swap).ms() * tune.tempo / 1200)
+  read_steps(lists, tune.beats_per_bar, move_times)
+}
+
 // Reads the printed lists as a ringer would, and knows nothing of holds.
 test "ringers who follow their lists ring all but the uncovered notes" (sample: Sample) {
-  (tune, team) = (sample.piece(), sample.choir())
-  made = search.best_plan(tune, team, work_per_note: 20)
+  tune = sample.piece()
+  made = search.best_plan(tune, sample.choir(), work_per_note: 20)
+  lists = cue_lists(made)
   var rung = List<Text>()
-  for list in cue_lists(made) {
-    (heading, rows) = list.cut_text(" cue\n")
-    var in_hand = Map<Text, Text>()
-    for row in (rows else "").lines() {
-      words = row.replace(",", "").words().list()
-      for at in 3..words.size - 1 {
-        (hand, bell) = (words[2], words[at + 1])
-        match words[at] {
-          "LIFT" => {
-            expect not in_hand.has(hand) and heading.words().has(bell)
-            in_hand[hand] = bell
-          }
-          "DOWN" => expect in_hand.swap_remove(hand) == bell
-          "ring" => {
-            expect in_hand.get(hand) == bell
-            rung.push("bar {words[0]} beat {words[1]}: {bell}")
-          }
-          else => {}
+  for own in by_hand(steps_in(lists, made)) {
+    (heading, _) = heading_and_rows(lists[own[0].ringer - 1])
+    var in_hand: Text? = none
+    for step in own {
+      match step.verb {
+        :lift => {
+          expect in_hand is none and heading.words().has(step.bell)
+          in_hand = step.bell
+        }
+        :put_down => expect in_hand.take() == step.bell
+        :ring => {
+          expect in_hand == step.bell
+          rung.push("{step.place}: {step.bell}")
         }
       }
     }
 
-    expect in_hand.is_empty()
+    expect in_hand is none
   }
 
-  (_, listed) = summary.summary(made).cut_text("Uncovered notes:\n")
-  uncovered: List<Text> = (listed else "").lines().map(line => line.trim().replace(" (melody)", ""))
   written = tune.notes.map(note => "{tune.place(note.start)}: {tune.name(note.bell)}")
-  expect (rung + uncovered).sorted() == written.sorted()
+  expect (rung + read_uncovered(summary.summary(made))).sorted() == written.sorted()
 }
 
 // At these tempos, every move of a sample's choir is a whole number of hundredths of a beat. So
@@ -121,8 +121,7 @@ fn Rehearsal.print(self) -> (Plan, List<Step>) {
   tune = @sample.piece(tempo: 30 * (@tempo_step + 1), beats: @beats + 1)
   team = @sample.choir()
   made = plan_with(tune, team, any_playable_hands(tune, team))
-  move_times = team.ringers.map(ringer => (ringer.swap else team.swap).ms() * tune.tempo / 1200)
-  (made, read_steps(cue_lists(made), tune.beats_per_bar, move_times))
+  (made, steps_in(cue_lists(made), made))
 }
 
 // Returns each bell's steps from all the lists, in order of time.
@@ -221,8 +220,7 @@ test "each note is printed once, as a stroke of its full length or as uncovered"
   strokes = steps.filter(step => step.verb is :ring)
   expect strokes.map(step => (step.start, step.end, copy step.bell)).sorted() == rung.sorted()
 
-  (_, listed) = summary.summary(made).cut_text("Uncovered notes:\n")
-  expect missed == (listed else "").lines().map(line => {
+  expect missed == read_uncovered(summary.summary(made)).map(line => {
     words = line.replace(":", "").words().list()
     (time_of(words[1], words[3], made.piece.beats_per_bar), "{words[4]}")
   })

@@ -5,6 +5,7 @@ pub data Step {
   start: Int,
   end: Int,
   row_time: Int,
+  place: Text,  // its row's bar and beat, as they're printed
   ringer: Int,
   side: Text,
   verb: Verb,
@@ -21,9 +22,9 @@ pub type Verb = put_down | lift | ring
 pub fn read_steps(lists: [Text], beats_per_bar: Int, move_times: [Int]) -> List<Step> {
   var steps = List<Step>()
   for index, list in lists {
-    (heading, rows) = list.cut_text(" cue\n")
+    (heading, rows) = heading_and_rows(list)
     expect heading.starts_with("Cues for ringer {index + 1}\n")
-    for row in (rows else "").lines() {
+    for row in rows.lines() {
       words = row.words().list()
       row_time = time_of(words[0], words[1], beats_per_bar)
       var start = row_time
@@ -32,6 +33,7 @@ pub fn read_steps(lists: [Text], beats_per_bar: Int, move_times: [Int]) -> List<
           start,
           end: start + move_times[index],
           row_time,
+          place: "bar {words[0]} beat {words[1]}",
           ringer: index + 1,
           side: words[2],
           verb: :ring,
@@ -45,6 +47,17 @@ pub fn read_steps(lists: [Text], beats_per_bar: Int, move_times: [Int]) -> List<
   }
 
   steps
+}
+
+pub fn heading_and_rows(list: Str) -> (Str, Str) {
+  (heading, rows) = list.cut_text(" cue\n")
+  (heading, rows else "")
+}
+
+// Returns the lines of the director's page that list uncovered notes, as "bar 1 beat 3: C5".
+pub fn read_uncovered(page: Str) -> List<Text> {
+  (_, listed) = page.cut_text("Uncovered notes:\n")
+  (listed else "").lines().map(line => line.trim().replace(" (melody)", ""))
 }
 
 fn read_instruction(words: [Str], step: Step) -> Step {
