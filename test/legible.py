@@ -14,39 +14,29 @@ from pathlib import Path
 
 BROWSER = shutil.which("chromium") or shutil.which("chromium-browser")
 
-# Replaces the page with the measures of each picture on it.
+# Replaces the page with the measures of each picture on it, at the picture's own size: its frame,
+# the words that aren't on a bell or in the score, each with the box behind it, and the score's
+# notes, each with any name that's on it.
 MEASURE = """<script>
-const box = shape => { const b = shape.getBBox(); return [b.x, b.y, b.x + b.width, b.y + b.height] }
+const box = shape => ["left", "top", "right", "bottom"].map(at => shape.getBoundingClientRect()[at])
 const words = text => {
-  const shown = box(text), size = Number(text.getAttribute("font-size"))
+  const shown = box(text), width = text.getBBox().width
   text.removeAttribute("textLength")
-  return [text.textContent, shown, size, (shown[2] - shown[0]) / text.getBBox().width]
+  return [text.textContent, shown, +text.getAttribute("font-size"), width / text.getBBox().width]
 }
-document.body.textContent = JSON.stringify([...document.querySelectorAll("svg")].map(svg => [
+const measure = svg => [
   box(svg.querySelector("rect")),
-  [...svg.querySelectorAll(":scope > text")].map(words),
+  [...svg.querySelectorAll("text")]
+    .filter(text => !text.closest(".bell, .hand, [clip-path], [opacity]"))
+    .map(text => [words(text), box(text.previousElementSibling)]),
   [...svg.querySelectorAll("[clip-path] > g > rect")].map(block => {
     const next = block.nextElementSibling
     return [box(block), next?.tagName == "text" ? words(next) : null]
   }),
-]))
-</script>"""
-
-# The same for all the words that aren't on a bell or in the score, each with the box behind it.
-MEASURE_NAMES = """<script>
-const box = shape => ["left", "top", "right", "bottom"].map(at => shape.getBoundingClientRect()[at])
-const measure = svg => {
-  svg.setAttribute("width", svg.viewBox.baseVal.width)
-  const texts = [...svg.querySelectorAll("text")]
-    .filter(text => !text.closest(".bell, .hand, [clip-path], [opacity]"))
-  const shown = texts.map(text => [text.textContent, box(text), +text.getAttribute("font-size")])
-  return [box(svg), texts.map((text, at) => {
-    const width = text.getBBox().width
-    text.removeAttribute("textLength")
-    return [[...shown[at], width / text.getBBox().width], box(text.previousElementSibling)]
-  })]
-}
-document.body.textContent = JSON.stringify([...document.querySelectorAll("svg")].map(measure))
+]
+const pictures = [...document.querySelectorAll("svg")]
+for (const svg of pictures) svg.setAttribute("width", svg.viewBox.baseVal.width)
+document.body.textContent = JSON.stringify(pictures.map(measure))
 </script>"""
 
 # `stretch` is how much wider the words are drawn than their font would have them.
@@ -59,34 +49,40 @@ Piece = collections.namedtuple(
 )
 
 
-def draw(piece):
-    melody = " ".join(f"{name}:{beats}" for name, beats in piece.notes)
-    text = f"title: {piece.title}\ntempo: {piece.written}\nmelody: {melody}\n"
+def draw(text, options):
     Path("piece.txt").write_text(text, "utf-8")
-    command = [os.environ["PROGRAM"], "piece.txt", "-r", str(piece.ringers), "-s", piece.swap]
-    if piece.tempo:
-        command += ["--tempo", str(piece.tempo)]
+    command = [os.environ["PROGRAM"], "piece.txt", *options]
     subprocess.run(command, check=True, stdout=subprocess.DEVNULL)
     return Path("guide.svg").read_text("utf-8")
+
+
+def draw_piece(piece):
+    melody = " ".join(f"{name}:{beats}" for name, beats in piece.notes)
+    options = ["-r", str(piece.ringers), "-s", piece.swap]
+    if piece.tempo:
+        options += ["--tempo", str(piece.tempo)]
+    return draw(f"title: {piece.title}\ntempo: {piece.written}\nmelody: {melody}\n", options)
 
 
 def draw_choir(names):
     """Each chord needs four hands and leaves out another bell, so the two ringers share one."""
     chords = ["+".join(f"{other}5" for other in "CDEFG" if other != bell) for bell in "CDEFG"]
-    Path("piece.txt").write_text(f"tempo: 60\nmelody: {' r '.join(chords)}\n")
     Path("choir.txt").write_text("\n".join(names), "utf-8")
-    command = [os.environ["PROGRAM"], "piece.txt", "--choir", "choir.txt", "-s", "1s"]
-    subprocess.run(command, check=True, stdout=subprocess.DEVNULL)
-    return Path("guide.svg").read_text("utf-8")
+    return draw(f"tempo: 60\nmelody: {' r '.join(chords)}\n", ["--choir", "choir.txt", "-s", "1s"])
 
 
-def measure(pictures, script=MEASURE):
+def measure(pictures):
+    """Returns the frame, the texts and the blocks of each picture, as MEASURE describes them."""
     page = Path("page.html").resolve()
-    page.write_text(f"<meta charset=utf-8><body>{''.join(pictures)}{script}", "utf-8")
+    page.write_text(f"<meta charset=utf-8><body>{''.join(pictures)}{MEASURE}", "utf-8")
     flags = ["--headless", "--no-sandbox", "--disable-gpu", "--user-data-dir=profile", "--dump-dom"]
     command = [BROWSER, *flags, page.as_uri()]
     shown = subprocess.run(command, check=True, capture_output=True, timeout=120).stdout.decode()
-    return json.loads(html.unescape(re.search(r"(?s)<body>(.*)</body>", shown)[1]))
+    measures = json.loads(html.unescape(re.search(r"(?s)<body>(.*)</body>", shown)[1]))
+    return [
+        (frame, [(Words(*words), behind) for words, behind in texts], blocks)
+        for frame, texts, blocks in measures
+    ]
 
 
 def is_within(inner, outer):
@@ -97,17 +93,17 @@ def overlap(a, b):
     return all(a[axis] < b[axis + 2] and b[axis] < a[axis + 2] for axis in (0, 1))
 
 
-def faults_in(piece, frame, headings, blocks):
-    assert headings[0][0] == piece.title
-    for words in map(Words._make, headings):
+def faults_in(piece, frame, texts, blocks):
+    (title, _), (subheading, _), *_ = texts
+    assert title.text == piece.title
+    for words, _ in texts:
         if words.text and not is_within(words.box, frame):
             yield f"doesn't fit the picture: {words}"
 
     if piece.tempo:
-        words = Words(*headings[1])
-        assert f"{piece.tempo} beats a minute (planned for {piece.written})" in words.text
-        if words.size < 11 or not 0.8 < words.stretch < 1.2:
-            yield f"can't be read: {words}"
+        assert f"{piece.tempo} beats a minute (planned for {piece.written})" in subheading.text
+        if subheading.size < 11 or not 0.8 < subheading.stretch < 1.2:
+            yield f"can't be read: {subheading}"
 
     # A melody's notes come one after another, whichever lanes they're in.
     for (name, beats), (block, label) in zip(piece.notes, sorted(blocks), strict=True):
@@ -125,8 +121,7 @@ def faults_in(piece, frame, headings, blocks):
             yield f"{name}:{beats} can't be read: {words}"
 
 
-def faults_in_names(names, frame, measured):
-    texts = [(Words(*words), behind) for words, behind in measured]
+def faults_in_names(names, frame, texts):
     lanes = [f"{name} {side}" for name in names for side in ["left", "right"]]
     mat = [f"{names[0]} and {names[1]} share"]
     if mat[0] not in [words.text for words, _ in texts]:
@@ -176,7 +171,7 @@ for ringers in [1, 2, 3, 8]:
     pieces.append(Piece("Slower", [("C5", 1)], ringers, "1s", written=100, tempo=60))
     pieces.append(Piece("Slower", scale * 2, ringers, "59.999999s", written=10_000, tempo=9_999))
 
-measures = measure([draw(piece) for piece in pieces])
+measures = measure([draw_piece(piece) for piece in pieces])
 faults = [
     fault
     for piece, measured in zip(pieces, measures, strict=True)
@@ -189,8 +184,8 @@ for letters in [*plain_letters, "ЖШЩЮ", "鐘の歌", "🔔🎄", "אבגד",
     for length in [1, 8, 12, 19]:
         choirs.append([digit + "".join(rng.choices(letters, k=length)).strip() for digit in "12"])
 
-measures = measure([draw_choir(names) for names in choirs], MEASURE_NAMES)
-for names, measured in zip(choirs, measures, strict=True):
-    faults += faults_in_names(names, *measured)
+measures = measure([draw_choir(names) for names in choirs])
+for names, (frame, texts, _) in zip(choirs, measures, strict=True):
+    faults += faults_in_names(names, frame, texts)
 
 assert not faults, "\n".join([f"{len(faults)} faults, such as:", *faults[:10]])
