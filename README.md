@@ -172,7 +172,7 @@ so it can be up to a hundredth of a beat early.
   and clear of other words. It's skipped where there's no Chromium.
 
 **The same piece and options give the same plan.** The compiler checks that reading, planning and
-drawing use no clock, no random source and no other input, and test/example.sh compares two runs.
+drawing use no clock, no random source and no other input, and test/same_plan.sh compares two runs.
 Nothing compares one kind of machine with another.
 
 **The plan may not be the best possible.** On small pieces, tests compare its uncovered notes, its

@@ -2,49 +2,31 @@
 # Runs README.md's examples with the built program, $PROGRAM. It runs in an empty folder.
 set -eu
 
-piece=$(dirname "$0")/../examples/ode-to-joy.txt
+project=$(dirname "$0")/..
+readme=$project/README.md
+cp -R "$project/examples" .
 
-"$PROGRAM" "$piece" --ringers 5 --swap 1s > cues.txt
+# Runs the tool with these arguments, which README.md has to show, and leaves its pages in cues.txt.
+run_as_shown() {
+  grep -xF "    tmp/main $* > cues.txt" "$readme"
+  "$PROGRAM" "$@" > cues.txt
+}
+
+sed -n '/^    title:/,/^[^ ]/s/^    //p' "$readme" > waltz.txt
+"$PROGRAM" waltz.txt --ringers 4 --swap 1s > cues.txt
+grep -x '13 of 13 notes rung' cues.txt
+
+run_as_shown examples/ode-to-joy.txt --ringers 4 --swap 1s
+grep -x '122 of 123 notes rung, 1 uncovered' cues.txt
+"$PROGRAM" examples/ode-to-joy.txt --ringers 5 --swap 1s > cues.txt
 grep -x '123 of 123 notes rung' cues.txt
 
-# Four ringers can't cover it, so the search does all of its work and has many plans to choose from.
-"$PROGRAM" "$piece" --ringers 4 --swap 1s > cues.txt
-grep -x '122 of 123 notes rung, 1 uncovered' cues.txt
-
-# The same piece and options give the same plan, whatever else is different.
-mkdir elsewhere
-cp "$piece" elsewhere/renamed
-(cd elsewhere && TZ=Asia/Tokyo LC_ALL=C "$PROGRAM" renamed -s 1000ms -r 4 -o other.svg > cues.txt)
-cmp cues.txt elsewhere/cues.txt
-cmp guide.svg elsewhere/other.svg
-
-# At another tempo, the table, the uncovered notes and each ringer's strokes are the same.
-parts() { sed -e 2d -e '/LIFT/d' -e '/PUT DOWN/d' "$1" | tr -s ' '; }
-parts cues.txt > parts.txt
-for tempo in 1 60 120; do
-  "$PROGRAM" "$piece" --ringers 4 --swap 1s --tempo $tempo > retimed.txt
-  if [ $tempo = 1 ]; then beats=beat; else beats=beats; fi
-  grep -x "20 bells, 4 ringers, $tempo $beats a minute (planned for 100), 1s to swap" retimed.txt
-  parts retimed.txt | cmp - parts.txt
-done
-"$PROGRAM" "$piece" --ringers 4 --swap 1s --tempo 121 2>&1 | grep 'for these parts is 120\.$'
-
 # With one slow ringer and a bad wrist, five still cover it.
-"$PROGRAM" "$piece" --choir "$(dirname "$0")/../examples/choir.txt" --swap 1s > cues.txt
+run_as_shown examples/ode-to-joy.txt --choir examples/choir.txt --swap 1s
 grep -x '123 of 123 notes rung' cues.txt
 grep -x 'Cues for Mary Jo' cues.txt
 
-# Names alone don't change the plan.
-printf 'ringer %s\n' 1 2 3 4 > four.txt
-"$PROGRAM" "$piece" --choir four.txt --swap 1s | sed -n '/^Uncovered/,$p' > named.txt
-sed -n '/^Uncovered/,$p' elsewhere/cues.txt | cmp - named.txt
-
-# Two choirs' files can be joined, though each begins with a byte order mark.
-printf '\357\273\277%b' 'Ann\nBen\n' '// high bells\nCy\nDee\n' > joined.txt
-"$PROGRAM" "$piece" --choir joined.txt --swap 1s > cues.txt
-grep '^20 bells, 4 ringers,' cues.txt
-grep -x '122 of 123 notes rung, 1 uncovered' cues.txt
-
-sed -n '/^    title:/,/^[^ ]/s/^    //p' "$(dirname "$0")/../README.md" > waltz.txt
-"$PROGRAM" waltz.txt --ringers 4 --swap 1s > cues.txt
-grep -x '13 of 13 notes rung' cues.txt
+run_as_shown examples/ode-to-joy.txt --ringers 4 --swap 1s --tempo 60
+grep -x '20 bells, 4 ringers, 60 beats a minute (planned for 100), 1s to swap' cues.txt
+"$PROGRAM" examples/ode-to-joy.txt --ringers 4 --swap 1s --tempo 121 2>&1 |
+  grep 'for these parts is 120\.$'
