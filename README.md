@@ -1,31 +1,13 @@
 # Sharing Out the Handbells
 
-Divides a tune's bells among too few ringers. It plans each pickup, swap and handover, prints the
-table's layout and a cue list for each ringer, and saves an animated practice guide as an SVG.
+This program is for the director of a handbell choir that has fewer hands than bells. You give it a
+piece, the number of ringers, and the time that it takes to put one bell down and lift another. It
+shares out the bells along the table, plans each swap and each handover between neighbors, and
+prints a cue list for each ringer. It also saves an animation for the whole table to practice with.
 
-    stet build
-    tmp/main examples/ode-to-joy.txt --ringers 4 --swap 1s > cues.txt
+## Making your first plan
 
-`--swap` is the time that it takes to put one bell down and lift another. Open guide.svg in a
-browser to watch the whole table, above a scrolling lane for each hand. `--out FILE` saves it under
-another name, or sends it to a pipe. cues.txt says who has which bells and which notes are
-uncovered, and then has rows like these for each ringer:
-
-    bar  beat  hand   cue
-      4  3     right  ring F5 for 2 beats
-      5  1     right  PUT DOWN F5 for ringer 2, LIFT F6 (rings in 1.20s)
-
-Bar 0 is the count-in. Four ringers miss one of this piece's 123 notes, and five miss none.
-
-It exits with 0 if it made a plan, even one with uncovered notes. It exits with 1 for a mistake in
-the piece or the choir's file, 2 for a wrong option or a file that can't be read, and 3 if output
-can't be written.
-
-Don't send the cue lists to the animation's own file, as in `> guide.svg`. That's refused with 2,
-but the shell has emptied the file by then. On a system with no /dev/stdout, such as Windows, it
-can't be detected, and the cue lists may be lost.
-
-## Writing a piece
+A piece is a text file. This one is examples/waltz.txt:
 
     title: A Little Waltz
     tempo: 90  // beats a minute
@@ -36,15 +18,70 @@ can't be detected, and the cue lists may be lost.
     melody: Bb5 A5 F#5 | G5:3      |
     chords: D5:2 r     | B4+D5:2 r |
 
+Run these two commands in the project's folder. The first builds the program, and is only needed
+once. The second plans the waltz for two ringers who each need a second to swap bells.
+
+    stet build
+    tmp/main examples/waltz.txt --ringers 2 --swap 1s > cues.txt
+
+The file cues.txt says who has which bells and which notes nobody is free to ring, and then gives
+each ringer's cues. Bar 0 is the count-in. It begins like this:
+
+    A Little Waltz
+    11 bells, 2 ringers, 90 beats a minute, 1s to swap
+    10 of 13 notes rung, 3 uncovered
+
+    The table, from left to right as the ringers see it:
+      Ringer 1: D5 G5 Bb5 E6
+      Ringer 2: F#5 A5 C6 D6
+
+    Uncovered notes:
+      bar 2 beat 1: C5
+      bar 2 beat 1: E5
+      bar 4 beat 1: B4
+
+    Cues for ringer 1
+    In front of you: D5 G5 Bb5 E6
+    bar  beat  hand   cue
+      0  1     left   LIFT E6 (rings in 4.00s)
+      0  1     right  LIFT G5 (rings in 3.33s)
+      1  3     right  ring G5 for 1 beat
+      2  1     right  PUT DOWN G5, LIFT Bb5 (rings in 2.00s)
+
+Open guide.svg in a browser to watch the whole table, above a scrolling lane for each hand. If too
+many notes are uncovered, try more ringers or a quicker swap. Three ringers miss none of the waltz.
+
+A longer example has 123 notes. Four ringers miss one of them, and five miss none.
+
+    tmp/main examples/ode-to-joy.txt --ringers 4 --swap 1s > cues.txt
+
+## Before you hand out the parts
+
+- Settle the piece and the choir first, since any edit to either can deal everyone new parts.
+- Write the fastest tempo that you'll want in the piece, and rehearse more slowly with `--tempo`.
+  Parts often allow no faster `--tempo` at all.
+- A ringer's own list names neither the piece nor the tempo, so mark each one yourself.
+- With 12 ringers, the picture is too small to read on a laptop.
+- The plan may not be the best possible, and can miss a note that could have been rung.
+
+## Writing a piece
+
+Each line has a label and a colon, as in the waltz above, and `//` begins a comment. A piece needs a
+`tempo` line, and may have a `title` line and a `beats` line, which comes before any notes.
+
 Any other one-word label names a voice. Voices start together, and a label that's repeated carries
 its voice on. The voice labeled `melody` is the melody, wherever it comes. With no such voice, the
-first one is.
+first one is. When there aren't enough hands, the plan favors the melody. But a chord that doubles a
+melody bell holds it for the longer note, which can cost a melody note.
 
 A note is a bell from C0 to B9, `+` makes a chord, and `r` is a rest. Each lasts one beat unless it
-has a length, such as `:2` or `:1/3`. Bar lines are optional, and are checked. An empty bar needs a
-rest, so two bar lines on one line with nothing between them are refused. A line may begin with a
-bar line even if the voice's last line ended with one. For a tie, write one long note and leave out
-the bar line that it crosses. For an upbeat, begin with rests.
+has a length, such as `:2` or `:1/3`. For a tie, write one long note and leave out the bar line that
+it crosses. For an upbeat, begin with rests.
+
+Bar lines are optional. Each has to fall at the end of a bar, but a bar that's too long by whole
+bars is accepted. An empty bar needs a rest, so two bar lines on one line with nothing between them
+are refused, and so is `||`. A line may open with a bar line, even if the voice's last line ended
+with one or nothing follows it, but that bar line takes no time.
 
 All the voices must end in the same bar, on any of its beats, so fill out with rests one that drops
 out earlier. Otherwise the piece is refused, with each voice's label and its count of bars, which is
@@ -58,7 +95,7 @@ Give `--choir FILE` in place of `--ringers` to plan for named people, each with 
     tmp/main examples/ode-to-joy.txt --choir examples/choir.txt --swap 1s > cues.txt
 
 The file has a line for each of 1 to 120 ringers, from left to right as they see the table. Blank
-lines and `//` comments are skipped.
+lines and `//` comments are skipped. These are three of the five in examples/choir.txt:
 
     Ann: swap 2s, keeps G4 A4
     Ben
@@ -79,12 +116,12 @@ After a colon, any of these limits may follow, in any order, separated by commas
   must be in the keeper's range, and a bell has one keeper at most. One that the piece doesn't use
   changes nothing, so one file serves every piece.
 
+Limits outrank covering notes, even the melody. Bells that are outside everyone's range are listed
+at the end of the table, and their notes are uncovered. The cues and the animation use the names.
+
 In this file and in a piece, invisible characters are ignored in deciding whether a line is blank,
 whether a name or a label is empty, and whether two are the same. They're the ones that Unicode
 calls default ignorable, such as a byte order mark or a zero-width space.
-
-Limits outrank covering notes, even the melody. Bells that are outside everyone's range are listed
-at the end of the table, and their notes are uncovered. The cues and the animation use the names.
 
 ## Ringing at another tempo
 
@@ -100,19 +137,39 @@ give both tempos:
 
     20 bells, 4 ringers, 60 beats a minute (planned for 100), 1s to swap
 
-Any slower tempo works. A faster one is refused with 2 if it would leave a swap or a handover short
-of its time, and then nothing is printed or saved. The message names the tightest change, and the
-fastest tempo for these parts, which is 120 here. To go faster than that, write the faster tempo in
-the piece, which deals the bells out afresh, and use `--tempo` to learn those parts slowly.
+Any slower tempo works. A faster one is refused if it would leave a swap or a handover short of its
+time, and then nothing is printed or saved. The message names the tightest change, and the fastest
+tempo for these parts, which is 120 here. To go faster than that, write the faster tempo in the
+piece, which deals the bells out afresh, and use `--tempo` to learn those parts slowly.
 
-## How sure it is
+## Saving the output, and exit codes
+
+Each run replaces guide.svg. `--out FILE` saves the animation under another name, or sends it to a
+pipe.
+
+Don't send the cue lists to the animation's own file. `> guide.svg` is refused, but the shell has
+emptied the file by then. `| tee guide.svg` can't be detected, and loses the saved cue lists. On a
+system with no /dev/stdout, such as Windows, `> guide.svg` can't be detected either, and the cue
+lists may be lost.
+
+The program exits with 0 if it made a plan, even one with uncovered notes. It exits with 1 for a
+mistake in the piece or the choir's file, and with 3 if output can't be written. It exits with 2 for
+a file that can't be read, a wrong option, a tempo that's too fast, or an animation that would
+replace the piece, the choir's file or the cue lists.
+
+## What's proved, and what's only tested
+
+What's proved holds for every input, and what's tested holds for the inputs that were tried.
+`stet prove` checks the proofs, and `stet test --scripts` runs the tests. Those that run the whole
+command are in src/command/ and test/.
 
 The proofs cover the work between reading and printing. Reading the piece, the choir's file and the
 options is only tested. So is all that's printed or drawn, including the table, the list of
 uncovered notes and the words and numbers in each cue. That a limit is either read or refused, and
-that an invisible character adds no ringer or voice, are only tested too.
+that an invisible character adds no ringer or voice, are only tested too. NOTES.md begins with one
+case in which it does add a ringer.
 
-**Proved of the piece** (src/piece.stet, src/notation.stet):
+**These things are proved of the piece** (src/piece.stet, src/notation.stet):
 - Its notes are in order, and no two notes of one bell overlap.
 - Putting the voices together loses no stroke and adds none, and a bell sounds just when some voice
   has it sounding.
@@ -122,8 +179,8 @@ that an invisible character adds no ringer or voice, are only tested too.
 - Given the voices' lengths, they're accepted just when they all end in the same bar. Adding up
   those lengths, making this check on every piece and refusing an empty bar are only tested.
 
-**Checked on every run.** Nothing is printed or drawn unless the plan passes a check, at the tempo
-that it will be rung at. It's proved (src/promises.stet) that in any plan that passes:
+**The rules are checked on every run.** Nothing is printed or drawn unless the plan passes a check,
+at the tempo that it will be rung at. It's proved (src/promises.stet) that in any plan that passes:
 - No hand holds two bells at once or rings two notes at once, and no bell is in two hands at once.
 - Each note is either uncovered, or its bell is up in a hand from the note's start to its end.
 - If any part of a melody note goes unsounded, the stroke that's missing is uncovered and counts as
@@ -138,7 +195,7 @@ It's only tested that the program's plans do pass, at the written tempo or any o
 the program would stop with no output. That a plan covers what it can is only tested too: the check
 would accept one that left every note uncovered.
 
-**Proved of `--tempo`** (src/retime.stet, src/main.stet):
+**These things are proved of `--tempo`** (src/retime.stet, src/main.stet):
 - A plan for another tempo has the same notes in the same hands, and the same ones uncovered, as the
   plan without the option.
 - A tempo is only called too fast if some swap or handover would be short of its time, so the
@@ -147,7 +204,8 @@ would accept one that left every note uncovered.
 It's only tested that the table stays the same, that every tempo that's too fast gets the message,
 and that the message names the right change and the right fastest tempo.
 
-**Proved of the cues** (src/cue_rules.stet), before they're dealt into each ringer's list:
+**These things are proved of the cues** (src/cue_rules.stet), before they're dealt into each
+ringer's list:
 - Each of the plan's strokes, lifts and put-downs is cued exactly once, at its time and for its
   hand. Nothing else is cued, and the cues are in order of time.
 - Before a hand lifts another bell, or a bell is lifted again, there's a cue to put the last one
@@ -159,7 +217,7 @@ and that the message names the right change and the right fastest tempo.
 The order of cues that fall at the same moment is only tested. A printed beat is cut to two places,
 so it can be up to a hundredth of a beat early.
 
-**Only tested:** all of the animation, and so that it agrees with the cues.
+**The animation is only tested,** and so is its agreement with the cues.
 - src/cues.tests reads the printed rows of generated plans as a ringer would, and checks their
   times, "rings in", "for" and "from" against each other and the rules.
 - test/rehearse.py (which needs Python 3.10) does the same for the built program, with numbered

@@ -12,9 +12,17 @@ run_as_shown() {
   "$PROGRAM" "$@" > cues.txt
 }
 
-sed -n '/^    title:/,/^[^ ]/s/^    //p' "$readme" > waltz.txt
-"$PROGRAM" waltz.txt --ringers 4 --swap 1s > cues.txt
-grep -x '13 of 13 notes rung' cues.txt
+# Prints the indented block of README.md that begins with these words.
+block() { sed -n "/^    $1/,/^[^ ]/p" "$readme" | sed -e '$d' -e 's/^    //' | sed '$d'; }
+
+block 'title:' | cmp - examples/waltz.txt
+run_as_shown examples/waltz.txt --ringers 2 --swap 1s
+block 'A Little Waltz' > shown.txt
+head -n 20 cues.txt | cmp - shown.txt
+for ringers in 3 4; do
+  "$PROGRAM" examples/waltz.txt --ringers $ringers --swap 1s > cues.txt
+  grep -x '13 of 13 notes rung' cues.txt
+done
 
 run_as_shown examples/ode-to-joy.txt --ringers 4 --swap 1s
 grep -x '122 of 123 notes rung, 1 uncovered' cues.txt
